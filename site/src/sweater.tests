@@ -1,0 +1,53 @@
+// A stripe as a knitter would chart it, with its top row first.
+fn chart_of(sweater: Sweater, country: Country) -> List<Text> {
+  stripe = sweater.stripes.first_where(other => other.country == country) else panic("no stripe")
+  var rows = List.filled(row_count, List.filled(row_stitches, "."))
+  for stitch, wool in sweater.stitches {
+    (row, column) = place_of(stitch)
+    if wool != stripe.wool { rows[row][column] = "#" }
+  }
+
+  rows[stripe.first_row..stripe.end_row].map(row => row.join("")).reversed()
+}
+
+test "the stripes run from a ribbed hem to the collar, with no gap" (seed: Int) {
+  stripes = Sweater(seed).stripes
+  expect stripes[0].country == :ploughland and stripes[0].first_row == 0
+  expect stripes.last()?.country == :sea and stripes.last()?.end_row == row_count
+  for k in 1..stripes.size {
+    expect stripes[k - 1].end_row == stripes[k].first_row < stripes[k].end_row
+    expect stripes[k - 1].country != stripes[k].country
+  }
+}
+
+test "every trip has wheat, mountains and snow" (seed: Int) {
+  countries = Sweater(seed).stripes.map(stripe => stripe.country)
+  expect countries.has(:wheat) and countries.has(:mountains) and countries.has(:snowfall)
+}
+
+test "a thousand seeds make a thousand sweaters, and a seed always makes the same one" {
+  expect Set.of(List.filled_by(1000, seed => Sweater(seed).stitches)).size == 1000
+  expect Sweater(7) == Sweater(7)
+}
+
+test "mountains are a zigzag, and snow is a row of dots" (seed: Int) {
+  expect chart_of(Sweater(seed), :mountains) == [
+    "...#.....#.....#.....#..",
+    "..#.#...#.#...#.#...#.#.",
+    ".#...#.#...#.#...#.#...#",
+    "#.....#.....#.....#.....",
+  ]
+  expect chart_of(Sweater(seed), :snowfall) == [
+    "........................",
+    ".##..##..##..##..##..##.",
+    ".##..##..##..##..##..##.",
+    "........................",
+  ]
+}
+
+test "each stitch is next to the one that unravels before it" {
+  for stitch in 1..stitch_count {
+    (before, after) = (place_of(stitch - 1), place_of(stitch))
+    expect (after.0 - before.0).abs() + (after.1 - before.1).abs() == 1
+  }
+}
