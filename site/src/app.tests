@@ -1,0 +1,19 @@
+import test_tabs { css, open_blank_tab, open_tab, wait }
+
+with test_tabs
+
+test "a browser with no GPU is told so" {
+  expect open_tab("/").is_visible("This page needs WebGPU.")
+}
+
+test "knitted land covers the paper" {
+  tab = open_blank_tab()
+  tab.add_gpu()
+  tab.resize(320, 160)
+  tab.set_frame_rate(2)
+  tab.visit("/")
+  wait(1s)
+  expect tab.color_at(css("canvas"), 180.0, 154.0).b > 180
+  wait(10s)
+  expect tab.color_at(css("canvas"), 180.0, 154.0).b < 80
+}

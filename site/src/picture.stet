@@ -1,0 +1,20 @@
+// Draws the world, from the back to the front.
+import browser
+import graphics
+import shading
+import ./blanket { Blanket }
+import ./camera
+import ./paper
+import ./world { World }
+
+pub fn draw(canvas: HTMLCanvasElement, trip: World, edit cloth: Blanket) {
+  cloth.catch_up(trip.land.courses)
+  frame = graphics.Frame.new(canvas)
+  seen = camera.riding(trip.edge(), F32(frame.width) / F32(frame.height))
+  pixel_size = seen.size.y / F32(frame.height)
+  frame.render_to_screen(shading.white, (edit pass) => {
+    pass.camera = seen
+    paper.draw(edit pass, pixel_size)
+    cloth.draw(edit pass, F32(trip.distance), pixel_size)
+  })
+}
