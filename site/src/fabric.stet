@@ -8,7 +8,7 @@ import shading {
 // gaps to 1 on top of the yarn. `light` is how brightly it's lit.
 pub data Loop { stitch: Vec2, height: F32, light: F32 }
 
-const average_light: F32 = 0.9
+const average_light: F32 = 0.94
 
 // The two legs of a knit stitch lean apart, so that each V nests in the one before it.
 pub fn knit_loop(at: Vec2) -> Loop {
@@ -22,7 +22,7 @@ pub fn knit_loop(at: Vec2) -> Loop {
   Loop {
     stitch: vec2(floor(leaning), floor(at.y)),
     height,
-    light: 0.42 + height * (0.76 + facing + plies),
+    light: 0.48 + height * (0.76 + facing + plies),
   }
 }
 

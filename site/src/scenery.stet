@@ -1,16 +1,66 @@
-// The picture that the needles follow.
-import ./course { Stitch, courses_per_stitch, knit }
+// The picture that the needles follow. Each course is painted from the back to the front.
+import random
+import ./course { Stitch, knit, purl, road_bottom, road_top }
 import ./dye
+import ./fields { Spot }
+import ./hills { Ridge }
+import ./region { Region }
+import ./sky
 import ./sweater { Sweater }
+import ./water
 import ./wool { Wool }
 
-pub type Scenery { design: Sweater }
+const tarmac = 0x8c8784
+const planks = 0xa98256
 
-pub fn Scenery.new(design: Sweater) -> Scenery { Scenery { design } }
+pub type Scenery { pub readonly regions: List<Region> }
+
+pub fn Scenery.new(design: Sweater, seed: Int) -> Scenery {
+  var rng = random.stream(seed, 1)
+  Scenery { regions: design.stripes.map(stripe => Region(stripe, rng.below(1_000_000_000))) }
+}
+
+pub fn Scenery.region_at(self, x: Int) -> Region {
+  @regions.last_where(place => place.start <= x) else panic("the course is before the first stop")
+}
 
 // The stitches of course `x`, from the top down.
 pub fn Scenery.picture(self, x: Int, wool: Wool) -> List<Stitch> {
-  stripe = @design.stripe_at(x / courses_per_stitch / sweater.row_stitches)
-  sky = dye.paler(stripe.wool.color, 60)
-  List.filled_by(course.height, y => knit(if y < 40 { sky } else { wool.color }))
+  place = @region_at(x)
+  var picture = List.filled_by(road_top, y => sky.stitch(place, x, y, wool))
+  for ridge in Ridge.all {
+    top = ridge.top(place, x)
+    for y in top..road_top {
+      picture[y] = fields.stitch(place, Spot { ridge, x, y, depth: y - top, wool })
+    }
+  }
+
+  if place.country == :lakes { water.flood_lake(edit picture, place, x, wool) }
+  if place.country == :sea { water.flood_sea(edit picture, place, x) }
+  for y in road_top..road_bottom { picture.push(road_stitch(place, x, y)) }
+  for y in road_bottom..course.height { picture.push(border_stitch(x, y, wool)) }
+  picture
+}
+
+// The road ends as a pier.
+fn road_stitch(place: Region, x: Int, y: Int) -> Stitch {
+  is_pier = place.country == :sea
+  surface = if is_pier {
+    planks
+  } else {
+    dye.blend(tarmac, place.wool.color, if place.country == :night { 60 } else { 15 })
+  }
+
+  if y == road_top or y == road_bottom - 1 { return purl(dye.darker(surface, 40)) }
+  if is_pier {
+    return knit(dye.darker(surface, if x % 4 == 0 { 30 } else { 0 }))
+  }
+
+  knit(if y == road_top + 2 and x % 12 < 5 { dye.paler(surface, 70) } else { surface })
+}
+
+// Below the road runs a band of the course's own wool, with a chain of diamonds in it.
+fn border_stitch(x: Int, y: Int, wool: Wool) -> Stitch {
+  from_center = (x % 6 - 3).abs() + (y - road_bottom - 3).abs()
+  knit(if from_center == 2 { dye.paler(wool.color, 35) } else { dye.darker(wool.color, 12) })
 }

@@ -17,7 +17,7 @@ pub type World {
 
 pub fn World.new(seed: Int) -> World {
   design = Sweater(seed)
-  World { design, scenery: Scenery(design), land: Land(design) }
+  World { design, scenery: Scenery(design, seed), land: Land(design) }
 }
 
 pub fn World.step(edit self, seconds: F64) {

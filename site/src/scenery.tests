@@ -1,0 +1,33 @@
+import ./country { Country }
+
+fn first_region(picture: Scenery, country: Country) -> Region {
+  picture.regions.first_where(place => place.country == country) else panic("no such region")
+}
+
+test "the hills run on from one country into the next, with no cliff" (seed: Int) {
+  regions = Scenery(Sweater(seed), seed).regions
+  for k in 1..regions.size {
+    border = regions[k].start
+    for ridge in Ridge.all {
+      expect (ridge.top(regions[k - 1], border - 1) - ridge.top(regions[k], border)).abs() <= 1
+    }
+  }
+}
+
+test "snow is in the sky only where the wool is white" {
+  picture = Scenery(Sweater(1), 1)
+  place = first_region(picture, :snowfall)
+  for x in place.start + 150..place.start + 170 {
+    expect picture.picture(x, :white)[..30].has(purl(Wool.white.color))
+    expect not picture.picture(x, place.wool)[..15].has(purl(Wool.white.color))
+  }
+}
+
+test "mountains stand far higher than wheat" (seed: Int) {
+  picture = Scenery(Sweater(seed), seed)
+  (mountains, wheat) = (first_region(picture, :mountains), first_region(picture, :wheat))
+  expect List
+    .filled_by(288, x => Ridge.far.top(mountains, mountains.start + x))
+    .any(top => top < 20)
+  expect List.filled_by(288, x => Ridge.far.top(wheat, wheat.start + x)).all(top => top > 25)
+}
