@@ -4,6 +4,7 @@ import ./course { Stitch, knit, purl, road_bottom, road_top }
 import ./dye
 import ./fields { Spot }
 import ./hills { Ridge }
+import ./motifs { Layer, Motif }
 import ./region { Region }
 import ./sky
 import ./sweater { Sweater }
@@ -13,11 +14,13 @@ import ./wool { Wool }
 const tarmac = 0x8c8784
 const planks = 0xa98256
 
-pub type Scenery { pub readonly regions: List<Region> }
+pub type Scenery { pub readonly regions: List<Region>, pub readonly motifs: List<Motif> }
 
 pub fn Scenery.new(design: Sweater, seed: Int) -> Scenery {
-  var rng = random.stream(seed, 1)
-  Scenery { regions: design.stripes.map(stripe => Region(stripe, rng.below(1_000_000_000))) }
+  var rng = random.stream(seed, 1), placed = List<Motif>()
+  regions = design.stripes.map(stripe => Region(stripe, rng.below(1_000_000_000)))
+  for place in regions { motifs.scatter(edit placed, place, edit rng) }
+  Scenery { regions, motifs: placed }
 }
 
 pub fn Scenery.region_at(self, x: Int) -> Region {
@@ -27,19 +30,30 @@ pub fn Scenery.region_at(self, x: Int) -> Region {
 // The stitches of course `x`, from the top down.
 pub fn Scenery.picture(self, x: Int, wool: Wool) -> List<Stitch> {
   place = @region_at(x)
+  here = @motifs.filter(motif => motif.left <= x < motif.right())
   var picture = List.filled_by(road_top, y => sky.stitch(place, x, y, wool))
+  work_layer(edit picture, here, :sky, place, x)
   for ridge in Ridge.all {
     top = ridge.top(place, x)
     for y in top..road_top {
       picture[y] = fields.stitch(place, Spot { ridge, x, y, depth: y - top, wool })
     }
+
+    work_layer(edit picture, here, :on(ridge), place, x)
   }
 
   if place.country == :lakes { water.flood_lake(edit picture, place, x, wool) }
   if place.country == :sea { water.flood_sea(edit picture, place, x) }
+  work_layer(edit picture, here, :afloat, place, x)
   for y in road_top..road_bottom { picture.push(road_stitch(place, x, y)) }
   for y in road_bottom..course.height { picture.push(border_stitch(x, y, wool)) }
   picture
+}
+
+fn work_layer(edit picture: [Stitch], here: [Motif], layer: Layer, place: Region, x: Int) {
+  for motif in here {
+    if motif.layer == layer { motif.work_into(edit picture, place, x) }
+  }
 }
 
 // The road ends as a pier.

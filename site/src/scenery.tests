@@ -1,3 +1,4 @@
+import ./charts/nature
 import ./country { Country }
 
 fn first_region(picture: Scenery, country: Country) -> Region {
@@ -30,4 +31,27 @@ test "mountains stand far higher than wheat" (seed: Int) {
     .filled_by(288, x => Ridge.far.top(mountains, mountains.start + x))
     .any(top => top < 20)
   expect List.filled_by(288, x => Ridge.far.top(wheat, wheat.start + x)).all(top => top > 25)
+}
+
+test "every motif is between the selvedge and the road, and inside one country" (seed: Int) {
+  picture = Scenery(Sweater(seed), seed)
+  for motif in picture.motifs {
+    expect course.selvedge <= motif.top and motif.top + motif.chart.height() <= road_top
+    expect motif.right() <= picture.region_at(motif.left).end
+  }
+}
+
+test "the nearest sheep are knitted into the pasture, just as they're charted" {
+  picture = Scenery(Sweater(1), 1)
+  place = first_region(picture, :pasture)
+  flock = picture.motifs.filter(
+    motif => motif.chart == nature.sheep
+      and motif.layer == :on(:near)
+      and place.start <= motif.left < place.end
+  )
+  expect flock.size > 3
+  for sheep in flock {
+    stitches = picture.picture(sheep.left + 1, place.wool)[sheep.top..sheep.top + 4]
+    expect stitches == [purl(0xfdf6e6), purl(0xfdf6e6), purl(0xfdf6e6), knit(0x2c2733)]
+  }
 }
