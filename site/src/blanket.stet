@@ -68,7 +68,7 @@ fn color_at(stitches: Texture, at: Vec2, knitted: F32, pixel_size: F32) -> Rgba 
   texel = texel_at(stitches, yarn.stitch)
   color = yarn.shade(texel.rgb(), at, pixel_size)
   if texel.a > alpha_of(:knit) {
-    color.mix(texel.rgb() * 1.25, 0.55).opaque()
+    color.mix(texel.rgb() * 1.2, 0.25).opaque()
   } else {
     color.opaque()
   }

@@ -34,6 +34,8 @@ fn color_of(letter: u8, tint: u32) -> u32 {
     'b' => 0x63402c
     'r' => 0xd23f38
     'n' => 0x6e9450
+    'h' => 0xd9b05a
+    'c' => 0x9a4a36
     else => panic("a chart has an unknown letter")
   }
 }

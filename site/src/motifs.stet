@@ -14,7 +14,7 @@ const green = 0x4c8a42
 const evergreen = 0x24604a
 const red = Wool.poppy.color
 
-pub type Layer = sky | on(Ridge) | afloat
+pub type Layer = sky | on(Ridge) | afloat | border
 
 // A chart in its place in the land.
 pub data Motif { chart: Chart, layer: Layer, left: Int, top: Int, tint: u32 }
@@ -148,6 +148,7 @@ fn Scatter.placed(self, place: Region, left: Int, edit rng: Rng) -> Motif {
     :sky => @chart.height() + rng.between(4, 14)
     :on(ridge) => ridge.top(place, left + @chart.width() / 2) + rng.between(1, 2 + Int(ridge))
     :afloat => Ridge.far.foot + rng.between(6, 14)
+    :border => course.height - course.selvedge
   }
 
   tint = dye.darker(@tint, rng.below(12))

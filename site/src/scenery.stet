@@ -8,19 +8,32 @@ import ./motifs { Layer, Motif }
 import ./region { Region }
 import ./sky
 import ./sweater { Sweater }
+import ./villages { Village }
 import ./water
 import ./wool { Wool }
 
 const tarmac = 0x8c8784
 const planks = 0xa98256
 
-pub type Scenery { pub readonly regions: List<Region>, pub readonly motifs: List<Motif> }
+pub type Scenery {
+  pub readonly regions: List<Region>,
+  pub readonly villages: List<Village>,
+  pub readonly motifs: List<Motif>,
+}
 
 pub fn Scenery.new(design: Sweater, seed: Int) -> Scenery {
   var rng = random.stream(seed, 1), placed = List<Motif>()
   regions = design.stripes.map(stripe => Region(stripe, rng.below(1_000_000_000)))
-  for place in regions { motifs.scatter(edit placed, place, edit rng) }
-  Scenery { regions, motifs: placed }
+  settled = villages.settle(regions, edit rng)
+  for place in regions {
+    if settled.first_where(other => place.start <= other.start < place.end) is some(village) {
+      placed.append(village.motifs(place, edit rng))
+    }
+
+    motifs.scatter(edit placed, place, edit rng)
+  }
+
+  Scenery { regions, villages: settled, motifs: placed }
 }
 
 pub fn Scenery.region_at(self, x: Int) -> Region {
@@ -47,6 +60,7 @@ pub fn Scenery.picture(self, x: Int, wool: Wool) -> List<Stitch> {
   work_layer(edit picture, here, :afloat, place, x)
   for y in road_top..road_bottom { picture.push(road_stitch(place, x, y)) }
   for y in road_bottom..course.height { picture.push(border_stitch(x, y, wool)) }
+  work_layer(edit picture, here, :border, place, x)
   picture
 }
 

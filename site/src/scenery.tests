@@ -33,10 +33,11 @@ test "mountains stand far higher than wheat" (seed: Int) {
   expect List.filled_by(288, x => Ridge.far.top(wheat, wheat.start + x)).all(top => top > 25)
 }
 
-test "every motif is between the selvedge and the road, and inside one country" (seed: Int) {
+test "every motif keeps off the selvedges and the road, and inside one country" (seed: Int) {
   picture = Scenery(Sweater(seed), seed)
   for motif in picture.motifs {
-    expect course.selvedge <= motif.top and motif.top + motif.chart.height() <= road_top
+    (from, to) = if motif.layer == :border { (road_bottom, 74) } else { (2, road_top) }
+    expect from <= motif.top and motif.top + motif.chart.height() <= to
     expect motif.right() <= picture.region_at(motif.left).end
   }
 }

@@ -8,7 +8,7 @@ import ./region { Region, sky_of }
 import ./wool { Wool }
 
 const band_height = 5
-const sunlight = 0xffe08a
+const sunlight = 0xffd45e
 
 // Snowflakes and stars are knitted in just the courses whose wool is white or gold.
 pub fn stitch(place: Region, x: Int, y: Int, wool: Wool) -> Stitch {
@@ -28,7 +28,10 @@ pub fn stitch(place: Region, x: Int, y: Int, wool: Wool) -> Stitch {
 fn color_at(place: Region, x: Int, y: Int) -> u32 {
   (overhead, horizon) = sky_of(place.country)
   band = (y + x % 2) / band_height
-  dye.blend(overhead, horizon, (band - 1) * 18)
+  lowness = ((band - 1) * 18).clamp(0, 100)
+
+  // Halfway from blue to peach would be gray, so the middle bands are made paler.
+  dye.paler(dye.blend(overhead, horizon, lowness), min(lowness, 100 - lowness) * 3 / 4)
 }
 
 // The course that the sun or the moon is in.

@@ -1,0 +1,13 @@
+import ./land { trip_courses }
+import ./scenery { Scenery }
+import ./sweater { Sweater }
+
+test "every name can be knitted, and fits under its village" {
+  for name in names { expect lettering.name_tape(name).width() <= breadth }
+}
+
+test "no two villages share a name, and the road ends at Castoff" (seed: Int) {
+  villages = Scenery(Sweater(seed), seed).villages
+  expect Set.of(villages.map(village => village.name)).size == villages.size > 7
+  expect villages.last()?.name == "Castoff" and villages.last()?.end == trip_courses
+}
