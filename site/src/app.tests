@@ -6,7 +6,7 @@ test "a browser with no GPU is told so" {
   expect open_tab("/").is_visible("This page needs WebGPU.")
 }
 
-test "knitted land covers the paper" {
+test "knitted land covers the paper behind a red bus" {
   tab = open_blank_tab()
   tab.add_gpu()
   tab.resize(320, 160)
@@ -14,6 +14,8 @@ test "knitted land covers the paper" {
   tab.visit("/")
   wait(1s)
   expect tab.color_at(css("canvas"), 180.0, 154.0).b > 180
+  bus = tab.color_at(css("canvas"), 278.0, 125.0)
+  expect bus.r > 170 and bus.g < 80
   wait(10s)
   expect tab.color_at(css("canvas"), 180.0, 154.0).b < 80
 }

@@ -4,11 +4,13 @@ import graphics
 import shading
 import ./blanket { Blanket }
 import ./camera
+import ./cast { Cast }
 import ./paper
 import ./world { World }
 
 pub fn draw(canvas: HTMLCanvasElement, trip: World, edit cloth: Blanket) {
   cloth.catch_up(trip.land.courses)
+  figures = Cast(trip)
   frame = graphics.Frame.new(canvas)
   seen = camera.riding(trip.edge(), F32(frame.width) / F32(frame.height))
   pixel_size = seen.size.y / F32(frame.height)
@@ -16,5 +18,6 @@ pub fn draw(canvas: HTMLCanvasElement, trip: World, edit cloth: Blanket) {
     pass.camera = seen
     paper.draw(edit pass, pixel_size)
     cloth.draw(edit pass, F32(trip.distance), pixel_size)
+    figures.draw(edit pass, pixel_size)
   })
 }

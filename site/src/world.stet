@@ -1,18 +1,25 @@
 // Everything that changes as the journey goes on. It has nothing on the GPU, so it outlasts one
 // that's lost.
+import shading { Vec2, noise, sin, smoothstep, vec2 }
 import ./land { Land, trip_courses }
-import ./layout { course_width }
+import ./layout { course_width, ground }
 import ./scenery { Scenery }
 import ./sweater { Sweater }
 
 const trip_seconds = 30.0 * 60.0
+const boarding_seconds = 6.0
 
-// `distance` is how far the bus has gone, in courses.
+// The bus keeps this far ahead of the needles.
+const lead: F32 = 14
+
+// `distance` is how far the bus has gone, in courses, and a `pace` of 1 is its usual speed.
 pub type World {
   pub readonly design: Sweater,
   pub readonly scenery: Scenery,
   pub readonly land: Land,
+  pub readonly time: F64 = 0.0,
   pub readonly distance: F64 = 0.0,
+  pace: F64 = 0.0,
 }
 
 pub fn World.new(seed: Int) -> World {
@@ -21,9 +28,24 @@ pub fn World.new(seed: Int) -> World {
 }
 
 pub fn World.step(edit self, seconds: F64) {
-  @distance = min(@distance + seconds * F64(trip_courses) / trip_seconds, F64(trip_courses))
+  @time += seconds
+  @pace += (@wanted_pace() - @pace) * (1.0 - (-1.5 * seconds).exp())
+  gone = seconds * @pace * F64(trip_courses) / trip_seconds
+  @distance = min(@distance + gone, F64(trip_courses))
   @land.knit_to(@distance.ceil().to_int_clamped(), @scenery)
+}
+
+// The bus leaves town briskly, so that there's soon some land to look at.
+fn World.wanted_pace(self) -> F64 {
+  if @time < boarding_seconds { return 0.0 }
+  1.0 + 2.0 * F64(smoothstep(110, 60, F32(@distance)))
 }
 
 // Where the needles are.
 pub fn World.edge(self) -> F32 { F32(@distance) * course_width }
+
+// The ground below the back of the bus, as it would be if it bounced along with the body.
+pub fn World.bus_at(self) -> Vec2 {
+  bounce = sin(F32(@time) * 7) * 0.04 + (noise(vec2(@edge() * 0.3, 0)) - 0.5) * 0.4
+  vec2(@edge() + lead, ground + bounce)
+}
