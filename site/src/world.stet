@@ -1,8 +1,11 @@
 // Everything that changes as the journey goes on. It has nothing on the GPU, so it outlasts one
 // that's lost.
-import shading { Vec2, noise, sin, smoothstep, vec2 }
+import math { tau }
+import shading { Vec2, mix, noise, sin, smoothstep, vec2 }
+import ./bus
 import ./land { Land, trip_courses }
 import ./layout { course_width, ground }
+import ./owner { Owner }
 import ./scenery { Scenery }
 import ./sweater { Sweater }
 
@@ -15,6 +18,7 @@ const lead: F32 = 14
 // `distance` is how far the bus has gone, in courses, and a `pace` of 1 is its usual speed.
 pub type World {
   pub readonly design: Sweater,
+  pub readonly reader: Owner,
   pub readonly scenery: Scenery,
   pub readonly land: Land,
   pub readonly time: F64 = 0.0,
@@ -24,7 +28,7 @@ pub type World {
 
 pub fn World.new(seed: Int) -> World {
   design = Sweater(seed)
-  World { design, scenery: Scenery(design, seed), land: Land(design) }
+  World { design, reader: Owner(seed), scenery: Scenery(design, seed), land: Land(design) }
 }
 
 pub fn World.step(edit self, seconds: F64) {
@@ -48,4 +52,16 @@ pub fn World.edge(self) -> F32 { F32(@distance) * course_width }
 pub fn World.bus_at(self) -> Vec2 {
   bounce = sin(F32(@time) * 7) * 0.04 + (noise(vec2(@edge() * 0.3, 0)) - 0.5) * 0.4
   vec2(@edge() + lead, ground + bounce)
+}
+
+// How far the owner has walked from the shelter to their seat, from 0 to 1.
+fn World.boarded(self) -> F32 { smoothstep(0.3, F32(boarding_seconds) - 0.5, F32(@time)) }
+
+pub fn World.stride(self) -> F32 { sin(@boarded() * tau * 4) }
+
+// Where the middle of the sweater's hem is, or was.
+pub fn World.hem(self) -> Vec2 {
+  along_bus = mix(4 - lead, bus.seat, @boarded())
+  feet = mix(ground, @bus_at().y + bus.floor, smoothstep(-4, 0, along_bus))
+  vec2(@bus_at().x + along_bus, feet - owner.leg_length + @stride().abs() * 0.2)
 }
