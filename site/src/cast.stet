@@ -1,19 +1,23 @@
 // Everything that stands on the paper in one frame, gathered so that it can be drawn more than
 // once.
+import gpu
 import graphics { RenderPass }
 import ./bus
 import ./bus_stop
+import ./cord { Piece }
 import ./felt { Collage }
 import ./garment { Garment }
 import ./layout { ground }
+import ./needles
 import ./world { World }
 
-pub type Cast { behind: Collage, worn: Garment, in_front: Collage }
+pub type Cast { behind: Collage, worn: Garment, loose: gpu.Buffer<Piece>, in_front: Collage }
 
 pub fn Cast.new(trip: World) -> Cast {
   Cast {
     behind: behind_sweater(trip),
     worn: Garment(trip.design, trip.land.yarn, trip.hem()),
+    loose: gpu.Buffer.of(loose_yarn(trip)),
     in_front: in_front_of_sweater(trip),
   }
 }
@@ -21,12 +25,20 @@ pub fn Cast.new(trip: World) -> Cast {
 fn behind_sweater(trip: World) -> Collage {
   var art = Collage()
   bus_stop.add(edit art)
+  needles.add(edit art, trip.thread().land_end, F32(trip.distance) * 2.5)
   art.origin = trip.bus_at()
   bus.add_exhaust(edit art, F32(trip.time), 0)
   bus.add_inside(edit art, F32(trip.time))
   art.origin = trip.hem()
   trip.reader.add_body(edit art, trip.stride())
   art
+}
+
+fn loose_yarn(trip: World) -> List<Piece> {
+  (thread, yarn) = (trip.thread(), trip.land.yarn)
+  needles.snag(yarn.whole[0])
+    + needles.loops(thread.land_end, yarn.strand[0])
+    + thread.pieces(yarn.strand, trip.used_of_stitch())
 }
 
 fn in_front_of_sweater(trip: World) -> Collage {
@@ -44,5 +56,6 @@ fn in_front_of_sweater(trip: World) -> Collage {
 pub fn Cast.draw(self, edit pass: RenderPass, pixel_size: F32) {
   @behind.draw(edit pass, pixel_size)
   @worn.draw(edit pass, pixel_size)
+  cord.draw(edit pass, @loose, pixel_size)
   @in_front.draw(edit pass, pixel_size)
 }

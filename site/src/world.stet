@@ -3,10 +3,14 @@
 import math { tau }
 import shading { Vec2, mix, noise, sin, smoothstep, vec2 }
 import ./bus
+import ./course { courses_per_stitch }
+import ./garment
 import ./land { Land, trip_courses }
 import ./layout { course_width, ground }
+import ./needles
 import ./owner { Owner }
 import ./scenery { Scenery }
+import ./strand { Strand }
 import ./sweater { Sweater }
 
 const trip_seconds = 30.0 * 60.0
@@ -61,7 +65,21 @@ pub fn World.stride(self) -> F32 { sin(@boarded() * tau * 4) }
 
 // Where the middle of the sweater's hem is, or was.
 pub fn World.hem(self) -> Vec2 {
-  along_bus = mix(4 - lead, bus.seat, @boarded())
+  along_bus = mix(6 - lead, bus.seat, @boarded())
   feet = mix(ground, @bus_at().y + bus.floor, smoothstep(-4, 0, along_bus))
   vec2(@bus_at().x + along_bus, feet - owner.leg_length + @stride().abs() * 0.2)
+}
+
+pub fn World.thread(self) -> Strand {
+  time = F32(@time)
+  Strand {
+    land_end: needles.crossing(@edge(), time),
+    sweater_end: @hem() + garment.loose_end(@land.yarn),
+    time,
+  }
+}
+
+// How much of the stitch that's on the needles has been used, from 0 to 1.
+pub fn World.used_of_stitch(self) -> F32 {
+  F32((@distance + 1.0) / F64(courses_per_stitch) - F64(@land.yarn.knitted.size))
 }

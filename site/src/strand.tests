@@ -1,0 +1,8 @@
+const sample = Strand { land_end: vec2(0, 30), sweater_end: vec2(30, 55), time: 4 }
+
+test "a white stitch slides along the strand toward the land" {
+  wools: List<Wool> = [:frost, :frost, :frost, :white, :frost, :frost, :frost, :frost]
+  white = srgb(Wool.white.color)
+  expect sample.pieces(wools, 0).find_where(piece => piece.color == white) == 48
+  expect sample.pieces(wools, 0.5).find_where(piece => piece.color == white) == 40
+}
