@@ -18,4 +18,6 @@ test "knitted land covers the paper behind a red bus" {
   expect bus.r > 170 and bus.g < 80
   wait(10s)
   expect tab.color_at(css("canvas"), 180.0, 154.0).b < 80
+  book_in_hoop = tab.color_at(css("canvas"), 287.0, 32.0)
+  expect book_in_hoop.r < book_in_hoop.g < 120
 }

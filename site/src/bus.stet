@@ -25,6 +25,8 @@ const skin = 0xe2a882
 pub fn add_inside(edit art: Collage, time: F32) {
   art.box(0.8, lintel - 1, 8.5, floor, 0xa9c2c4, corner: 0.8)
   art.box(8, lintel - 1, 34, floor, glass)
+  art.stroke(vec2(1.1, lintel), vec2(1.1, floor), 0.24, brass, material: :wood)
+  art.box(7.9, lintel - 1, 9.1, sill + 1, livery)
   art.box(10.6, -17.4, 21.4, floor, 0x5f8a8c, corner: 1.8, material: :hemmed)
   art.stroke(vec2(22.3, lintel), vec2(22.3 + sin(time * 2.1) * 0.25, -22.2), 0.14, 0x8a5a3c)
   add_driver(edit art, time)
@@ -47,10 +49,7 @@ fn add_driver(edit art: Collage, time: F32) {
 
 // The parts that are in front of the passenger, apart from the wheels.
 pub fn add_body(edit art: Collage) {
-  art.stroke(vec2(1.1, lintel), vec2(1.1, floor), 0.24, brass, material: :wood)
-  for pillar in [F32(7.9), 24.2, 33.4] {
-    art.box(pillar, lintel - 1, pillar + 1.2, sill + 1, ivory)
-  }
+  for pillar in [F32(24.2), 33.4] { art.box(pillar, lintel - 1, pillar + 1.2, sill + 1, livery) }
 
   art.box(11, roof - 2.1, 17.5, roof + 1, 0x9a6238, corner: 0.6, material: :hemmed)
   art.box(18.2, roof - 1.5, 22.6, roof + 1, 0x4f8a8a, corner: 0.6, material: :hemmed)

@@ -5,19 +5,23 @@ import shading
 import ./blanket { Blanket }
 import ./camera
 import ./cast { Cast }
+import ./hoop { Hoop }
 import ./paper
 import ./world { World }
 
 pub fn draw(canvas: HTMLCanvasElement, trip: World, edit cloth: Blanket) {
   cloth.catch_up(trip.land.courses)
   figures = Cast(trip)
-  frame = graphics.Frame.new(canvas)
+  var frame = graphics.Frame.new(canvas)
   seen = camera.riding(trip.edge(), F32(frame.width) / F32(frame.height))
   pixel_size = seen.size.y / F32(frame.height)
+  lens = Hoop(trip)
+  close_up = lens.magnify(edit frame, figures, pixel_size)
   frame.render_to_screen(shading.white, (edit pass) => {
     pass.camera = seen
     paper.draw(edit pass, pixel_size)
     cloth.draw(edit pass, F32(trip.distance), pixel_size)
     figures.draw(edit pass, pixel_size)
+    lens.draw(edit pass, close_up, pixel_size)
   })
 }
