@@ -7,6 +7,7 @@ import ./course { Course, Stitch }
 import ./fabric
 import ./land { trip_courses }
 import ./layout { course_width, land_height }
+import ./world { World }
 
 const shadow = srgb(0x40301c)
 
@@ -40,25 +41,35 @@ pub fn Blanket.catch_up(edit self, courses: [Course]) {
 
 fn texel_of(stitch: Stitch) -> Rgba { srgb(stitch.color).with_alpha(alpha_of(stitch.finish)) }
 
-// `knitted` counts courses, and its fraction is how much of the last one shows.
-pub fn Blanket.draw(self, edit pass: RenderPass, knitted: F32, pixel_size: F32) {
-  stitches = @stitches
-  size = vec2(knitted * course_width, land_height)
+pub fn Blanket.draw(self, edit pass: RenderPass, trip: World, pixel_size: F32) {
+  (stitches, waves, knitted) = (@stitches, trip.ripples, F32(trip.distance))
   pass.draw_quads(
-    gpu.Buffer.of([size]),
+    gpu.Buffer.of([vec2(trip.edge(), land_height)]),
     :alpha,
     whole => Quad.rectangle(whole / 2, whole + 6, 0),
     (pixel, _) => {
-      // Two samples for each pixel keep the fine lines from shimmering as they slide by.
       place = pixel.position_2d()
-      at = fabric.hand_knitted(vec2(place.x / course_width, place.y))
-      nudge = pixel_size / 4
-      color_at(stitches, at - nudge, knitted, pixel_size)
-        .mix(color_at(stitches, at + nudge, knitted, pixel_size), 0.5)
+      lift = waves.lift_at(knitted * course_width - place.x, place.y)
+      rippled_color_at(stitches, place, lift, knitted, pixel_size)
     },
   )
 }
 
+// Two samples for each pixel keep the fine lines from shimmering as they slide by.
+fn rippled_color_at(
+  stitches: Texture,
+  place: Vec2,
+  lift: F32,
+  knitted: F32,
+  pixel_size: F32,
+) -> Rgba {
+  at = fabric.hand_knitted(vec2(place.x / course_width, place.y + lift))
+  first = color_at(stitches, at - pixel_size / 4, knitted, pixel_size)
+  second = color_at(stitches, at + pixel_size / 4, knitted, pixel_size)
+  first.mix(second, 0.5) * shading.gray(1 + lift * 0.045).opaque()
+}
+
+// `knitted` counts courses, and its fraction is how much of the last one shows.
 fn color_at(stitches: Texture, at: Vec2, knitted: F32, pixel_size: F32) -> Rgba {
   is_purl =
     is_knitted(at.map(shading.floor), knitted) and texel_at(stitches, at).a < alpha_of(:knit)

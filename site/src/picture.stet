@@ -20,7 +20,7 @@ pub fn draw(canvas: HTMLCanvasElement, trip: World, edit cloth: Blanket) {
   frame.render_to_screen(shading.white, (edit pass) => {
     pass.camera = seen
     paper.draw(edit pass, pixel_size)
-    cloth.draw(edit pass, F32(trip.distance), pixel_size)
+    cloth.draw(edit pass, trip, pixel_size)
     figures.draw(edit pass, pixel_size)
     lens.draw(edit pass, close_up, pixel_size)
   })

@@ -2,22 +2,33 @@
 import math { pi }
 import shading { Vec2, mix, sin, smoothstep, srgb, vec2 }
 import ./cord { Piece }
+import ./twang { Twang }
 import ./wool { Wool }
 import ./yarn { strand_stitches }
 
 const piece_count = 112
 
-pub data Strand { land_end: Vec2, sweater_end: Vec2, time: F32 }
+pub data Strand { land_end: Vec2, sweater_end: Vec2, time: F32, twang: Twang = Twang {} }
 
 // The line that the thread follows.
 pub fn Strand.points(self) -> List<Vec2> {
   claim result.size == piece_count + 1
   claim identical(result[0], @land_end) and identical(result[piece_count], @sweater_end)
 
-  var points = List.filled_by(piece_count + 1, k => @resting_at(F32(k) / F32(piece_count)))
+  var points = List.filled_by(piece_count + 1, k => @point_at(F32(k) / F32(piece_count)))
   points[0] = @land_end
   points[piece_count] = @sweater_end
   points
+}
+
+pub fn Strand.point_at(self, along: F32) -> Vec2 { @resting_at(along) + @twang.offset_at(along) }
+
+// How far along the thread a place is, if it's within `reach`. The very ends can't be taken hold
+// of.
+pub fn Strand.find(self, place: Vec2, reach: F32) -> F32? {
+  holds = List.filled_by(41, k => 0.1 + F32(k) * 0.02)
+  nearest = try holds.min_by(along => (@point_at(along) - place).length())
+  if (@point_at(nearest) - place).length() <= reach { nearest } else { none }
 }
 
 // It leaves the sweater level, so that it passes through the door, and then curves up to the

@@ -9,12 +9,15 @@ import ./land { Land, trip_courses }
 import ./layout { course_width, ground }
 import ./needles
 import ./owner { Owner }
+import ./ripples { Ripples }
 import ./scenery { Scenery }
 import ./strand { Strand }
 import ./sweater { Sweater }
+import ./twang { Twang }
 
 const trip_seconds = 30.0 * 60.0
 const boarding_seconds = 6.0
+const longest_pull: F32 = 20
 
 // The bus keeps this far ahead of the needles.
 const lead: F32 = 14
@@ -28,6 +31,9 @@ pub type World {
   pub readonly time: F64 = 0.0,
   pub readonly distance: F64 = 0.0,
   pace: F64 = 0.0,
+  twang: Twang = Twang {},
+  pub readonly is_thread_held: Bool = false,
+  pub readonly ripples: Ripples = Ripples {},
 }
 
 pub fn World.new(seed: Int) -> World {
@@ -37,6 +43,12 @@ pub fn World.new(seed: Int) -> World {
 
 pub fn World.step(edit self, seconds: F64) {
   @time += seconds
+  @ripples.step(F32(seconds))
+  if not @is_thread_held { @twang.age += F32(seconds) }
+  @drive(seconds)
+}
+
+fn World.drive(edit self, seconds: F64) {
   @pace += (@wanted_pace() - @pace) * (1.0 - (-1.5 * seconds).exp())
   gone = seconds * @pace * F64(trip_courses) / trip_seconds
   @distance = min(@distance + gone, F64(trip_courses))
@@ -76,10 +88,29 @@ pub fn World.thread(self) -> Strand {
     land_end: needles.crossing(@edge(), time),
     sweater_end: @hem() + garment.loose_end(@land.yarn),
     time,
+    twang: @twang,
   }
 }
 
 // How much of the stitch that's on the needles has been used, from 0 to 1.
 pub fn World.used_of_stitch(self) -> F32 {
   F32((@distance + 1.0) / F64(courses_per_stitch) - F64(@land.yarn.knitted.size))
+}
+
+// Takes hold of the thread, if it's within `reach` of the place.
+pub fn World.grab(edit self, place: Vec2, reach: F32) {
+  along = @thread().find(place, reach) else return
+  (@twang, @is_thread_held) = (Twang { along }, true)
+}
+
+pub fn World.pull(edit self, by: Vec2) {
+  pull = @twang.pull + by
+  @twang.pull = pull.normalize_or_zero() * min(pull.length(), longest_pull)
+}
+
+// Lets the thread go. If it hasn't been pulled aside, it's given a flick.
+pub fn World.pluck(edit self) {
+  if not @is_thread_held or @twang.pull.length() < 2 { @twang = Twang { pull: vec2(6, -5) } }
+  @is_thread_held = false
+  @ripples.start(1.6 + @twang.pull.length() * 0.2)
 }

@@ -16,3 +16,28 @@ test "the bus waits until the owner has walked to their seat" {
   while trip.distance == 0.0 { trip.step(0.05) }
   expect (trip.hem().x - trip.bus_at().x).is_near(bus.seat, 0.001)
 }
+
+test "the thread follows the hand that holds it, and can't be grabbed from afar" {
+  var trip = World(1)
+  run_for(edit trip, 20)
+  hand = trip.thread().point_at(0.3)
+  trip.grab(hand - vec2(40, 0), 3)
+  expect not trip.is_thread_held
+
+  trip.grab(hand, 3)
+  trip.pull(vec2(5, -9))
+  expect (trip.thread().point_at(0.3) - hand - vec2(5, -9)).length() < 0.01
+}
+
+test "a pluck lifts the hills for a while, and leaves the land as it would have been" {
+  var plucked = World(1), quiet = World(1)
+  run_for(edit plucked, 20)
+  plucked.pluck()
+  run_for(edit plucked, 1)
+  expect plucked.ripples.lift_at(30, 35) > 2 and plucked.ripples.lift_at(30, 63) == 0
+
+  run_for(edit plucked, 9)
+  run_for(edit quiet, 30)
+  expect plucked.ripples.lift_at(30, 35) == 0
+  expect plucked.land == quiet.land
+}
