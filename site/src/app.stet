@@ -2,20 +2,17 @@
 import browser
 import gpu
 import graphics
-import shading { Camera2d, vec2 }
-import extra/gestures
+import widgets/shortcuts
 import ./blanket { Blanket }
-import ./camera
+import ./controls { Controls }
 import ./picture
-import ./world { World }
+import ./ride
 
 // A hidden tab gets no frames, and the bus waits for it.
 const longest_step_seconds = 0.5
 
 var screen: HTMLCanvasElement? = none
 var has_gpu: Bool? = none
-var trip = World(1)
-var pointers = gestures.Pointers.new()
 
 // A browser may take its GPU away, as after a long sleep, and then have none for a while.
 task find_gpu {
@@ -36,47 +33,41 @@ task play {
   var cloth = Blanket(), last_frame = await Window.next_frame()
   loop {
     now = await Window.next_frame()
-    @trip.step(min((now - last_frame) / 1000.0, longest_step_seconds))
+    ride.step(min((now - last_frame) / 1000.0, longest_step_seconds))
     last_frame = now
     graphics.resize_to_display(canvas)
-    picture.draw(canvas, @trip, edit cloth)
+    picture.draw(canvas, ride.trip, edit cloth)
   }
 }
 
-fn seen_by(event: PointerEvent) -> Camera2d {
-  camera.riding(@trip.edge(), F32(event.width / event.height))
-}
+fn any_seed() -> Int { Random.below(1_000_000) }
 
-fn press(event: PointerEvent) {
-  @pointers.press(event)
-  seen = seen_by(event)
-  pixel_size = seen.size.y / F32(event.height)
-  @trip.grab(seen.top_left + vec2(F32(event.x), F32(event.y)) * pixel_size, 30 * pixel_size)
-}
+// The seed is kept in the address, so that a sweater can be shared.
+view Page(edit seed: Int? = none) at "/" {
+  var keys = shortcuts.Listener()
 
-fn drag(event: PointerEvent) {
-  motion = @pointers.move(event) else return
-  pixel_size = seen_by(event).size.y / F32(event.height)
-  if @trip.is_thread_held {
-    @trip.pull(vec2(F32(motion.dx), F32(motion.dy)) * pixel_size)
+  task board {
+    restart on @seed
+
+    if @seed is some(chosen) { ride.begin(chosen) } else { @seed = any_seed() }
   }
-}
 
-fn lift(event: PointerEvent) {
-  if @pointers.lift(event) or @trip.is_thread_held { @trip.pluck() }
-}
-
-view Page() {
-  <main>
+  <main
+    class="light"
+    on.keydown={if @keys.press(event, controls.commands) is some(deed) { controls.perform(deed) }}
+  >
+    <title>"The Long Way Unravelled"</title>
+    <h1 class="sr-only">"The Long Way Unravelled"</h1>
     <canvas
       role="img"
       aria-label="A sweater unravels from a bus, and its thread knits the countryside behind."
       on.mount={@screen = element}
-      on.pointerdown={press(event)}
-      on.pointermove={drag(event)}
-      on.pointerup={lift(event)}
-      on.pointercancel={lift(event)}
+      on.pointerdown={ride.press(event)}
+      on.pointermove={ride.drag(event)}
+      on.pointerup={ride.lift(event)}
+      on.pointercancel={ride.cancel(event)}
     ></canvas>
-    if @has_gpu == false { <p>"This page needs WebGPU."</p> }
+    if @has_gpu == false { <p class="alert">"This page needs WebGPU."</p> }
+    <Controls on.new_sweater={@seed = any_seed()}/>
   </main>
 }

@@ -27,7 +27,7 @@ fn behind_sweater(trip: World) -> Collage {
   bus_stop.add(edit art)
   needles.add(edit art, trip.thread().land_end, F32(trip.distance) * 2.5)
   art.origin = trip.bus_at()
-  bus.add_exhaust(edit art, F32(trip.time), 0)
+  bus.add_exhaust(edit art, F32(trip.time), trip.haste())
   bus.add_inside(edit art, F32(trip.time))
   art.origin = trip.hem()
   trip.reader.add_body(edit art, trip.stride())

@@ -2,21 +2,21 @@
 import ./wool { Wool }
 
 // `rows` is the stripe's usual height, and `contrast` is the second wool in its pattern.
-pub table Country | title: Str           | pattern: Str       | rows: Size | contrast: Wool {
-  ploughland      | "ploughed fields"    | "ribbing"          | 2          | :cream
-  wheat           | "wheat country"      | "stripe"           | 2          | :cream
-  pasture         | "sheep pasture"      | "stripe"           | 2          | :cream
-  mountains       | "mountains"          | "zigzag"           | 4          | :cream
-  snowfall        | "a long snowfall"    | "with white dots"  | 4          | :white
-  forest          | "fir forest"         | "points"           | 3          | :lichen
-  moor            | "purple moors"       | "moss stitch"      | 2          | :cream
-  orchard         | "orchards in flower" | "bobbles"          | 2          | :cream
-  lakes           | "the lakes"          | "waves"            | 2          | :mist
-  night           | "a starry night"     | "with gold flecks" | 3          | :gold
-  tulips          | "tulip fields"       | "checks"           | 2          | :cream
-  woods           | "autumn woods"       | "twill"            | 2          | :gold
-  dunes           | "the dunes"          | "garter stitch"    | 1          | :cream
-  sea             | "the sea"            | "collar"           | 5          | :white
+pub table Country | title: Str           | pattern: Str            | rows: Size | contrast: Wool {
+  ploughland      | "ploughed fields"    | "ribbing"               | 2          | :cream
+  wheat           | "wheat country"      | "stripe"                | 2          | :cream
+  pasture         | "sheep pasture"      | "stripe"                | 2          | :cream
+  mountains       | "mountains"          | "zigzag"                | 4          | :cream
+  snowfall        | "a long snowfall"    | "band with white dots"  | 4          | :white
+  forest          | "fir forest"         | "sawtooth"              | 3          | :lichen
+  moor            | "purple moors"       | "moss stitch"           | 2          | :cream
+  orchard         | "orchards in flower" | "bobble stitch"         | 2          | :cream
+  lakes           | "the lakes"          | "ripple"                | 2          | :mist
+  night           | "a starry night"     | "band with gold flecks" | 3          | :gold
+  tulips          | "tulip fields"       | "check"                 | 2          | :cream
+  woods           | "autumn woods"       | "twill"                 | 2          | :gold
+  dunes           | "the dunes"          | "garter stitch"         | 1          | :cream
+  sea             | "the sea"            | "collar"                | 5          | :white
 }
 
 // The wools that the stripe's background may be.

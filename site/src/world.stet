@@ -15,7 +15,9 @@ import ./strand { Strand }
 import ./sweater { Sweater }
 import ./twang { Twang }
 
-const trip_seconds = 30.0 * 60.0
+pub const trip_minutes = 30
+const courses_per_second = F64(trip_courses) / F64(trip_minutes * 60)
+const hurried_pace = 10.0
 const boarding_seconds = 6.0
 const longest_pull: F32 = 20
 
@@ -31,6 +33,7 @@ pub type World {
   pub readonly time: F64 = 0.0,
   pub readonly distance: F64 = 0.0,
   pace: F64 = 0.0,
+  pub is_hurrying: Bool = false,
   twang: Twang = Twang {},
   pub readonly is_thread_held: Bool = false,
   pub readonly ripples: Ripples = Ripples {},
@@ -50,7 +53,7 @@ pub fn World.step(edit self, seconds: F64) {
 
 fn World.drive(edit self, seconds: F64) {
   @pace += (@wanted_pace() - @pace) * (1.0 - (-1.5 * seconds).exp())
-  gone = seconds * @pace * F64(trip_courses) / trip_seconds
+  gone = seconds * @pace * courses_per_second
   @distance = min(@distance + gone, F64(trip_courses))
   @land.knit_to(@distance.ceil().to_int_clamped(), @scenery)
 }
@@ -58,8 +61,12 @@ fn World.drive(edit self, seconds: F64) {
 // The bus leaves town briskly, so that there's soon some land to look at.
 fn World.wanted_pace(self) -> F64 {
   if @time < boarding_seconds { return 0.0 }
+  if @is_hurrying { return hurried_pace }
   1.0 + 2.0 * F64(smoothstep(110, 60, F32(@distance)))
 }
+
+// How much of a rush the bus is in, from 0 to 1.
+pub fn World.haste(self) -> F32 { F32(@pace / hurried_pace) }
 
 // Where the needles are.
 pub fn World.edge(self) -> F32 { F32(@distance) * course_width }

@@ -41,3 +41,12 @@ test "a pluck lifts the hills for a while, and leaves the land as it would have 
   expect plucked.ripples.lift_at(30, 35) == 0
   expect plucked.land == quiet.land
 }
+
+test "a hurried trip takes three minutes" {
+  var trip = World(1)
+  trip.is_hurrying = true
+  run_for(edit trip, 170)
+  expect trip.land.courses.size < trip_courses
+  run_for(edit trip, 30)
+  expect trip.land.courses.size == trip_courses
+}

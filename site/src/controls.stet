@@ -1,0 +1,61 @@
+// The bar under the picture, with the caption and the buttons.
+import icons { Icon }
+import widgets/shortcuts { Command }
+import widgets/tooltips { Tooltips }
+import ./narration
+import ./ride
+
+pub type Deed = hurry | pluck
+
+pub const commands: List<Command<Deed>> = [
+  Command { id: :hurry, label: "Hurry", keys: "h" },
+  Command { id: :pluck, label: "Pluck", keys: "p" },
+]
+
+pub fn perform(deed: Deed) {
+  match deed {
+    :hurry => ride.toggle_hurry()
+    :pluck => ride.pluck()
+  }
+}
+
+pub view Controls(on.new_sweater) {
+  live caption = narration.caption(ride.trip)
+
+  <footer>
+    <hgroup>
+      <p class="now">{@caption.now}</p>
+      <p class="next muted">{@caption.next}</p>
+    </hgroup>
+    <div class="row">
+      <Control
+        label="Hurry"
+        icon={icons.fast_forward}
+        data-tip="Drive ten times as fast"
+        data-tip-keys="H"
+        aria-pressed={ride.trip.is_hurrying}
+        on.click={perform(:hurry)}
+      />
+      <Control
+        label="Pluck"
+        icon={icons.activity}
+        data-tip="Or drag the thread, and let go"
+        data-tip-keys="P"
+        on.click={perform(:pluck)}
+      />
+      <Control
+        label="New sweater"
+        icon={icons.shirt}
+        data-tip="Start again from the bus stop"
+        on.click={on.new_sweater()}
+      />
+    </div>
+    <Tooltips/>
+  </footer>
+}
+
+view Control(label: Str, icon: icons.Drawing, ...button) {
+  <button type="button" class="ghost" aria-label={label} ...>
+    <Icon name={icon}/><span class="label">{label}</span>
+  </button>
+}

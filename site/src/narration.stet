@@ -1,0 +1,33 @@
+// The words under the picture.
+import ./land { trip_courses }
+import ./region { Region }
+import ./world { World, trip_minutes }
+
+pub data Caption { now: Text, next: Text }
+
+pub fn caption(trip: World) -> Caption {
+  knitted = trip.land.courses.size
+  if knitted == 0 {
+    return Caption {
+      now: "A loop of hem has caught on the shelter.",
+      next: "It's a very good book.",
+    }
+  }
+
+  here = trip.scenery.region_at(knitted - 1)
+  village = trip.scenery.villages.first_where(other => other.start < knitted <= other.end)
+  passing = village.map(found => ", at {found.name}") else ""
+  Caption {
+    now: "The {stripe_name(here)} unrolls as {here.country.title}{passing}.",
+    next: outlook(trip, knitted),
+  }
+}
+
+fn outlook(trip: World, knitted: Int) -> Text {
+  minutes = ((trip_courses - knitted) * trip_minutes).ceil_div(trip_courses)
+  to_go = "{minutes.with_noun("minute", "minutes")} to go."
+  next = trip.scenery.regions.first_where(place => place.start >= knitted) else return to_go
+  "Next, the {stripe_name(next)}: {next.country.title}. {to_go}"
+}
+
+fn stripe_name(place: Region) -> Text { "{place.wool.name} {place.country.pattern}" }
