@@ -1,27 +1,32 @@
-import test_tabs { css, open_blank_tab, open_tab, wait }
+import test_tabs { open_tab, wait }
+import ./looking { open_ride, ride_for, shows }
+import ./wool { Wool }
 
 with test_tabs
+
+const paper = 0xf3ebd8
+const bus_red = 0xc9372f
+const book_green = 0x2f6b5a
 
 test "a browser with no GPU is told so" {
   expect open_tab("/").is_visible("This page needs WebGPU.")
 }
 
 test "knitted land covers the paper behind a red bus" {
-  tab = open_blank_tab()
-  tab.add_gpu()
-  tab.resize(320, 400)
-  tab.set_frame_rate(2)
-  tab.visit("/?seed=1")
-  bar = 400 - tab.bounding_box(css("canvas")).height.to_int_clamped()
-  tab.resize(320, 160 + bar)
-  wait(1s)
-  expect tab.color_at(css("canvas"), 180.0, 154.0).b > 180
-  bus = tab.color_at(css("canvas"), 278.0, 125.0)
-  expect bus.r > 170 and bus.g < 80
-  wait(10s)
-  expect tab.color_at(css("canvas"), 180.0, 154.0).b < 80
-  book_in_hoop = tab.color_at(css("canvas"), 287.0, 32.0)
-  expect book_in_hoop.r < book_in_hoop.g < 120
+  tab = open_ride()
+  ride_for(tab, 20s)
+  expect shows(tab, 380, 308, Wool.peat.color) and shows(tab, 440, 308, paper)
+  expect shows(tab, 556, 250, bus_red)
+  expect shows(tab, 574, 68, book_green)
+}
+
+test "a new sweater starts again with bare paper" {
+  tab = open_ride()
+  ride_for(tab, 60s)
+  expect not shows(tab, 40, 308, paper)
+  tab.click("New sweater")
+  ride_for(tab, 12s)
+  expect shows(tab, 40, 308, paper) and not shows(tab, 390, 308, paper)
 }
 
 test "each visit gets a seed in its address, and a new sweater gets another" {

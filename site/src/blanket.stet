@@ -18,15 +18,16 @@ table alpha_of(finish: course.Finish) -> F32 {
   :bright => 1.0
 }
 
-pub type Blanket { stitches: Texture, copied: Size = 0 }
+pub type Blanket { stitches: Texture, seed: Int = 0, copied: Size = 0 }
 
 pub fn Blanket.new() -> Blanket {
   Blanket { stitches: graphics.create_writable_texture(course.height, trip_courses) }
 }
 
-// Sends the GPU the courses that it doesn't have yet.
-pub fn Blanket.catch_up(edit self, courses: [Course]) {
-  first = @copied
+// Sends the GPU the courses that it doesn't have yet, which for a new sweater is all of them.
+pub fn Blanket.catch_up(edit self, seed: Int, courses: [Course]) {
+  first = if seed == @seed { min(@copied, courses.size) } else { 0 }
+  (@seed, @copied) = (seed, courses.size)
   if first == courses.size { return }
   fresh = gpu.Buffer.of(courses[first..].flat_map(line => line.stitches.map(texel_of)))
   @stitches.fill_part(
@@ -36,7 +37,6 @@ pub fn Blanket.catch_up(edit self, courses: [Course]) {
     courses.size - first,
     (y, x) => fresh.items().get((x - first) * course.height + y),
   )
-  @copied = courses.size
 }
 
 fn texel_of(stitch: Stitch) -> Rgba { srgb(stitch.color).with_alpha(alpha_of(stitch.finish)) }

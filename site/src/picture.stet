@@ -10,7 +10,7 @@ import ./paper
 import ./world { World }
 
 pub fn draw(canvas: HTMLCanvasElement, trip: World, edit cloth: Blanket) {
-  cloth.catch_up(trip.land.courses)
+  cloth.catch_up(trip.seed, trip.land.courses)
   figures = Cast(trip)
   var frame = graphics.Frame.new(canvas)
   seen = camera.riding(trip.edge(), F32(frame.width) / F32(frame.height))

@@ -26,6 +26,7 @@ const lead: F32 = 14
 
 // `distance` is how far the bus has gone, in courses, and a `pace` of 1 is its usual speed.
 pub type World {
+  pub readonly seed: Int,
   pub readonly design: Sweater,
   pub readonly reader: Owner,
   pub readonly scenery: Scenery,
@@ -41,7 +42,7 @@ pub type World {
 
 pub fn World.new(seed: Int) -> World {
   design = Sweater(seed)
-  World { design, reader: Owner(seed), scenery: Scenery(design, seed), land: Land(design) }
+  World { seed, design, reader: Owner(seed), scenery: Scenery(design, seed), land: Land(design) }
 }
 
 pub fn World.step(edit self, seconds: F64) {
