@@ -16,6 +16,7 @@ main {
 canvas { width: 100%; height: 100%; cursor: grab; touch-action: none; }
 canvas:active { cursor: grabbing; }
 
+.return { position: absolute; top: 1rem; right: 1rem; }
 .alert { position: absolute; inset: 1rem 1rem auto; }
 
 /* The bar is a cloth label, sewn on along its top. */

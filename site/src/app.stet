@@ -33,10 +33,11 @@ task play {
   var cloth = Blanket(), last_frame = await Window.next_frame()
   loop {
     now = await Window.next_frame()
-    ride.step(min((now - last_frame) / 1000.0, longest_step_seconds))
+    graphics.resize_to_display(canvas, most_pixels: 3_000_000)
+    aspect = F32(max(canvas.width, 1)) / F32(max(canvas.height, 1))
+    ride.step(min((now - last_frame) / 1000.0, longest_step_seconds), aspect)
     last_frame = now
-    graphics.resize_to_display(canvas)
-    picture.draw(canvas, ride.trip, edit cloth)
+    picture.draw(canvas, ride.trip, ride.eye, edit cloth)
   }
 }
 
@@ -66,8 +67,12 @@ view Page(edit seed: Int? = none) at "/" {
       on.pointermove={ride.drag(event)}
       on.pointerup={ride.lift(event)}
       on.pointercancel={ride.cancel(event)}
+      on.wheel.prevent={ride.turn_wheel(event)}
     ></canvas>
     if @has_gpu == false { <p class="alert">"This page needs WebGPU."</p> }
+    if ride.eye.has_strayed() {
+      <button class="primary return" on.click={ride.return_to_bus()}>"Back to the bus"</button>
+    }
     <Controls on.new_sweater={@seed = any_seed()}/>
   </main>
 }

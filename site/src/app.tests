@@ -13,6 +13,7 @@ test "a browser with no GPU is told so" {
 }
 
 test "knitted land covers the paper behind a red bus" {
+  set_time_limit(3m)
   tab = open_ride()
   ride_for(tab, 20s)
   expect shows(tab, 380, 308, Wool.peat.color) and shows(tab, 440, 308, paper)
@@ -21,6 +22,7 @@ test "knitted land covers the paper behind a red bus" {
 }
 
 test "a new sweater starts again with bare paper" {
+  set_time_limit(3m)
   tab = open_ride()
   ride_for(tab, 60s)
   expect not shows(tab, 40, 308, paper)

@@ -3,17 +3,17 @@ import browser
 import graphics
 import shading
 import ./blanket { Blanket }
-import ./camera
+import ./camera { Camera }
 import ./cast { Cast }
 import ./hoop { Hoop }
 import ./paper
 import ./world { World }
 
-pub fn draw(canvas: HTMLCanvasElement, trip: World, edit cloth: Blanket) {
+pub fn draw(canvas: HTMLCanvasElement, trip: World, eye: Camera, edit cloth: Blanket) {
   cloth.catch_up(trip.seed, trip.land.courses)
   figures = Cast(trip)
   var frame = graphics.Frame.new(canvas)
-  seen = camera.riding(trip.edge(), F32(frame.width) / F32(frame.height))
+  seen = eye.seen()
   pixel_size = seen.size.y / F32(frame.height)
   lens = Hoop(trip)
   close_up = lens.magnify(edit frame, figures, pixel_size)

@@ -1,43 +1,57 @@
 // The page's state, and what a person can do to it.
-import shading { Camera2d, vec2 }
+import shading { Vec2, vec2 }
 import extra/gestures
-import ./camera
+import ./camera { Camera }
 import ./world { World }
 
 // The thread can be grabbed from this many pixels away.
 const reach_pixels: F32 = 28
 
 pub var trip = World(0)
+pub var eye = Camera()
 var pointers = gestures.Pointers.new()
 
-pub fn begin(seed: Int) { @trip = World(seed) }
+pub fn begin(seed: Int) { (@trip, @eye) = (World(seed), Camera()) }
 
-pub fn step(seconds: F64) { @trip.step(seconds) }
+pub fn step(seconds: F64, aspect: F32) {
+  @trip.step(seconds)
+  @eye.step(@trip, aspect, F32(seconds))
+}
+
+pub fn return_to_bus() { @eye.return_to_bus() }
 
 pub fn toggle_hurry() { @trip.is_hurrying = not @trip.is_hurrying }
 
 pub fn pluck() { @trip.pluck() }
 
-fn seen_by(event: PointerEvent) -> Camera2d {
-  camera.riding(@trip.edge(), F32(event.width / event.height))
+// Measures a place or a movement in shares of the canvas.
+fn share_of(event: PointerEvent, x: F64, y: F64) -> Vec2 {
+  vec2(F32(x / event.width), F32(y / event.height))
 }
 
 pub fn press(event: PointerEvent) {
   @pointers.press(event)
-  seen = seen_by(event)
-  pixel_size = seen.size.y / F32(event.height)
-  @trip.grab(
-    seen.top_left + vec2(F32(event.x), F32(event.y)) * pixel_size,
-    reach_pixels * pixel_size,
-  )
+  reach = reach_pixels * @eye.seen().size.y / F32(event.height)
+  @trip.grab(@eye.place_at(share_of(event, event.x, event.y)), reach)
 }
 
 pub fn drag(event: PointerEvent) {
   motion = @pointers.move(event) else return
-  pixel_size = seen_by(event).size.y / F32(event.height)
   if @trip.is_thread_held {
-    @trip.pull(vec2(F32(motion.dx), F32(motion.dy)) * pixel_size)
+    @trip.pull(share_of(event, motion.dx, motion.dy) * @eye.seen().size)
+  } else {
+    look(event, motion)
   }
+}
+
+pub fn turn_wheel(event: PointerEvent) { look(event, gestures.wheel(event, always_zooms: true)) }
+
+fn look(event: PointerEvent, motion: gestures.Motion) {
+  @eye.move(
+    share_of(event, motion.dx, motion.dy),
+    F32(motion.scale),
+    share_of(event, motion.x, motion.y),
+  )
 }
 
 pub fn lift(event: PointerEvent) {

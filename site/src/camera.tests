@@ -1,0 +1,34 @@
+fn run_for(edit trip: World, edit eye: Camera, seconds: Int) {
+  for _ in 0..seconds * 2 {
+    trip.step(0.5)
+    eye.step(trip, 2, 0.5)
+  }
+}
+
+fn can_see(eye: Camera, place: Vec2) -> Bool {
+  point = (place - eye.seen().top_left) / eye.seen().size
+  0 < point.x < 1 and 0 < point.y < 1
+}
+
+test "a view that's dragged back stays with the land, until it's sent back to the bus" {
+  var trip = World(1), eye = Camera()
+  run_for(edit trip, edit eye, 60)
+  eye.move(vec2(0.5, 0), 1, vec2(0.5, 0.5))
+  left = eye.seen().top_left.x
+  run_for(edit trip, edit eye, 10)
+  expect eye.seen().top_left.x.is_near(left, 0.01)
+  expect eye.has_strayed() and not can_see(eye, trip.hem())
+
+  eye.return_to_bus()
+  run_for(edit trip, edit eye, 2)
+  expect can_see(eye, trip.hem()) and not eye.has_strayed()
+}
+
+test "zooming in keeps the same place under the pointer" {
+  var trip = World(1), eye = Camera()
+  run_for(edit trip, edit eye, 20)
+  point = vec2(0.8, 0.7)
+  before = eye.place_at(point)
+  eye.move(Vec2.zero(), 2, point)
+  expect eye.seen().size.y == 40 and (eye.place_at(point) - before).length() < 0.01
+}
