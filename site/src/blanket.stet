@@ -5,10 +5,12 @@ import graphics { RenderPass, Texture }
 import shading { Quad, Rgba, Vec2, modulo, smoothstep, srgb, vec2 }
 import ./course { Course, Stitch }
 import ./fabric
+import ./fold { Fold, strip_at, strip_width }
 import ./land { trip_courses }
 import ./layout { course_width, land_height }
 import ./world { World }
 
+const margin: F32 = 3
 const shadow = srgb(0x40301c)
 
 // A texel's alpha says how its stitch is finished.
@@ -41,15 +43,37 @@ pub fn Blanket.catch_up(edit self, seed: Int, courses: [Course]) {
 
 fn texel_of(stitch: Stitch) -> Rgba { srgb(stitch.color).with_alpha(alpha_of(stitch.finish)) }
 
-pub fn Blanket.draw(self, edit pass: RenderPass, trip: World, pixel_size: F32) {
+// The part of the ribbon from `left` to `right`, and how far it has been moved.
+data Strip { left: F32, right: F32, shift: Vec2 }
+
+// The ribbon's ends have room for its shadow, and neighboring strips overlap so that no crack
+// shows.
+fn strips(edge: F32, laid_out: Fold) -> List<Strip> {
+  last = strip_at(edge)
+  List.filled_by(last + 1, strip => Strip {
+    left: if strip == 0 { -margin } else { F32(strip) * strip_width - 0.05 },
+    right: if strip == last { edge + margin } else { F32(strip + 1) * strip_width },
+    shift: laid_out.shift(strip),
+  })
+}
+
+fn Strip.quad(self) -> Quad {
+  center = vec2(@left + @right, land_height) / 2 + @shift
+  Quad.rectangle(center, vec2(@right - @left, land_height + 2 * margin), 0)
+}
+
+pub fn Blanket.draw(self, edit pass: RenderPass, trip: World, laid_out: Fold, pixel_size: F32) {
   (stitches, waves, knitted) = (@stitches, trip.ripples, F32(trip.distance))
+
+  // Ripples are longer when they're seen from far away, or they'd be lost.
+  ripple_scale = 1 + laid_out.amount * 3
   pass.draw_quads(
-    gpu.Buffer.of([vec2(trip.edge(), land_height)]),
+    gpu.Buffer.of(strips(trip.edge(), laid_out)),
     :alpha,
-    whole => Quad.rectangle(whole / 2, whole + 6, 0),
-    (pixel, _) => {
-      place = pixel.position_2d()
-      lift = waves.lift_at(knitted * course_width - place.x, place.y)
+    strip => strip.quad(),
+    (pixel, strip) => {
+      place = pixel.position_2d() - strip.shift
+      lift = waves.lift_at((knitted * course_width - place.x) / ripple_scale, place.y)
       rippled_color_at(stitches, place, lift, knitted, pixel_size)
     },
   )

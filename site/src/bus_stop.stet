@@ -1,8 +1,14 @@
 // The shelter where the sweater snags, and the town behind it, which is only pencilled in.
-import shading { random, vec2 }
+import gpu
+import graphics { RenderPass }
+import math { tau }
+import shading { direction, random, srgb, vec2 }
+import ./cord { Piece }
 import ./course { road_top }
 import ./felt { Collage }
 import ./layout { ground }
+import ./needles
+import ./wool { Wool }
 
 // The nail that the hem is caught on.
 pub const nail = vec2(-2.2, ground - 7)
@@ -10,10 +16,24 @@ pub const nail = vec2(-2.2, ground - 7)
 const timber = 0x3f7a64
 const washes: List<u32> = [0xe2b8a0, 0xc2ccd4, 0xe6d2a0, 0xc4d0b4]
 
-pub fn add(edit art: Collage) {
+pub fn draw(edit pass: RenderPass, hem: Wool, pixel_size: F32) {
+  var art = Collage()
   art.origin = vec2(0, F32(road_top))
   for house in 0..9 { add_house(edit art, house) }
 
+  add_shelter(edit art)
+  art.draw(edit pass, pixel_size)
+  cord.draw(edit pass, gpu.Buffer.of(snag(hem)), pixel_size)
+}
+
+// The loop of the hem that's caught on the nail, and its tail, which runs into the first course.
+fn snag(hem: Wool) -> List<Piece> {
+  around = List.filled_by(11, k => nail + direction(F32(k) / 10 * tau) * vec2(1, 0.7))
+  (points, color) = (around + [needles.crossing(0, 0)], srgb(hem.color))
+  List.filled_by(around.size, k => Piece { from: points[k], to: points[k + 1], color, radius: 0.3 })
+}
+
+fn add_shelter(edit art: Collage) {
   art.origin = vec2(0, ground)
   art.box(-20, -20, -3, -1, 0xd7e6df, corner: 0.4, material: :hemmed)
   art.box(-20, -9.5, -3, -0.6, 0x6ba088, material: :hemmed)

@@ -1,10 +1,12 @@
 // Chooses the part of the world that the window shows. It rides along with the bus, unless it has
-// been dragged back to look at the land.
+// been dragged back to look at the land, or pulled back to see the whole blanket.
 import shading { Camera2d, Vec2, clamp, exp, mix, smoothstep, vec2 }
+import ./fold { Fold, blanket_size, strip_at }
 import ./layout { land_height }
 import ./world { World }
 
 const closest_zoom: F32 = 4
+const fold_seconds: F32 = 3
 const town_limit: F32 = -70
 
 // `home` is the usual view. `zoom` and `offset` say how the one that's shown differs from that.
@@ -13,6 +15,10 @@ pub type Camera {
   zoom: F32 = 1,
   offset: Vec2 = Vec2.zero(),
   is_returning: Bool = false,
+  // This builds up while someone tries to zoom out past the usual view.
+  strain: F32 = 0,
+  pub is_pulled_back: Bool = false,
+  pub readonly laid_out: Fold = Fold {},
 }
 
 pub fn Camera.new() -> Camera { Camera {} }
@@ -27,8 +33,17 @@ pub fn Camera.step(edit self, trip: World, aspect: F32, seconds: F32) {
     @offset.x -= center_of(home).x - center_of(@home).x
   }
 
+  @strain *= exp(-2 * seconds)
   @home = home
   @keep_in_bounds()
+  @step_fold(seconds)
+}
+
+fn Camera.step_fold(edit self, seconds: F32) {
+  // A new anchor would make the strips jump, if they were on their way.
+  if not (0 < @laid_out.amount < 1) { @laid_out.anchor = strip_at(center_of(@near()).x) }
+  change = (if @is_pulled_back { seconds } else { -seconds }) / fold_seconds
+  @laid_out.amount = clamp(@laid_out.amount + change, 0, 1)
 }
 
 // The view opens close to the bus stop, and widens to the whole height of the land.
@@ -46,24 +61,52 @@ fn center_of(seen: Camera2d) -> Vec2 { seen.top_left + seen.size / 2 }
 
 fn around(center: Vec2, size: Vec2) -> Camera2d { Camera2d { top_left: center - size / 2, size } }
 
-pub fn Camera.seen(self) -> Camera2d { around(center_of(@home) + @offset, @home.size / @zoom) }
+fn Camera.near(self) -> Camera2d { around(center_of(@home) + @offset, @home.size / @zoom) }
+
+// On the way out to the whole blanket, the view grows by a steady factor, which looks even.
+pub fn Camera.seen(self) -> Camera2d {
+  near = @near()
+  farthest = max(((blanket_size + vec2(130, 30)) / near.size).max_abs_component(), 2)
+  scale = farthest.pow(smoothstep(0, 0.8, @laid_out.amount))
+  middle = @laid_out.corner() + blanket_size / 2
+  around(center_of(near).mix(middle, (scale - 1) / (farthest - 1)), near.size * scale)
+}
 
 // The place in the world at a point of the window, which runs from (0, 0) to (1, 1).
 pub fn Camera.place_at(self, point: Vec2) -> Vec2 { @seen().top_left + point * @seen().size }
 
 // Slides the picture by a share of the window, and scales it about a point of the window.
 pub fn Camera.move(edit self, by: Vec2, scale: F32, about: Vec2) {
-  size_before = @seen().size
+  if @laid_out.amount > 0 {
+    if @is_pulled_back and scale > 1 { @visit(about) }
+    return
+  }
+
+  if @zoom == 1 { @strain += max(1 - scale, 0) }
+  if @strain > 0.5 { (@is_pulled_back, @strain) = (true, 0) }
+
+  size_before = @near().size
   @is_returning = false
   @zoom = clamp(@zoom * scale, 1, closest_zoom)
-  @offset += (about - 0.5) * (size_before - @seen().size) - by * size_before
+  @offset += (about - 0.5) * (size_before - @near().size) - by * size_before
   @keep_in_bounds()
 }
 
-pub fn Camera.return_to_bus(edit self) { @is_returning = true }
+// Goes down to the part of the blanket that's at this point of the window.
+pub fn Camera.visit(edit self, point: Vec2) {
+  x = @laid_out.along_ribbon(@place_at(point))
+  (@is_pulled_back, @is_returning) = (false, false)
+  (@zoom, @offset) = (1, vec2(x - center_of(@home).x, 0))
+  @keep_in_bounds()
+}
+
+pub fn Camera.return_to_bus(edit self) {
+  (@is_pulled_back, @is_returning) = (false, true)
+  if @laid_out.amount == 1 { (@zoom, @offset) = (1, Vec2.zero()) }
+}
 
 pub fn Camera.has_strayed(self) -> Bool {
-  not @is_returning and (@zoom > 1.05 or @is_left_behind())
+  not @is_returning and not @is_pulled_back and (@zoom > 1.05 or @is_left_behind())
 }
 
 // How far a zoomed view can move and still be inside the usual one.

@@ -32,3 +32,25 @@ test "zooming in keeps the same place under the pointer" {
   eye.move(Vec2.zero(), 2, point)
   expect eye.seen().size.y == 40 and (eye.place_at(point) - before).length() < 0.01
 }
+
+test "pulled back, both ends of every strip are in view, and a tap visits that place" {
+  var trip = World(1), eye = Camera()
+  (trip.is_hurrying, eye.is_pulled_back) = (true, true)
+  run_for(edit trip, edit eye, 80)
+  for strip in 0..fold.strip_count {
+    corner = vec2(F32(strip) * fold.strip_width, 0) + eye.laid_out.shift(strip)
+    expect can_see(eye, corner) and can_see(eye, corner + vec2(fold.strip_width, land_height))
+  }
+
+  eye.visit(vec2(0.5, 0.26))
+  run_for(edit trip, edit eye, 4)
+  expect eye.seen().size.y == 80 and can_see(eye, vec2(1.5 * fold.strip_width, 40))
+}
+
+test "zooming out firmly pulls back to the blanket, and a nudge doesn't" {
+  var eye = Camera()
+  eye.move(Vec2.zero(), 0.8, Vec2.zero())
+  expect not eye.is_pulled_back
+  for _ in 0..2 { eye.move(Vec2.zero(), 0.8, Vec2.zero()) }
+  expect eye.is_pulled_back
+}

@@ -3,7 +3,6 @@
 import gpu
 import graphics { RenderPass }
 import ./bus
-import ./bus_stop
 import ./cord { Piece }
 import ./felt { Collage }
 import ./garment { Garment }
@@ -24,7 +23,6 @@ pub fn Cast.new(trip: World) -> Cast {
 
 fn behind_sweater(trip: World) -> Collage {
   var art = Collage()
-  bus_stop.add(edit art)
   needles.add(edit art, trip.thread().land_end, F32(trip.distance) * 2.5)
   art.origin = trip.bus_at()
   bus.add_exhaust(edit art, F32(trip.time), trip.haste())
@@ -36,9 +34,7 @@ fn behind_sweater(trip: World) -> Collage {
 
 fn loose_yarn(trip: World) -> List<Piece> {
   (thread, yarn) = (trip.thread(), trip.land.yarn)
-  needles.snag(yarn.whole[0])
-    + needles.loops(thread.land_end, yarn.strand[0])
-    + thread.pieces(yarn.strand, trip.used_of_stitch())
+  needles.loops(thread.land_end, yarn.strand[0]) + thread.pieces(yarn.strand, trip.used_of_stitch())
 }
 
 fn in_front_of_sweater(trip: World) -> Collage {

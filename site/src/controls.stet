@@ -5,17 +5,19 @@ import widgets/tooltips { Tooltips }
 import ./narration
 import ./ride
 
-pub type Deed = hurry | pluck
+pub type Deed = hurry | pluck | pull_back
 
 pub const commands: List<Command<Deed>> = [
   Command { id: :hurry, label: "Hurry", keys: "h" },
   Command { id: :pluck, label: "Pluck", keys: "p" },
+  Command { id: :pull_back, label: "Blanket", keys: "b" },
 ]
 
 pub fn perform(deed: Deed) {
   match deed {
     :hurry => ride.toggle_hurry()
     :pluck => ride.pluck()
+    :pull_back => ride.toggle_blanket()
   }
 }
 
@@ -42,6 +44,14 @@ pub view Controls(on.new_sweater) {
         data-tip="Or drag the thread, and let go"
         data-tip-keys="P"
         on.click={perform(:pluck)}
+      />
+      <Control
+        label="Blanket"
+        icon={icons.grid_3x3}
+        data-tip="See the whole trip, and tap a place to visit it"
+        data-tip-keys="B"
+        aria-pressed={ride.eye.is_pulled_back}
+        on.click={perform(:pull_back)}
       />
       <Control
         label="New sweater"

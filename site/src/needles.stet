@@ -1,5 +1,4 @@
 // The pair of needles at the edge of the land, and the loops of yarn that are on them.
-import math { tau }
 import shading { Vec2, direction, mix, sin, smoothstep, srgb, vec2 }
 import ./bus_stop { nail }
 import ./cord { Piece }
@@ -48,18 +47,5 @@ pub fn loops(at: Vec2, wool: Wool) -> List<Piece> {
       radius: 0.27,
       twist: y,
     }
-  })
-}
-
-// The loop of the hem that's caught on the nail, and its tail, which runs into the first course.
-pub fn snag(wool: Wool) -> List<Piece> {
-  around = List.filled_by(11, k => nail + direction(F32(k) / 10 * tau) * vec2(1, 0.7))
-  points = around + [crossing(0, 0)]
-  List.filled_by(points.size - 1, k => Piece {
-    from: points[k],
-    to: points[k + 1],
-    color: srgb(wool.color),
-    radius: 0.3,
-    twist: F32(k) * 0.55,
   })
 }

@@ -1,27 +1,41 @@
 // Draws the world, from the back to the front.
 import browser
 import graphics
-import shading
+import shading { Camera2d }
 import ./blanket { Blanket }
+import ./bus_stop
 import ./camera { Camera }
 import ./cast { Cast }
+import ./felt { Collage }
+import ./finishing
+import ./fold { strip_at }
 import ./hoop { Hoop }
 import ./paper
 import ./world { World }
 
 pub fn draw(canvas: HTMLCanvasElement, trip: World, eye: Camera, edit cloth: Blanket) {
   cloth.catch_up(trip.seed, trip.land.courses)
-  figures = Cast(trip)
-  var frame = graphics.Frame.new(canvas)
-  seen = eye.seen()
-  pixel_size = seen.size.y / F32(frame.height)
-  lens = Hoop(trip)
+  var frame = graphics.Frame.new(canvas), underneath = Collage()
+  finishing.add(edit underneath, trip, eye.laid_out)
+  pixel_size = eye.seen().size.y / F32(frame.height)
+  (figures, lens) = (Cast(trip), Hoop(trip))
   close_up = lens.magnify(edit frame, figures, pixel_size)
   frame.render_to_screen(shading.white, (edit pass) => {
-    pass.camera = seen
-    paper.draw(edit pass, pixel_size)
-    cloth.draw(edit pass, trip, pixel_size)
+    pass.camera = eye.seen()
+    paper.draw(edit pass, pixel_size, road: 1 - eye.laid_out.amount)
+    underneath.draw(edit pass, pixel_size)
+    cloth.draw(edit pass, trip, eye.laid_out, pixel_size)
+
+    pass.camera = following(eye, 0)
+    bus_stop.draw(edit pass, trip.land.yarn.whole[0], pixel_size)
+
+    pass.camera = following(eye, strip_at(trip.edge()))
     figures.draw(edit pass, pixel_size)
     lens.draw(edit pass, close_up, pixel_size)
   })
+}
+
+// The view in which things keep their places on a strip, wherever it has moved to.
+fn following(eye: Camera, strip: Int) -> Camera2d {
+  Camera2d { ..eye.seen(), top_left: eye.seen().top_left - eye.laid_out.shift(strip) }
 }

@@ -2,6 +2,7 @@
 import shading { Vec2, vec2 }
 import extra/gestures
 import ./camera { Camera }
+import ./fold { strip_at }
 import ./world { World }
 
 // The thread can be grabbed from this many pixels away.
@@ -20,6 +21,10 @@ pub fn step(seconds: F64, aspect: F32) {
 
 pub fn return_to_bus() { @eye.return_to_bus() }
 
+pub fn toggle_blanket() {
+  if @eye.is_pulled_back { return_to_bus() } else { @eye.is_pulled_back = true }
+}
+
 pub fn toggle_hurry() { @trip.is_hurrying = not @trip.is_hurrying }
 
 pub fn pluck() { @trip.pluck() }
@@ -32,7 +37,8 @@ fn share_of(event: PointerEvent, x: F64, y: F64) -> Vec2 {
 pub fn press(event: PointerEvent) {
   @pointers.press(event)
   reach = reach_pixels * @eye.seen().size.y / F32(event.height)
-  @trip.grab(@eye.place_at(share_of(event, event.x, event.y)), reach)
+  place = @eye.place_at(share_of(event, event.x, event.y))
+  @trip.grab(place - @eye.laid_out.shift(strip_at(@trip.edge())), reach)
 }
 
 pub fn drag(event: PointerEvent) {
@@ -54,8 +60,14 @@ fn look(event: PointerEvent, motion: gestures.Motion) {
   )
 }
 
+// A tap on the blanket goes to that place, and any other plucks the thread.
 pub fn lift(event: PointerEvent) {
-  if @pointers.lift(event) or @trip.is_thread_held { pluck() }
+  is_tap = @pointers.lift(event)
+  if @trip.is_thread_held or (is_tap and not @eye.is_pulled_back) {
+    pluck()
+  } else if is_tap {
+    @eye.visit(share_of(event, event.x, event.y))
+  }
 }
 
 pub fn cancel(event: PointerEvent) {

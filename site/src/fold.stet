@@ -1,0 +1,29 @@
+// The land is one long ribbon. To be seen whole, it's laid out in strips like lines on a page.
+import shading { Vec2, smoothstep, vec2 }
+import ./land { trip_courses }
+import ./layout { course_width, land_height }
+
+pub const strip_count = 6
+pub const strip_courses = trip_courses / strip_count
+pub const strip_width = F32(strip_courses) * course_width
+pub const blanket_size = vec2(strip_width, land_height * F32(strip_count))
+
+// As `amount` goes from 0 to 1, the other strips slide into place around the `anchor`.
+pub data Fold { amount: F32 = 0, anchor: Int = 0 }
+
+pub fn strip_at(x: F32) -> Int { (x / strip_width).to_int_clamped(0, strip_count - 1) }
+
+// How far a strip has moved from its place in the ribbon.
+pub fn Fold.shift(self, strip: Int) -> Vec2 {
+  across = -strip_width * smoothstep(0.45, 1, @amount)
+  vec2(across, land_height * smoothstep(0.1, 0.5, @amount)) * F32(strip - @anchor)
+}
+
+// The top left corner of the blanket, once it's laid out.
+pub fn Fold.corner(self) -> Vec2 { vec2(strip_width, -land_height) * F32(@anchor) }
+
+// How far along the ribbon a place on the blanket is.
+pub fn Fold.along_ribbon(self, place: Vec2) -> F32 {
+  inside = (place - @corner()).max(Vec2.zero()).min(blanket_size - 1)
+  (inside.y / land_height).floor() * strip_width + inside.x
+}
