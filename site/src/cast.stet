@@ -4,6 +4,7 @@ import gpu
 import graphics { RenderPass }
 import ./bus
 import ./cord { Piece }
+import ./ending
 import ./felt { Collage }
 import ./garment { Garment }
 import ./layout { ground }
@@ -28,7 +29,7 @@ fn behind_sweater(trip: World) -> Collage {
   bus.add_exhaust(edit art, F32(trip.time), trip.haste())
   bus.add_inside(edit art, F32(trip.time))
   art.origin = trip.hem()
-  trip.reader.add_body(edit art, trip.stride())
+  trip.reader.add_body(edit art, trip.pose())
   art
 }
 
@@ -40,12 +41,16 @@ fn loose_yarn(trip: World) -> List<Piece> {
 fn in_front_of_sweater(trip: World) -> Collage {
   var art = Collage()
   art.origin = trip.hem()
-  trip.reader.add_head(edit art, F32(trip.time))
-  trip.reader.add_book(edit art, F32(trip.time))
+  trip.reader.add_head(edit art, trip.pose())
+  trip.reader.add_book(edit art, trip.pose())
   art.origin = trip.bus_at()
   bus.add_body(edit art)
   art.origin.y = ground
   bus.add_wheels(edit art, trip.edge())
+  if trip.stopped_for is some(time) {
+    ending.add_gull(edit art, trip.thread().point_at(0.24), time)
+  }
+
   art
 }
 

@@ -1,4 +1,6 @@
 // The words under the picture.
+import ./course
+import ./ending
 import ./land { trip_courses }
 import ./region { Region }
 import ./world { World, trip_minutes }
@@ -11,6 +13,13 @@ pub fn caption(trip: World) -> Caption {
     return Caption {
       now: "A loop of hem has caught on the shelter.",
       next: "It's a very good book.",
+    }
+  }
+
+  if trip.stopped_for is some(time) {
+    return Caption {
+      now: ending.beat_at(time).words,
+      next: if trip.is_over() { summary(trip) } else { "" },
     }
   }
 
@@ -28,6 +37,11 @@ fn outlook(trip: World, knitted: Int) -> Text {
   to_go = "{minutes.with_noun("minute", "minutes")} to go."
   next = trip.scenery.regions.first_where(place => place.start >= knitted) else return to_go
   "Next, the {stripe_name(next)}: {next.country.title}. {to_go}"
+}
+
+fn summary(trip: World) -> Text {
+  stitches = (trip_courses * course.height).with_commas()
+  "{stitches} stitches, {trip.scenery.villages.size} villages and one thread. Tap the blanket to visit a place."
 }
 
 fn stripe_name(place: Region) -> Text { "{place.wool.name} {place.country.pattern}" }

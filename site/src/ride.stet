@@ -15,7 +15,9 @@ var pointers = gestures.Pointers.new()
 pub fn begin(seed: Int) { (@trip, @eye) = (World(seed), Camera()) }
 
 pub fn step(seconds: F64, aspect: F32) {
+  was_over = @trip.is_over()
   @trip.step(seconds)
+  if @trip.is_over() and not was_over { @eye.is_pulled_back = true }
   @eye.step(@trip, aspect, F32(seconds))
 }
 

@@ -4,11 +4,12 @@ import math { tau }
 import shading { Vec2, mix, noise, sin, smoothstep, vec2 }
 import ./bus
 import ./course { courses_per_stitch }
+import ./ending
 import ./garment
 import ./land { Land, trip_courses }
 import ./layout { course_width, ground }
 import ./needles
-import ./owner { Owner }
+import ./owner { Owner, Pose }
 import ./ripples { Ripples }
 import ./scenery { Scenery }
 import ./strand { Strand }
@@ -34,6 +35,8 @@ pub type World {
   pub readonly time: F64 = 0.0,
   pub readonly distance: F64 = 0.0,
   pace: F64 = 0.0,
+  // The seconds since the bus reached the sea.
+  pub readonly stopped_for: F32? = none,
   pub is_hurrying: Bool = false,
   twang: Twang = Twang {},
   pub readonly is_thread_held: Bool = false,
@@ -49,14 +52,28 @@ pub fn World.step(edit self, seconds: F64) {
   @time += seconds
   @ripples.step(F32(seconds))
   if not @is_thread_held { @twang.age += F32(seconds) }
-  @drive(seconds)
+  if @stopped_for is some(before) {
+    @play_ending(before, before + F32(seconds))
+  } else {
+    @drive(seconds)
+  }
 }
+
+fn World.play_ending(edit self, from: F32, to: F32) {
+  @stopped_for = to
+  if ending.tugs.any(tug => from < tug <= to) { @pluck() }
+}
+
+pub fn World.is_over(self) -> Bool { (@stopped_for else 0) >= ending.curtain }
 
 fn World.drive(edit self, seconds: F64) {
   @pace += (@wanted_pace() - @pace) * (1.0 - (-1.5 * seconds).exp())
+  braking = 0.15 + (F64(trip_courses) - @distance) / 6.0
+  @pace = min(@pace, braking)
   gone = seconds * @pace * courses_per_second
   @distance = min(@distance + gone, F64(trip_courses))
   @land.knit_to(@distance.ceil().to_int_clamped(), @scenery)
+  if @distance == F64(trip_courses) { @stopped_for = 0 }
 }
 
 // The bus leaves town briskly, so that there's soon some land to look at.
@@ -81,7 +98,17 @@ pub fn World.bus_at(self) -> Vec2 {
 // How far the owner has walked from the shelter to their seat, from 0 to 1.
 fn World.boarded(self) -> F32 { smoothstep(0.3, F32(boarding_seconds) - 0.5, F32(@time)) }
 
-pub fn World.stride(self) -> F32 { sin(@boarded() * tau * 4) }
+fn World.stride(self) -> F32 { sin(@boarded() * tau * 4) }
+
+pub fn World.pose(self) -> Pose {
+  stopped = @stopped_for else 0
+  Pose {
+    mood: ending.beat_at(stopped).mood,
+    stride: @stride(),
+    book_drop: ending.book_drop(stopped),
+    time: F32(@time),
+  }
+}
 
 // Where the middle of the sweater's hem is, or was.
 pub fn World.hem(self) -> Vec2 {

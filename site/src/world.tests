@@ -50,3 +50,19 @@ test "a hurried trip takes three minutes" {
   run_for(edit trip, 30)
   expect trip.land.courses.size == trip_courses
 }
+
+test "the owner reads all the way, and only notices when the gull tugs" {
+  var trip = World(1)
+  trip.is_hurrying = true
+  while trip.stopped_for is none {
+    trip.step(0.5)
+    expect trip.pose().mood == :reading
+  }
+
+  run_for(edit trip, 8)
+  expect trip.pose().mood == :reading and trip.twang.age < 1
+  run_for(edit trip, 2)
+  expect trip.pose().mood == :startled and not trip.is_over()
+  run_for(edit trip, 20)
+  expect trip.pose().mood == :delighted and trip.is_over()
+}
