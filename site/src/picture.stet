@@ -11,12 +11,14 @@ import ./finishing
 import ./fold { strip_at }
 import ./hoop { Hoop }
 import ./paper
+import ./trimmings
 import ./world { World }
 
 pub fn draw(canvas: HTMLCanvasElement, trip: World, eye: Camera, edit cloth: Blanket) {
   cloth.catch_up(trip.seed, trip.land.courses)
   var frame = graphics.Frame.new(canvas), underneath = Collage()
   finishing.add(edit underneath, trip, eye.laid_out)
+  on_top = trimmings.collage(trip, eye.seen(), 1 - eye.laid_out.amount * 8)
   pixel_size = eye.seen().size.y / F32(frame.height)
   (figures, lens) = (Cast(trip), Hoop(trip))
   close_up = lens.magnify(edit frame, figures, pixel_size)
@@ -25,6 +27,7 @@ pub fn draw(canvas: HTMLCanvasElement, trip: World, eye: Camera, edit cloth: Bla
     paper.draw(edit pass, pixel_size, road: 1 - eye.laid_out.amount)
     underneath.draw(edit pass, pixel_size)
     cloth.draw(edit pass, trip, eye.laid_out, pixel_size)
+    on_top.draw(edit pass, pixel_size)
 
     pass.camera = following(eye, 0)
     bus_stop.draw(edit pass, trip.land.yarn.whole[0], pixel_size)
