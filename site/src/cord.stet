@@ -16,7 +16,7 @@ pub fn draw(edit pass: RenderPass, pieces: gpu.Buffer<Piece>, pixel_size: F32) {
     piece => piece.quad(pixel_size),
     (pixel, piece) => {
       outside = piece.distance_from(pixel.position_2d() - shadow_offset)
-      shadow.with_alpha(smoothstep(0.25, -0.15, outside) * 0.2)
+      shadow.with_alpha(smoothstep(0.25, -0.15, outside) * 0.3)
     },
   )
   pass.draw_quads(
@@ -42,6 +42,6 @@ fn Piece.color_at(self, at: Vec2, pixel_size: F32) -> Rgba {
   plies = sin(along * 8 + across * 2.6) * smoothstep(0.35, 0.1, pixel_size)
   fuzz = noise(vec2(along * 14, across * 5)) - 0.5
   outside = @distance_from(at) - (plies * 0.08 + fuzz * 0.15) * @radius
-  light = 1.15 - across * across * 0.5 + plies * 0.2 + fuzz * 0.12
+  light = 1.15 - across * across * 0.62 + plies * 0.2 + fuzz * 0.12
   (@color * light).with_alpha(smoothstep(pixel_size, -pixel_size * 0.4, outside))
 }

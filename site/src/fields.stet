@@ -74,7 +74,8 @@ fn pasture(place: Region, spot: Spot) -> Stitch {
 fn mountain(place: Region, spot: Spot) -> Stitch {
   peak = spot.ridge.peak_over(place, spot.x)
   rise = peak.rise.to_int_clamped()
-  is_shaded = spot.x > peak.x + zigzag(spot.y) - 2 + spot.depth / 4
+  is_on_peak = (spot.x - peak.x).abs() < rise
+  is_shaded = is_on_peak and spot.x > peak.x + zigzag(spot.y) - 2 + spot.depth / 4
   if rise > 14 and spot.y < spot.ridge.foot - rise * 2 / 3 + zigzag(spot.x) - 2 {
     return knit(if is_shaded { blend(snow, place.wool.color, 18) } else { snow })
   }
@@ -106,7 +107,7 @@ fn drifts(place: Region, spot: Spot) -> Stitch {
 fn moor(place: Region, spot: Spot) -> Stitch {
   bloom = noise(vec2(F32(spot.x) / 9, F32(spot.depth + spot.ridge.foot) / 2.5))
   if spot.depth == 0 { return purl(paler(place.wool.color, 30)) }
-  if bloom < 0.27 { return knit(blend(place.wool.color, hedge, 65)) }
+  if bloom < 0.27 { return knit(blend(place.wool.color, leaf, 80)) }
   is_flower = bloom > 0.5 and (spot.x + spot.y) % 2 == 0
   if is_flower {
     purl(paler(place.wool.color, 32))
@@ -127,8 +128,9 @@ fn tulips(place: Region, spot: Spot) -> Stitch {
 }
 
 fn sand(place: Region, spot: Spot) -> Stitch {
-  if spot.depth % 3 == 0 { return purl(paler(place.wool.color, 25)) }
-  knit(blend(place.wool.color, Wool.chestnut.color, spot.depth * 3))
+  if spot.depth == 0 { return purl(paler(place.wool.color, 60)) }
+  color = blend(place.wool.color, Wool.marmalade.color, spot.depth * 5)
+  if spot.y % 2 == 0 { purl(color) } else { knit(color) }
 }
 
 // The stripe's second wool lies on the ground as moss, fallen leaves or glowworms.

@@ -13,7 +13,7 @@ pub table Ridge | foot: Int | span: F32 | haze: Int {
 // How high the far ridge rises. The nearer ones rise less.
 table relief_of(country: Country) -> F32 {
   :tulips                           => 4.0
-  :dunes                            => 8.0
+  :dunes or :mountains              => 8.0
   :ploughland or :wheat or :orchard => 13.0
   :lakes or :snowfall or :moor      => 21.0
   else                              => 17.0

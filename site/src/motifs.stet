@@ -40,7 +40,7 @@ fn scatters_of(country: Country, wool: u32) -> List<Scatter> {
       Scatter(150, things.windmill, middle),
       Scatter(170, things.barn, near),
       Scatter(19, poplar, far, green),
-      Scatter(24, nature.hay_bale, middle),
+      Scatter(30, nature.haystack, middle, dye.blend(wool, red, 15)),
       Scatter(130, nature.scarecrow, near),
     ]
     :pasture => [
@@ -105,7 +105,10 @@ fn scatters_of(country: Country, wool: u32) -> List<Scatter> {
       Scatter(15, nature.marram, near),
       Scatter(19, nature.marram, middle),
     ]
-    :sea => [Scatter(170, nature.whale, :afloat), Scatter(55, things.boat, :afloat)]
+    :sea => [
+      Scatter(130, nature.whale, :afloat, Wool.navy.color),
+      Scatter(55, things.boat, :afloat),
+    ]
   }
 }
 
@@ -133,9 +136,12 @@ pub fn scatter(edit motifs: List<Motif>, place: Region, edit rng: Rng) {
   }
 }
 
-// Boats keep off the shore, and nothing has snow on it until some has fallen.
+// Boats keep clear of the shore and the sunset, and nothing has snow on it until some has fallen.
 fn Scatter.room_in(self, place: Region) -> (Int, Int) {
-  if @layer == :afloat { return (place.start + 66, place.end - 44) }
+  if @layer == :afloat {
+    return (place.start + 66, place.end - (if place.country == :sea { 82 } else { 44 }))
+  }
+
   if @chart == things.snowman or @chart == nature.snowy_fir {
     return (place.start + row_courses + 12, place.end)
   }
@@ -145,7 +151,7 @@ fn Scatter.room_in(self, place: Region) -> (Int, Int) {
 
 fn Scatter.placed(self, place: Region, left: Int, edit rng: Rng) -> Motif {
   bottom = match @layer {
-    :sky => @chart.height() + rng.between(4, 14)
+    :sky => rng.between(@chart.height() + 3, 17)
     :on(ridge) => ridge.top(place, left + @chart.width() / 2) + rng.between(1, 2 + Int(ridge))
     :afloat => Ridge.far.foot + rng.between(6, 14)
     :border => course.height - course.selvedge
@@ -174,6 +180,7 @@ pub fn Motif.work_into(self, edit picture: [Stitch], place: Region, x: Int) {
 }
 
 fn Motif.lit(self, color: u32, place: Region) -> u32 {
+  if @layer == :border { return color }
   shown = if place.country == :night { dye.blend(color, place.wool.color, 52) } else { color }
   if @layer is :on(ridge) { place.hazy(shown, ridge.haze * 2 / 3) } else { shown }
 }

@@ -17,28 +17,31 @@ pub fn Region.new(stripe: Stripe, salt: Int) -> Region {
   Region { country: stripe.country, wool: stripe.wool, start, end, salt }
 }
 
-// The sky's color overhead, and at the horizon.
-pub table sky_of(country: Country) -> (u32, u32) {
-  :ploughland => (0x7fb5d6, 0xffd9a8)
-  :wheat      => (0x56a8dd, 0xe4f3ea)
-  :pasture    => (0x7cc0e4, 0xf0f5d8)
-  :mountains  => (0x6f9fd8, 0xffd6c8)
-  :snowfall   => (0x4f6492, 0xb7bfdc)
-  :forest     => (0x86bdb8, 0xf8ecc0)
-  :moor       => (0x9c94d8, 0xffd2b0)
-  :orchard    => (0x8fd0dc, 0xfff0dc)
-  :lakes      => (0x6ab4dc, 0xffe8c4)
-  :night      => (0x151a42, 0x53559c)
-  :tulips     => (0x62b0e0, 0xe8f4f4)
-  :woods      => (0x6aa6b8, 0xffe2a4)
-  :dunes      => (0x7c9cd0, 0xffd8a8)
-  :sea        => (0x7074bc, 0xffb47c)
+pub data Sky { overhead: u32, middle: u32, horizon: u32 }
+
+fn Sky.new(overhead: u32, middle: u32, horizon: u32) -> Sky { Sky { overhead, middle, horizon } }
+
+pub table sky_of(country: Country) -> Sky {
+  :ploughland => Sky(0x7fb5d6, 0xd4e4e0, 0xffd4a0)
+  :wheat      => Sky(0x56a8dd, 0xa2d4ec, 0xe4f3ea)
+  :pasture    => Sky(0x7cc0e4, 0xc0e4ec, 0xf0f5d8)
+  :mountains  => Sky(0x5c90d0, 0xa8bcec, 0xffd0c4)
+  :snowfall   => Sky(0x4f6492, 0x8890bc, 0xe0c4d4)
+  :forest     => Sky(0x86bdb8, 0xc8e2cc, 0xf8ecc0)
+  :moor       => Sky(0x9c94d8, 0xe4bcd8, 0xffd8b0)
+  :orchard    => Sky(0x8fd0dc, 0xccecec, 0xfff0dc)
+  :lakes      => Sky(0x6ab4dc, 0xbce0e8, 0xffe8c4)
+  :night      => Sky(0x151a42, 0x2c3878, 0x6c70b8)
+  :tulips     => Sky(0x62b0e0, 0xa8d8f0, 0xe8f4f4)
+  :woods      => Sky(0x6aa6b8, 0xbcd8cc, 0xffe2a4)
+  :dunes      => Sky(0x7c90d0, 0xc4b4dc, 0xffc8b0)
+  :sea        => Sky(0x7074bc, 0xdc94b4, 0xffb870)
 }
 
-// The wool as it looks through `percent` of haze.
+// A color as it looks through `percent` of haze.
 pub fn Region.hazy(self, color: u32, percent: Int) -> u32 {
-  (overhead, horizon) = sky_of(@country)
-  dye.blend(color, dye.blend(overhead, horizon, 65), percent)
+  air = sky_of(@country)
+  dye.blend(color, dye.blend(air.middle, air.horizon, 35), percent)
 }
 
 // This is 0 at both ends and 1 well inside, so that neighboring regions can meet at the same

@@ -12,9 +12,7 @@ const sunlight = 0xffd45e
 
 // Snowflakes and stars are knitted in just the courses whose wool is white or gold.
 pub fn stitch(place: Region, x: Int, y: Int, wool: Wool) -> Stitch {
-  if wool == :white and (x * 2 + y * 3 + place.roll(x, y) / 60) % 11 == 0 {
-    return purl(wool.color)
-  }
+  if wool == :white and y % 10 == place.roll(x, y / 10) / 10 { return purl(wool.color) }
 
   color = color_at(place, x, y)
   match place.country {
@@ -26,12 +24,13 @@ pub fn stitch(place: Region, x: Int, y: Int, wool: Wool) -> Stitch {
 
 // The sky changes color in bands, which interlock for a row as they do in Fair Isle.
 fn color_at(place: Region, x: Int, y: Int) -> u32 {
-  (overhead, horizon) = sky_of(place.country)
+  air = sky_of(place.country)
   band = (y + x % 2) / band_height
-  lowness = ((band - 1) * 18).clamp(0, 100)
-
-  // Halfway from blue to peach would be gray, so the middle bands are made paler.
-  dye.paler(dye.blend(overhead, horizon, lowness), min(lowness, 100 - lowness) * 3 / 4)
+  dye.blend(
+    air.middle,
+    if band < 4 { air.overhead } else { air.horizon },
+    (band * 2 - 7).abs() * 18,
+  )
 }
 
 // The course that the sun or the moon is in.

@@ -63,9 +63,9 @@ fn choose_stripes(seed: Int) -> List<Stripe> {
   stripes
 }
 
-// Picks one of the least visited countries that still fit, other than the last two.
+// Picks one of the least visited countries that still fit, other than the last four.
 fn next_country(stripes: [Stripe], countries: [Country], edit rng: random.Rng) -> Country? {
-  recent = stripes[max(stripes.size - 2, 0)..].map(stripe => stripe.country)
+  recent = stripes[max(stripes.size - 4, 0)..].map(stripe => stripe.country)
   var choices = countries.filter(
     country => rows_in(stripes) + country.rows < collar_row and not recent.has(country)
   )

@@ -1,15 +1,16 @@
 test "snow falls over the white dots, and nothing moves over bare paper" {
   var trip = World(1), flakes = 0
   trip.is_hurrying = true
-  for _ in 0..100 {
+  first_dot = trip.design.stitches.find(:white) else panic("no dots")
+  for _ in 0..200 {
     trip.step(1.0)
     seen = Camera2d { top_left: vec2(trip.edge() - 100, 0), size: vec2(160, 80) }
     for patch in collage(trip, seen, 1).patches {
       expect patch.center.x < trip.edge() + 2
       if patch.color != shading.srgb(Wool.white.color) { continue }
 
-      // Seed 1 has its dots in rows 17 and 18, and the wind blows flakes back a little.
-      expect 16.8 < patch.center.x / course_width / 144 < 19
+      // The dots are two rows high, and the wind blows flakes back a little.
+      expect -0.2 < patch.center.x / course_width / 144 - F32(first_dot / 24) < 2
       flakes += 1
     }
   }

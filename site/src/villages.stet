@@ -19,6 +19,9 @@ const terminus = "Castoff"
 const paints: List<u32> = [0xf6ead0, 0xf2b8a8, 0xa8cfe0, 0xf2d488, 0xbcd8b0]
 const breadth = 76
 
+// Nobody builds on top of a mountain.
+const highest_street = 41
+
 // It covers the courses from `start` up to `end`.
 pub data Village { name: Text, start: Int, end: Int }
 
@@ -85,7 +88,7 @@ fn build_street(
     bottom = if ridge == :near {
       road_top - rng.below(2)
     } else {
-      ridge.top(place, left + chart.width() / 2) + 2
+      max(ridge.top(place, left + chart.width() / 2) + 2, highest_street)
     }
 
     tint = paints[rng.below(paints.size)]

@@ -109,11 +109,12 @@ pub const marram = Chart("""
   ..nnn..
   """)
 
-pub const hay_bale = Chart("""
-  .www.
-  wbbbw
-  wbwbw
-  .www.
+pub const haystack = Chart("""
+  ..LLT..
+  .LLTTT.
+  LLTTTTD
+  LTTTTDD
+  TTDDDDD
   """)
 
 pub const scarecrow = Chart("""
@@ -173,8 +174,8 @@ pub const whale = Chart("""
   ..........W.W.W..
   ...........WWW...
   ............W....
-  gg.gg....gggggg..
-  .ggg...ggggggggg.
-  ..gggggggggggkggg
-  ...ggggggggssssss
+  tt.tt....tttttt..
+  .ttt...ttttttttt.
+  ..tttttttttttWttt
+  ...ttttttttssssss
   """)

@@ -76,13 +76,14 @@ pub const boat = Chart("""
   """)
 
 pub const beach_hut = Chart("""
-  ...w...
-  .wwwww.
-  wwtwtww
-  .wtwtw.
-  .wtdtw.
-  .wtdtw.
-  .b...b.
+  ....w....
+  ..wwtww..
+  wwtttttww
+  .lllllll.
+  .ttwwwtt.
+  .llwwwll.
+  .ttwwwtt.
+  .b.....b.
   """)
 
 pub const lighthouse = Chart("""
