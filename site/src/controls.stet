@@ -4,6 +4,7 @@ import widgets/shortcuts { Command }
 import widgets/tooltips { Tooltips }
 import ./narration
 import ./ride
+import ./sound
 
 pub type Deed = hurry | pluck | pull_back
 
@@ -52,6 +53,13 @@ pub view Controls(on.new_sweater) {
         data-tip-keys="B"
         aria-pressed={ride.eye.is_pulled_back}
         on.click={perform(:pull_back)}
+      />
+      <Control
+        label="Mute"
+        icon={icons.volume_x}
+        data-tip="Pluck the thread silently"
+        aria-pressed={not sound.is_on}
+        on.click={sound.toggle()}
       />
       <Control
         label="New sweater"

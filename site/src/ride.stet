@@ -3,6 +3,7 @@ import shading { Vec2, vec2 }
 import extra/gestures
 import ./camera { Camera }
 import ./fold { strip_at }
+import ./sound
 import ./world { World }
 
 // The thread can be grabbed from this many pixels away.
@@ -29,7 +30,10 @@ pub fn toggle_blanket() {
 
 pub fn toggle_hurry() { @trip.is_hurrying = not @trip.is_hurrying }
 
-pub fn pluck() { @trip.pluck() }
+pub fn pluck() {
+  @trip.pluck()
+  sound.pluck(@trip.land.yarn.strand[0])
+}
 
 // Measures a place or a movement in shares of the canvas.
 fn share_of(event: PointerEvent, x: F64, y: F64) -> Vec2 {
