@@ -16,6 +16,20 @@ main {
 canvas { width: 100%; height: 100%; cursor: grab; touch-action: none; }
 canvas:active { cursor: grabbing; }
 
+/* The title hangs over the bus until it leaves. */
+h1 {
+  position: absolute;
+  top: 7%;
+  right: 5%;
+  margin: 0;
+  font: italic clamp(1.6rem, min(4.6vw, 9vh), 6rem) / 1.1 Georgia, serif;
+  color: #b8362e;
+  pointer-events: none;
+  transition: opacity 0.8s;
+}
+
+h1.faded { opacity: 0; }
+
 .return { position: absolute; top: 1rem; right: 1rem; }
 .alert { position: absolute; inset: 1rem 1rem auto; }
 

@@ -58,7 +58,7 @@ view Page(edit seed: Int? = none) at "/" {
     on.keydown={if @keys.press(event, controls.commands) is some(deed) { controls.perform(deed) }}
   >
     <title>"The Long Way Unravelled"</title>
-    <h1 class="sr-only">"The Long Way Unravelled"</h1>
+    <h1 class.faded={ride.trip.distance > 0.0}>"The Long Way Unravelled"</h1>
     <canvas
       role="img"
       aria-label="A sweater unravels from a bus, and its thread knits the countryside behind."
