@@ -8,6 +8,9 @@ import ./yarn { strand_stitches }
 
 const piece_count = 112
 
+// The thread passes the door this far along, and only the part outside can be plucked.
+const door: F32 = 0.62
+
 pub data Strand { land_end: Vec2, sweater_end: Vec2, time: F32, twang: Twang = Twang {} }
 
 // The line that the thread follows.
@@ -21,14 +24,19 @@ pub fn Strand.points(self) -> List<Vec2> {
   points
 }
 
-pub fn Strand.point_at(self, along: F32) -> Vec2 { @resting_at(along) + @twang.offset_at(along) }
+pub fn Strand.point_at(self, along: F32) -> Vec2 {
+  @resting_at(along) + @twang.offset_at(min(along / door, 1))
+}
 
-// How far along the thread a place is, if it's within `reach`. The very ends can't be taken hold
-// of.
-pub fn Strand.find(self, place: Vec2, reach: F32) -> F32? {
-  holds = List.filled_by(41, k => 0.1 + F32(k) * 0.02)
+// Takes hold of the thread near a place, if it's within `reach`.
+pub fn Strand.hold(self, place: Vec2, reach: F32) -> Twang? {
+  holds = List.filled_by(51, k => F32(k + 6) / 100)
   nearest = try holds.min_by(along => (@point_at(along) - place).length())
-  if (@point_at(nearest) - place).length() <= reach { nearest } else { none }
+  if (@point_at(nearest) - place).length() <= reach {
+    Twang { along: nearest / door }
+  } else {
+    none
+  }
 }
 
 // It leaves the sweater level, so that it passes through the door, and then curves up to the

@@ -6,3 +6,9 @@ test "a white stitch slides along the strand toward the land" {
   expect sample.pieces(wools, 0).find_where(piece => piece.color == white) == 48
   expect sample.pieces(wools, 0.5).find_where(piece => piece.color == white) == 40
 }
+
+test "however it's pulled, the thread inside the bus stays put" {
+  pulled = Strand { ..sample, twang: Twang { pull: vec2(9, -15) } }
+  expect pulled.point_at(0.8) == sample.point_at(0.8)
+    and pulled.point_at(0.3) != sample.point_at(0.3)
+}

@@ -2,7 +2,7 @@
 import shading { Vec2, exp, modulo, sign }
 
 // The thread was pulled aside by `pull` at one point `along` it, and let go `age` seconds ago.
-pub data Twang { along: F32 = 0.3, pull: Vec2 = Vec2.zero(), age: F32 = 0 }
+pub data Twang { along: F32 = 0.4, pull: Vec2 = Vec2.zero(), age: F32 = 0 }
 
 // The bend splits into two that run in opposite directions, and turn over at each end.
 pub fn Twang.offset_at(self, along: F32) -> Vec2 {

@@ -134,8 +134,8 @@ pub fn World.used_of_stitch(self) -> F32 {
 
 // Takes hold of the thread, if it's within `reach` of the place.
 pub fn World.grab(edit self, place: Vec2, reach: F32) {
-  along = @thread().find(place, reach) else return
-  (@twang, @is_thread_held) = (Twang { along }, true)
+  @twang = @thread().hold(place, reach) else return
+  @is_thread_held = true
 }
 
 pub fn World.pull(edit self, by: Vec2) {
