@@ -4,6 +4,7 @@ import ./chart { Chart }
 import ./charts/houses { church, cottage, inn, tall_house, thatch }
 import ./charts/things { lighthouse }
 import ./course { road_bottom, road_top }
+import ./fold { strip_courses }
 import ./hills { Ridge }
 import ./lettering
 import ./motifs { Motif }
@@ -40,7 +41,7 @@ pub fn settle(regions: [Region], edit rng: Rng) -> List<Village> {
     start = if place.start == 0 {
       20
     } else {
-      rng.between(place.start + 30, place.end - breadth - 10)
+      off_seam(rng.between(place.start + 30, place.end - breadth - 10), place)
     }
 
     name = unused.pop() else panic("there are more names than stripes")
@@ -48,6 +49,13 @@ pub fn settle(regions: [Region], edit rng: Rng) -> List<Village> {
   }
 
   villages
+}
+
+// Moves a village that would be cut in two when the land is laid out as a blanket.
+fn off_seam(start: Int, place: Region) -> Int {
+  seam = start.ceil_div(strip_courses) * strip_courses
+  if start + breadth <= seam { return start }
+  if seam - breadth >= place.start { seam - breadth } else { seam }
 }
 
 pub fn Village.motifs(self, place: Region, edit rng: Rng) -> List<Motif> {

@@ -11,3 +11,9 @@ test "no two villages share a name, and the road ends at Castoff" (seed: Int) {
   expect Set.of(villages.map(village => village.name)).size == villages.size > 7
   expect villages.last()?.name == "Castoff" and villages.last()?.end == trip_courses
 }
+
+test "no village is split between two strips of the blanket" (seed: Int) {
+  for village in Scenery(Sweater(seed), seed).villages {
+    expect village.start / strip_courses == (village.end - 1) / strip_courses
+  }
+}
