@@ -49,7 +49,7 @@ fn Camera.step_fold(edit self, seconds: F32) {
 // The view opens close to the bus stop, and widens to the whole height of the land.
 fn riding(trip: World, aspect: F32) -> Camera2d {
   widened = smoothstep(5, 9, F32(trip.time))
-  height = max(mix(44, land_height + 4, widened), 92 / aspect)
+  height = max(mix(44, land_height + 4, widened), mix(92, 116, widened) / aspect)
   size = vec2(height * aspect, height)
   Camera2d {
     top_left: vec2(trip.edge() + 58 - size.x, mix(47, land_height / 2, widened) - height / 2),

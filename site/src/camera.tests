@@ -54,3 +54,10 @@ test "zooming out firmly pulls back to the blanket, and a nudge doesn't" {
   for _ in 0..2 { eye.move(Vec2.zero(), 0.8, Vec2.zero()) }
   expect eye.is_pulled_back
 }
+
+test "a phone shows the whole bus, and as much land again" {
+  var trip = World(1), eye = Camera()
+  run_for(edit trip, edit eye, 20)
+  eye.step(trip, 0.5, 0)
+  expect can_see(eye, trip.bus_at() + vec2(41, 0)) and can_see(eye, vec2(trip.edge() - 55, 0))
+}
