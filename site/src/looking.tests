@@ -1,5 +1,6 @@
 // Helpers for tests that open the page with a GPU, and look at its picture.
 import test_tabs { BrowserTab, css, open_blank_tab, wait }
+import ./wool { Wool }
 
 // At this size each of the land's stitches is four pixels high, and the needles are 408 across.
 const canvas_width = 640
@@ -35,7 +36,31 @@ pub fn shows(tab: BrowserTab, x: Int, y: Int, wanted: u32) -> Bool {
   65 <= percent <= 118 and errors.all(error => error.abs() <= 9)
 }
 
-// The pixels from `top` down to `bottom` that show a color.
-pub fn rows_showing(tab: BrowserTab, x: Int, top: Int, bottom: Int, wanted: u32) -> List<Int> {
-  List.filled_by(bottom - top, k => top + k).filter(y => shows(tab, x, y, wanted))
+// The first pixel that shows a color, going down column `x`.
+pub fn find_down(tab: BrowserTab, x: Int, top: Int, bottom: Int, wanted: u32) -> Int? {
+  for y in top..bottom {
+    if shows(tab, x, y, wanted) { return y }
+  }
+
+  none
 }
+
+// The runs of these wools along the top of the land, from left to right.
+pub fn wools_along_top(tab: BrowserTab, wools: [Wool]) -> List<Wool> {
+  var runs = List<Wool>()
+  for x in 0..400 by 6 {
+    wool = wools.first_where(other => shows(tab, x, 12, other.color)) else continue
+    if runs.last() != wool { runs.push(wool) }
+  }
+
+  runs
+}
+
+pub fn caption(tab: BrowserTab) -> List<Text> { tab.texts(css("hgroup p")) }
+
+pub fn press_at(tab: BrowserTab, x: Int, y: Int) {
+  move_to(tab, x, y)
+  tab.pointer_down()
+}
+
+pub fn move_to(tab: BrowserTab, x: Int, y: Int) { tab.point_at(css("canvas"), F64(x), F64(y)) }
