@@ -61,7 +61,7 @@ pub fn World.step(edit self, seconds: F64) {
 
 fn World.play_ending(edit self, from: F32, to: F32) {
   @stopped_for = to
-  if ending.tugs.any(tug => from < tug <= to) { @pluck() }
+  if ending.tugs.any(tug => from < tug <= to) and not @is_thread_held { @pluck() }
 }
 
 pub fn World.is_over(self) -> Bool { (@stopped_for else 0) >= ending.curtain }

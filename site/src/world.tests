@@ -66,3 +66,11 @@ test "the owner reads all the way, and only notices when the gull tugs" {
   run_for(edit trip, 20)
   expect trip.pose().mood == :delighted and trip.is_over()
 }
+
+test "the gull doesn't snatch the thread from someone who's holding it" {
+  var trip = World(1)
+  trip.grab(trip.thread().point_at(0.3), 1)
+  trip.stopped_for = 0
+  run_for(edit trip, 10)
+  expect trip.is_thread_held
+}
