@@ -182,3 +182,39 @@ test "any whole number is a seed, and anything else gets a new one" {
   wait(1s)
   expect tab.is_visible("It's a very good book.") and not tab.address().contains("cardigan")
 }
+
+test "the next stripe's wool is on its way along the strand, and has its place in the blanket" {
+  set_time_limit(3m)
+  tab = open_ride()
+  wait(1s)
+  tab.click("Hurry")
+  ride_for(tab, 76s)
+  expect caption(tab) == [
+    "The mustard stripe unrolls as wheat country.",
+    "Next, the raspberry check: tulip fields. 19 minutes to go.",
+  ]
+
+  // These are the needle's loops.
+  expect find_down(tab, 409, 60, 68, Wool.mustard.color) is not none
+  expect find_down(tab, 430, 165, 190, Wool.mustard.color) is not none
+  expect find_down(tab, 488, 208, 226, Wool.raspberry.color) is not none
+
+  wait(1s)
+  tab.click("Hurry")
+  tab.click("Blanket")
+  ride_for(tab, 4s)
+  expect find_down(tab, 308, 146, 156, bus_red) is not none
+  sea_to_come = tab.color_at(css("canvas"), 460.0, 285.0)
+  expect sea_to_come.b > sea_to_come.r + 15
+}
+
+test "a plain sky still shows its stitches, and smoke rises over the dark fields" {
+  set_time_limit(3m)
+  tab = open_ride()
+  ride_for(tab, 25s)
+  sky = List
+    .filled_by(16, k => tab.color_at(css("canvas"), F64(40 + k % 4), F64(18 + k / 4)).b)
+    .sorted()
+  expect sky[0] > 150 and sky[15] - sky[0] > 15
+  expect tab.color_at(css("canvas"), 95.0, 208.0).b > 180
+}

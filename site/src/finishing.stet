@@ -30,9 +30,9 @@ fn add_plan(edit art: Collage, trip: World, strip: Int) {
         1,
         right - 1,
         land_height - 1,
-        dye.paler(place.wool.color, 25),
+        dye.paler(place.wool.color, 58),
         corner: 2,
-        material: :pencil,
+        material: :paint,
       )
     }
   }

@@ -17,3 +17,16 @@ test "snow falls over the white dots, and nothing moves over bare paper" {
 
   expect flakes > 100
 }
+
+test "a windmill's four sails turn about its cap" {
+  var trip = World(1), before = Collage(), after = Collage()
+  mill = Motif { chart: windmill, layer: :on(:middle), left: 10, top: 30, tint: 0 }
+  for _ in 0..30 { trip.step(1.0) }
+
+  trim(edit before, trip, mill, 1)
+  trip.step(1.0)
+  trim(edit after, trip, mill, 1)
+  spars = after.patches.filter(patch => patch.material == :wood)
+  expect spars.size == 4 and after.patches != before.patches
+  expect spars.all(spar => (spar.center - vec2(11.6, 32)).length().is_near(3.8, 0.01))
+}
