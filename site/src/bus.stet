@@ -4,9 +4,8 @@ import math { tau }
 import shading { Vec2, direction, fract, sin, vec2 }
 import ./felt { Collage }
 
-pub const length: F32 = 41
 pub const floor: F32 = -3.6
-pub const roof: F32 = -27.2
+const roof: F32 = -27.2
 pub const seat: F32 = 15.6
 
 const sill: F32 = -9.3

@@ -5,7 +5,7 @@ import ./dye
 import ./felt { Collage }
 
 pub const leg_length: F32 = 6.6
-pub const head = vec2(0.1, -10.55)
+const head = vec2(0.1, -10.55)
 
 const skins: List<u32> = [0xf3c9a8, 0xe0a87e, 0xbb7f55, 0x96603e]
 const hair_colors: List<u32> = [0x3a2a26, 0x9c4a22, 0xd8d2c8, 0x6b4428]

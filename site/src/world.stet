@@ -89,7 +89,7 @@ pub fn World.haste(self) -> F32 { F32(@pace / hurried_pace) }
 // Where the needles are.
 pub fn World.edge(self) -> F32 { F32(@distance) * course_width }
 
-// The ground below the back of the bus, as it would be if it bounced along with the body.
+// The point that the bus's parts are measured from, which bounces along with its body.
 pub fn World.bus_at(self) -> Vec2 {
   bounce = sin(F32(@time) * 7) * 0.04 + (noise(vec2(@edge() * 0.3, 0)) - 0.5) * 0.4
   vec2(@edge() + lead, ground + bounce)
