@@ -39,6 +39,15 @@ pub fn Country.wools(self) -> List<Wool> {
   }
 }
 
+// A stripe's background is enough to tell its country, and its pattern always shows against it.
+claim every country: Country {
+  every other: Country {
+    every wool in country.wools() {
+      wool != other.contrast and (other == country or not other.wools().has(wool))
+    }
+  }
+}
+
 // Whether a stitch is in the second wool. `row` counts up from the bottom of the stripe.
 pub fn Country.is_contrast(self, row: Int, column: Int) -> Bool {
   match self {

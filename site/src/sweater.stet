@@ -17,16 +17,55 @@ const sometimes_visited: List<Country> = [
 // Rows count up from the hem, and `end_row` is the first one above the stripe.
 pub data Stripe { country: Country, wool: Wool, first_row: Int, end_row: Int }
 
+pub fn Stripe.has_row(self, row: Int) -> Bool { @first_row <= row < @end_row }
+
+// Each stripe has some rows, and starts where the one below it ends.
+spec fn are_stacked(stripes: [Stripe]) -> Bool {
+  every k, stripe in stripes {
+    0 <= stripe.first_row < stripe.end_row
+      and stripe.first_row == (if k == 0 { 0 } else { stripes[k - 1].end_row })
+      and every below in 0..k { stripes[below].end_row <= stripe.first_row }
+  }
+}
+
+spec fn run_from_hem_to_collar(stripes: [Stripe]) -> Bool {
+  stripes.first()?.country == :ploughland
+    and stripes.last() is some(collar)
+    and (collar.country, collar.first_row, collar.end_row) == (:sea, collar_row, row_count)
+}
+
+spec fn have_own_wools(stripes: [Stripe]) -> Bool {
+  every stripe in stripes { stripe.country.wools().has(stripe.wool) }
+}
+
 // Both lists are in the order of unravelling, from the hem to the collar.
 pub type Sweater { pub readonly stripes: List<Stripe>, pub readonly stitches: List<Wool> }
   claim @stitches.size == stitch_count
+  // The stripes run from a ribbed hem to the collar, with no gap and no overlap.
+  claim are_stacked(@stripes) and run_from_hem_to_collar(@stripes)
+  // A stripe is knitted only from its own country's wools.
+  claim have_own_wools(@stripes)
+  claim every stitch, wool in @stitches {
+    every stripe in @stripes {
+      if stripe.has_row(stitch / row_stitches) {
+        wool == stripe.wool or wool == stripe.country.contrast
+      }
+    }
+  }
 
 pub fn Sweater.new(seed: Int) -> Sweater {
   stripes = choose_stripes(seed)
   Sweater { stripes, stitches: List.filled_by(stitch_count, stitch => wool_of(stripes, stitch)) }
 }
 
-pub fn Sweater.stripe_at(self, row: Int) -> Stripe { find_stripe(@stripes, row) }
+pub fn Sweater.stripe_at(self, row: Int) -> Stripe {
+  claim @stripes.has(result) and (row < 0 or result.has_row(row))
+  claim every stripe in @stripes {
+    if stripe.has_row(row) { stripe == result }
+  }
+
+  find_stripe(@stripes, row)
+}
 
 // The row and column of a stitch. The yarn runs to the right along one row, and back along the
 // next.
@@ -51,10 +90,17 @@ fn wool_of(stripes: [Stripe], stitch: Int) -> Wool {
 
 // Every sweater has a ribbed hem and a collar. The dunes take up the rows that nothing else fits.
 fn choose_stripes(seed: Int) -> List<Stripe> {
+  claim are_stacked(result) and have_own_wools(result) and run_from_hem_to_collar(result)
+
   var rng = random.new(seed), stripes = List<Stripe>()
   countries = always_visited + rng.sample(sometimes_visited, 7)
   add_stripe(edit stripes, edit rng, :ploughland, Country.ploughland.rows)
   while next_country(stripes, countries, edit rng) is some(country) {
+    invariant are_stacked(stripes) and have_own_wools(stripes)
+    invariant stripes.size > 0
+      and stripes[0].country == :ploughland
+      and rows_in(stripes) < collar_row
+
     add_stripe(edit stripes, edit rng, country, country.rows)
   }
 
@@ -65,6 +111,8 @@ fn choose_stripes(seed: Int) -> List<Stripe> {
 
 // Picks one of the least visited countries that still fit, other than the last four.
 fn next_country(stripes: [Stripe], countries: [Country], edit rng: random.Rng) -> Country? {
+  claim if result is some(next) { rows_in(stripes) + next.rows < collar_row }
+
   recent = stripes[max(stripes.size - 4, 0)..].map(stripe => stripe.country)
   var choices = countries.filter(
     country => rows_in(stripes) + country.rows < collar_row and not recent.has(country)
@@ -74,6 +122,14 @@ fn next_country(stripes: [Stripe], countries: [Country], edit rng: random.Rng) -
 }
 
 fn add_stripe(edit stripes: List<Stripe>, edit rng: random.Rng, country: Country, rows: Int) {
+  proved require rows > 0 and are_stacked(stripes) and have_own_wools(stripes)
+  claim are_stacked(stripes) and have_own_wools(stripes)
+  claim stripes.last() is some(added)
+    and stripes == old stripes + [added]
+    and added.country == country
+    and added.first_row == rows_in(old stripes)
+    and added.end_row == added.first_row + rows
+
   wool = rng.choice(country.wools()) else panic("every country has a wool")
   first_row = rows_in(stripes)
   stripes.push(Stripe { country, wool, first_row, end_row: first_row + rows })
