@@ -7,6 +7,7 @@ import ./blanket { Blanket }
 import ./controls { Controls }
 import ./picture
 import ./ride
+import ./sweater { seed_count }
 
 // A hidden tab gets no frames, and the bus waits for it.
 const longest_step_seconds = 0.5
@@ -41,7 +42,7 @@ task play {
   }
 }
 
-fn any_seed() -> Int { Random.below(1_000_000) }
+fn any_seed() -> Int { Random.below(seed_count) }
 
 // The seed is kept in the address, so that a sweater can be shared.
 view Page(edit seed: Int? = none) at "/" {

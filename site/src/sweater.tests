@@ -30,6 +30,28 @@ test "a thousand seeds make a thousand sweaters, and a seed always makes the sam
   expect Sweater(7) == Sweater(7)
 }
 
+// Sweaters that look alike have the same fingerprint, so different ones show that they differ.
+fn fingerprint(sweater: Sweater) -> u64 {
+  var hash: u64 = 0
+  for stitch in 0..stitch_count by 5 {
+    hash = hash *% 1_099_511_628_211 +% u64(sweater.stitches[stitch].color)
+  }
+
+  hash
+}
+
+test "every seed that the page can pick makes its own sweater, with wheat, mountains and snow" {
+  set_time_limit(10m)
+  var seen = Map<u64, Int>()
+  for seed in 0..seed_count {
+    sweater = Sweater(seed)
+    expect seen.get_or_insert(fingerprint(sweater), seed) == seed
+    for country in [Country.wheat, :mountains, :snowfall] {
+      expect sweater.stripes.any(stripe => stripe.country == country)
+    }
+  }
+}
+
 test "mountains are a zigzag, and snow is a row of dots" (seed: Int) {
   expect chart_of(Sweater(seed), :mountains) == [
     "...#.....#.....#.....#..",
