@@ -8,6 +8,10 @@ import ./controls { Controls }
 import ./picture
 import ./ride
 import ./sweater { seed_count }
+import ./world
+
+// A World keeps its land, so that can only be lost by making another World.
+claim never uses world.World.new except [ride.before_boarding, ride.begin]
 
 // A hidden tab gets no frames, and the bus waits for it.
 const longest_step_seconds = 0.5
@@ -46,6 +50,9 @@ fn any_seed() -> Int { Random.below(seed_count) }
 
 // The seed is kept in the address, so that a sweater can be shared.
 view Page(edit seed: Int? = none) at "/" {
+  // No button, key or gesture starts the trip again, unless it changes the seed.
+  claim never uses ride.begin except [board]
+
   var keys = shortcuts.Listener()
 
   task board {

@@ -27,11 +27,18 @@ pub fn bright(color: u32) -> Stitch { Stitch { color, finish: :bright } }
 pub type Course { pub readonly wool: Wool, pub readonly stitches: List<Stitch> }
   claim @stitches.size == height
   // Whatever is in the picture, the wool shows at the top and at the bottom.
-  claim @stitches[0].color == @wool.color and @stitches[height - 1].color == @wool.color
+  claim every y in 0..selvedge {
+    @stitches[y] == knit(@wool.color) and @stitches[height - 1 - y] == knit(@wool.color)
+  }
+
+// Whether every stitch between the selvedges is the picture's.
+pub spec fn Course.shows(self, picture: [Stitch]) -> Bool {
+  picture.size == height and every y in selvedge..height - selvedge { @stitches[y] == picture[y] }
+}
 
 pub fn Course.new(wool: Wool, take picture: List<Stitch>) -> Course {
   require picture.size == height
-  claim result.wool == wool
+  claim result.wool == wool and result.shows(old picture)
 
   picture[..selvedge].fill(knit(wool.color))
   picture[height - selvedge..].fill(knit(wool.color))

@@ -22,6 +22,9 @@ pub fn Land.new(snagged: Sweater) -> Land {
 pub fn Land.knit_to(edit self, goal: Int, scenery: Scenery) {
   claim @courses.size == max(old @courses.size, min(goal, trip_courses))
   claim @yarn.whole == old @yarn.whole
+  claim every x in old @courses.size..@courses.size {
+    @courses[x].shows(scenery.picture(x, @courses[x].wool))
+  }
 
   // Land once knitted stays as it was.
   claim every x in 0..old @courses.size { @courses[x] == (old @courses)[x] }

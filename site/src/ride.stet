@@ -9,13 +9,18 @@ import ./world { World }
 // The thread can be grabbed from this many pixels away.
 const reach_pixels: F32 = 28
 
-pub var trip = World(0)
+pub var trip = before_boarding()
 pub var eye = Camera()
 var pointers = gestures.Pointers.new()
+
+// This stands in until the page has read its seed.
+fn before_boarding() -> World { World(0) }
 
 pub fn begin(seed: Int) { (@trip, @eye) = (World(seed), Camera()) }
 
 pub fn step(seconds: F64, aspect: F32) {
+  claim never uses begin
+
   was_over = @trip.is_over()
   @trip.step(seconds)
   if @trip.is_over() and not was_over { @eye.is_pulled_back = true }

@@ -42,8 +42,19 @@ pub type World {
   pub readonly is_thread_held: Bool = false,
   pub readonly ripples: Ripples = Ripples {},
 }
+  // The scenery and the yarn, which includes what the owner wears, come from the seed's one design.
+  claim @design == Sweater(@seed) and @scenery == Scenery(@design, @seed)
+  claim @land.yarn.whole == @design.stitches
+  // So does every stitch of the land, however the bus has been hurried or the thread plucked.
+  claim every x, line in @land.courses { line.shows(@scenery.picture(x, line.wool)) }
+  // Land once knitted stays as it was, whatever is done to the world.
+  claim every method {
+    @seed == old @seed and (old @land).courses.is_prefix_of(@land.courses)
+  }
 
 pub fn World.new(seed: Int) -> World {
+  claim result.seed == seed and result.land.courses.is_empty()
+
   design = Sweater(seed)
   World { seed, design, reader: Owner(seed), scenery: Scenery(design, seed), land: Land(design) }
 }
