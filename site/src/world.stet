@@ -47,6 +47,11 @@ pub type World {
   claim @land.yarn.whole == @design.stitches
   // So does every stitch of the land, however the bus has been hurried or the thread plucked.
   claim every x, line in @land.courses { line.shows(@scenery.picture(x, line.wool)) }
+  // The picture shows `distance` courses. Those have all been knitted, and no more have.
+  claim 0.0 <= @distance <= F64(trip_courses)
+  claim F64(@land.courses.size) == @distance.ceil()
+  // The bus never backs up, which would hide some land.
+  claim every method { @distance >= old @distance }
   // Land once knitted stays as it was, whatever is done to the world.
   claim every method {
     @seed == old @seed and (old @land).courses.is_prefix_of(@land.courses)
@@ -59,7 +64,9 @@ pub fn World.new(seed: Int) -> World {
   World { seed, design, reader: Owner(seed), scenery: Scenery(design, seed), land: Land(design) }
 }
 
+// A step that goes back in time, or isn't a number, does nothing.
 pub fn World.step(edit self, seconds: F64) {
+  if not (seconds >= 0.0) { return }
   @time += seconds
   @ripples.step(F32(seconds))
   if not @is_thread_held { @twang.age += F32(seconds) }
@@ -81,10 +88,25 @@ fn World.drive(edit self, seconds: F64) {
   @pace += (@wanted_pace() - @pace) * (1.0 - (-1.5 * seconds).exp())
   braking = 0.15 + (F64(trip_courses) - @distance) / 6.0
   @pace = min(@pace, braking)
-  gone = seconds * @pace * courses_per_second
-  @distance = min(@distance + gone, F64(trip_courses))
-  @land.knit_to(@distance.ceil().to_int_clamped(), @scenery)
+  reached = min(@distance + seconds * @pace * courses_per_second, F64(trip_courses))
+  if reached > @distance { @advance_to(reached) }
   if @distance == F64(trip_courses) { @stopped_for = 0 }
+}
+
+fn World.advance_to(edit self, distance: F64) {
+  proved require @distance < distance <= F64(trip_courses)
+
+  @distance = distance
+  @land.knit_to(courses_in(distance), @scenery)
+}
+
+// A course counts as soon as any of it shows.
+fn courses_in(distance: F64) -> Int {
+  proved require 0.0 <= distance <= F64(trip_courses)
+  claim 0 <= result <= trip_courses
+  claim F64(result) == distance.ceil()
+
+  distance.ceil().to_int_clamped()
 }
 
 // The bus leaves town briskly, so that there's soon some land to look at.

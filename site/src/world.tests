@@ -74,3 +74,11 @@ test "the gull doesn't snatch the thread from someone who's holding it" {
   run_for(edit trip, 10)
   expect trip.is_thread_held
 }
+
+test "a step back in time, or one that isn't a number, unknits nothing" {
+  var trip = World(1)
+  run_for(edit trip, 20)
+  before = copy trip
+  trip.step(each(-0.5, F64.nan()))
+  expect trip == before
+}
