@@ -15,6 +15,12 @@ const snow = Wool.white.color
 pub data Spot { ridge: Ridge, x: Int, y: Int, depth: Int, wool: Wool }
 
 pub fn stitch(place: Region, spot: Spot) -> Stitch {
+  // Ribbing, mustard, the zigzag and the dots each get their own ground, which nothing else does.
+  claim (furrows called) == (place.country == :ploughland)
+  claim (wheat called) == (place.country == :wheat)
+  claim (mountain called or foothills called) == (place.country == :mountains)
+  claim (drifts called) == (place.country == :snowfall)
+
   close_up = match place.country {
     :ploughland => furrows(place, spot)
     :wheat => wheat(place, spot)

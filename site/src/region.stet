@@ -12,6 +12,14 @@ pub const row_courses = row_stitches * courses_per_stitch
 // It covers the courses from `start` up to `end`. `salt` makes its random choices its own.
 pub data Region { country: Country, wool: Wool, start: Int, end: Int, salt: Int }
 
+// Whether this is the stripe's country, in just the courses that are knitted from the stripe's
+// yarn.
+pub spec fn Region.is_from(self, stripe: Stripe) -> Bool {
+  (@country, @wool) == (stripe.country, stripe.wool)
+    and @start == stripe.first_row * row_stitches * courses_per_stitch
+    and @end == min(stripe.end_row * row_stitches * courses_per_stitch, trip_courses)
+}
+
 pub fn Region.new(stripe: Stripe, salt: Int) -> Region {
   (start, end) = (stripe.first_row * row_courses, min(stripe.end_row * row_courses, trip_courses))
   Region { country: stripe.country, wool: stripe.wool, start, end, salt }

@@ -21,7 +21,15 @@ pub type Scenery {
   pub readonly motifs: List<Motif>,
 }
 
+// Whether it has a region for each of the sweater's stripes, in the same order.
+pub spec fn Scenery.is_from(self, design: Sweater) -> Bool {
+  @regions.size == design.stripes.size
+    and every k, place in @regions { place.is_from(design.stripes[k]) }
+}
+
 pub fn Scenery.new(design: Sweater, seed: Int) -> Scenery {
+  claim result.is_from(design)
+
   var rng = random.stream(seed, 1), placed = List<Motif>()
   regions = design.stripes.map(stripe => Region(stripe, rng.below(1_000_000_000)))
   settled = villages.settle(regions, edit rng)
@@ -42,6 +50,16 @@ pub fn Scenery.region_at(self, x: Int) -> Region {
 
 // The stitches of course `x`, from the top down.
 pub fn Scenery.picture(self, x: Int, wool: Wool) -> List<Stitch> {
+  // The sky, the ground, the water and the road are all painted for this course's own region.
+  claim before sky.stitch(place, _, _, _) { place == @region_at(x) }
+  claim before fields.stitch(place, _) { place == @region_at(x) }
+  claim before water.flood_lake(_, place, _, _) {
+    place == @region_at(x) and place.country == :lakes
+  }
+
+  claim before water.flood_sea(_, place, _) { place == @region_at(x) and place.country == :sea }
+  claim before road_stitch(place, _, _) { place == @region_at(x) }
+
   place = @region_at(x)
   here = @motifs.filter(motif => motif.left <= x < motif.right())
   var picture = List.filled_by(road_top, y => sky.stitch(place, x, y, wool))

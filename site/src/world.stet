@@ -13,7 +13,7 @@ import ./owner { Owner, Pose }
 import ./ripples { Ripples }
 import ./scenery { Scenery }
 import ./strand { Strand }
-import ./sweater { Sweater }
+import ./sweater { Sweater, row_stitches }
 import ./twang { Twang }
 
 pub const trip_minutes = 30
@@ -44,7 +44,7 @@ pub type World {
 }
   // The scenery and the yarn, which includes what the owner wears, come from the seed's one design.
   claim @design == Sweater(@seed) and @scenery == Scenery(@design, @seed)
-  claim @land.yarn.whole == @design.stitches
+  claim @land.yarn.whole == @design.stitches and @scenery.is_from(@design)
   // So does every stitch of the land, however the bus has been hurried or the thread plucked.
   claim every x, line in @land.courses { line.shows(@scenery.picture(x, line.wool)) }
   // The picture shows `distance` courses. Those have all been knitted, and no more have.
@@ -56,6 +56,20 @@ pub type World {
   claim every method {
     @seed == old @seed and (old @land).courses.is_prefix_of(@land.courses)
   }
+
+// Course `x` is knitted from a stitch of stripe `k`. So it lies in that stripe's region, and is in
+// one of that stripe's two wools.
+pub proof fn lies_in_its_stripes_country(trip: World, x: Int, k: Int) {
+  require 0 <= x < trip_courses and 0 <= k < trip.design.stripes.size
+  require trip.design.stripes[k].has_row(x / courses_per_stitch / row_stitches)
+
+  spec stripe = trip.design.stripes[k]
+  claim trip.scenery.region_at(x) returns _
+  claim trip.scenery.region_at(x).is_from(stripe)
+  claim if trip.land.courses.get(x) is some(line) {
+    line.wool == stripe.wool or line.wool == stripe.country.contrast
+  }
+}
 
 pub fn World.new(seed: Int) -> World {
   claim result.seed == seed and result.land.courses.is_empty()
