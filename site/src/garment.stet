@@ -29,15 +29,44 @@ pub fn loose_end(thread: Yarn) -> Vec2 {
 pub type Garment { cells: gpu.Buffer<Cell>, hem: Vec2 }
 
 pub fn Garment.new(design: Sweater, thread: Yarn, hem: Vec2) -> Garment {
+  proved require thread.whole == design.stitches
+
+  Garment { cells: gpu.Buffer.of(cells_of(design, thread)), hem }
+}
+
+spec fn cell_of(stitch: Int) -> Int { place_of(stitch).0 * row_stitches + place_of(stitch).1 }
+
+fn cells_of(design: Sweater, thread: Yarn) -> List<Cell> {
+  proved require thread.whole == design.stitches
+  claim result.size == stitch_count
+
+  // The owner wears just the stitches that haven't unravelled, each in the design's color.
+  claim every stitch in 0..stitch_count {
+    result[cell_of(stitch)].is_worn == (stitch >= thread.knitted.size + thread.strand.size)
+  }
+
+  claim every stitch in thread.knitted.size + thread.strand.size..stitch_count {
+    identical(result[cell_of(stitch)].color, srgb(design.stitches[stitch].color))
+  }
+
   var cells = List.filled(stitch_count, Cell {})
+  gone = stitch_count - thread.worn.size
   for k, wool in thread.worn {
-    (row, column) = place_of(stitch_count - thread.worn.size + k)
+    invariant every stitch in 0..stitch_count {
+      cells[cell_of(stitch)].is_worn == (gone <= stitch < gone + k)
+    }
+
+    invariant every stitch in gone..gone + k {
+      identical(cells[cell_of(stitch)].color, srgb(design.stitches[stitch].color))
+    }
+
+    (row, column) = place_of(gone + k)
     stripe = design.stripe_at(row)
     is_purl = stripe.country.is_purl(row - stripe.first_row, column)
     cells[row * row_stitches + column] = Cell { color: srgb(wool.color), is_purl, is_worn: true }
   }
 
-  Garment { cells: gpu.Buffer.of(cells), hem }
+  cells
 }
 
 pub fn Garment.draw(self, edit pass: RenderPass, pixel_size: F32) {

@@ -3,11 +3,36 @@ import ./course
 import ./ending
 import ./land { trip_courses }
 import ./region { Region }
+import ./sweater { Stripe, row_stitches }
 import ./world { World, trip_minutes }
 
 pub data Caption { now: Text, next: Text }
 
+// Whether the bus is on its way, and the newest course is from this stripe of the sweater.
+spec fn is_on_needles(trip: World, stripe: Stripe) -> Bool {
+  trip.stopped_for is none
+    and trip.land.courses.size > 0
+    and stripe.has_row((trip.land.courses.size - 1) / course.courses_per_stitch / row_stitches)
+}
+
 pub fn caption(trip: World) -> Caption {
+  // It names the stripe that's being knitted and its country, and then those that come next.
+  claim every stripe in trip.design.stripes {
+    if is_on_needles(trip, stripe) {
+      result.now.starts_with(
+        "The {stripe.wool.name} {stripe.country.pattern} unrolls as {stripe.country.title}"
+      )
+    }
+  }
+
+  claim every k, next in trip.design.stripes {
+    if k > 0 and is_on_needles(trip, trip.design.stripes[k - 1]) {
+      result.next.starts_with(
+        "Next, the {next.wool.name} {next.country.pattern}: {next.country.title}."
+      )
+    }
+  }
+
   knitted = trip.land.courses.size
   if knitted == 0 {
     return Caption {
