@@ -3,6 +3,7 @@ import gpu
 import graphics { RenderPass }
 import shading { Quad, Rgb, Rgba, Vec2, abs, floor, saturate, smoothstep, sqrt, srgb, vec2 }
 import ./fabric
+import ./layout { is_within }
 import ./sweater { Sweater, collar_row, place_of, row_count, row_stitches, stitch_count }
 import ./yarn { Yarn }
 
@@ -20,6 +21,8 @@ fn half_width(row: F32) -> F32 {
 
 // Where the strand leaves the sweater, which is the next stitch to unravel.
 pub fn loose_end(thread: Yarn) -> Vec2 {
+  claim is_within(result, 100)
+
   (row, column) = place_of(stitch_count - thread.worn.size)
   middle = vec2(F32(column), F32(row)) + 0.5
   vec2((middle.x / half_row - 1) * half_width(middle.y), -middle.y * row_height)

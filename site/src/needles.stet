@@ -4,7 +4,8 @@ import ./bus_stop { nail }
 import ./cord { Piece }
 import ./course
 import ./felt { Collage }
-import ./layout { land_height }
+import ./layout { is_within, land_height }
+import ./swing { swing }
 import ./wool { Wool }
 
 const birch = 0xe0b878
@@ -12,7 +13,9 @@ const bead = 0xc9372f
 
 // Where the needles cross. That begins beside the nail, and then wanders up and down the edge.
 pub fn crossing(edge: F32, time: F32) -> Vec2 {
-  vec2(edge + 0.6, mix(nail.y, 33 + sin(time * 0.35) * 7, smoothstep(1, 30, edge)))
+  claim if 0 <= edge <= 5000 { is_within(result, 6000) }
+
+  vec2(edge + 0.6, mix(nail.y, 33 + swing(time * 0.35) * 7, smoothstep(1, 30, edge)))
 }
 
 // One needle holds the whole edge, and the other dips in and out as `clicks` goes up.

@@ -1,13 +1,17 @@
 // What a pluck does to the thread.
 import shading { Vec2, exp, modulo, sign }
+import ./layout { is_within }
+import ./swing { within_one }
 
 // The thread was pulled aside by `pull` at one point `along` it, and let go `age` seconds ago.
 pub data Twang { along: F32 = 0.4, pull: Vec2 = Vec2.zero(), age: F32 = 0 }
 
 // The bend splits into two that run in opposite directions, and turn over at each end.
 pub fn Twang.offset_at(self, along: F32) -> Vec2 {
+  claim if is_within(@pull, 25) { is_within(result, 26) }
+
   gone = @age * 9
-  @pull * ((@bend_at(along + gone) + @bend_at(along - gone)) / 2 * exp(-@age * 2.2))
+  @pull * within_one((@bend_at(along + gone) + @bend_at(along - gone)) / 2 * exp(-@age * 2.2))
 }
 
 fn Twang.bend_at(self, along: F32) -> F32 {

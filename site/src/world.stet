@@ -1,19 +1,20 @@
 // Everything that changes as the journey goes on. It has nothing on the GPU, so it outlasts one
 // that's lost.
 import math { tau }
-import shading { Vec2, mix, noise, sin, smoothstep, vec2 }
+import shading { Vec2, mix, noise, saturate, smoothstep, vec2 }
 import ./bus
 import ./course { courses_per_stitch }
 import ./ending
 import ./garment
 import ./land { Land, trip_courses }
-import ./layout { course_width, ground }
+import ./layout { course_width, ground, is_within }
 import ./needles
 import ./owner { Owner, Pose }
 import ./ripples { Ripples }
 import ./scenery { Scenery }
 import ./strand { Strand }
 import ./sweater { Sweater, row_stitches }
+import ./swing { swing, within_one }
 import ./twang { Twang }
 
 pub const trip_minutes = 30
@@ -50,6 +51,7 @@ pub type World {
   // The picture shows `distance` courses. Those have all been knitted, and no more have.
   claim 0.0 <= @distance <= F64(trip_courses)
   claim F64(@land.courses.size) == @distance.ceil()
+  claim is_within(@twang.pull, 25)
   // The bus never backs up, which would hide some land.
   claim every method { @distance >= old @distance }
   // Land once knitted stays as it was, whatever is done to the world.
@@ -134,18 +136,24 @@ fn World.wanted_pace(self) -> F64 {
 pub fn World.haste(self) -> F32 { F32(@pace / hurried_pace) }
 
 // Where the needles are.
-pub fn World.edge(self) -> F32 { F32(@distance) * course_width }
+pub fn World.edge(self) -> F32 {
+  claim 0 <= result <= 5000
+
+  F32(@distance) * course_width
+}
 
 // The point that the bus's parts are measured from, which bounces along with its body.
 pub fn World.bus_at(self) -> Vec2 {
-  bounce = sin(F32(@time) * 7) * 0.04 + (noise(vec2(@edge() * 0.3, 0)) - 0.5) * 0.4
+  claim is_within(result, 6000) and ground - 1 <= result.y <= ground + 1
+
+  bounce = swing(F32(@time) * 7) * 0.04 + within_one(noise(vec2(@edge() * 0.3, 0)) - 0.5) * 0.4
   vec2(@edge() + lead, ground + bounce)
 }
 
 // How far the owner has walked from the shelter to their seat, from 0 to 1.
 fn World.boarded(self) -> F32 { smoothstep(0.3, F32(boarding_seconds) - 0.5, F32(@time)) }
 
-fn World.stride(self) -> F32 { sin(@boarded() * tau * 4) }
+fn World.stride(self) -> F32 { swing(@boarded() * tau * 4) }
 
 pub fn World.pose(self) -> Pose {
   stopped = @stopped_for else 0
@@ -159,19 +167,40 @@ pub fn World.pose(self) -> Pose {
 
 // Where the middle of the sweater's hem is, or was.
 pub fn World.hem(self) -> Vec2 {
-  along_bus = mix(6 - lead, bus.seat, @boarded())
-  feet = mix(ground, @bus_at().y + bus.floor, smoothstep(-4, 0, along_bus))
-  vec2(@bus_at().x + along_bus, feet - owner.leg_length + @stride().abs() * 0.2)
+  claim is_within(result, 8000)
+
+  hem_at(@bus_at(), @boarded(), @stride())
+}
+
+fn hem_at(bus_at: Vec2, boarded: F32, stride: F32) -> Vec2 {
+  proved require is_within(bus_at, 6000) and -4 <= boarded <= 4 and -1 <= stride <= 1
+  proved require ground - 1 <= bus_at.y <= ground + 1
+  claim is_within(result, 8000)
+
+  along_bus = mix(6 - lead, bus.seat, boarded)
+  feet = mix(ground, bus_at.y + bus.floor, smoothstep(-4, 0, along_bus))
+  prove -200 <= along_bus <= 200
+  prove -900 <= feet <= 900
+  vec2(bus_at.x + along_bus, feet - owner.leg_length + stride.abs() * 0.2)
 }
 
 pub fn World.thread(self) -> Strand {
+  claim result.is_in_bounds()
+
   time = F32(@time)
   Strand {
     land_end: needles.crossing(@edge(), time),
-    sweater_end: @hem() + garment.loose_end(@land.yarn),
+    sweater_end: on_sweater(@hem(), garment.loose_end(@land.yarn)),
     time,
     twang: @twang,
   }
+}
+
+fn on_sweater(hem: Vec2, from_hem: Vec2) -> Vec2 {
+  proved require is_within(hem, 8000) and is_within(from_hem, 100)
+  claim is_within(result, 1e4)
+
+  hem + from_hem
 }
 
 // How much of the stitch that's on the needles has been used, from 0 to 1.
@@ -187,7 +216,8 @@ pub fn World.grab(edit self, place: Vec2, reach: F32) {
 
 pub fn World.pull(edit self, by: Vec2) {
   pull = @twang.pull + by
-  @twang.pull = pull.normalize_or_zero() * min(pull.length(), longest_pull)
+  @twang.pull = pull.normalize_or_zero().map(within_one)
+    * (saturate(pull.length() / longest_pull) * longest_pull)
 }
 
 // Lets the thread go. If it hasn't been pulled aside, it's given a flick.

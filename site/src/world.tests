@@ -1,3 +1,6 @@
+import shading { srgb }
+import ./layout { land_height }
+
 fn run_for(edit trip: World, seconds: Int) {
   for _ in 0..seconds * 4 { trip.step(0.25) }
 }
@@ -81,4 +84,71 @@ test "a step back in time, or one that isn't a number, unknits nothing" {
   before = copy trip
   trip.step(each(-0.5, F64.nan()))
   expect trip == before
+}
+
+type Move = wait(tenths: u8) | hurry | grab(percent: u8) | pull(x: F32, y: F32) | pluck
+type Moves = List<Move> where it.size <= 12
+
+fn make(edit trip: World, move: Move) {
+  match move {
+    :wait(tenths) => trip.step(F64(tenths) / 10.0)
+    :hurry => trip.is_hurrying = not trip.is_hurrying
+    :grab(percent) => trip.grab(trip.thread().point_at(F32(percent % 100) / 100), 3)
+    :pull(x, y) => trip.pull(vec2(x, y))
+    :pluck => trip.pluck()
+  }
+}
+
+fn expect_joined(trip: World) {
+  yarn = trip.land.yarn
+  pieces = trip.thread().pieces(yarn.strand, trip.used_of_stitch())
+  (first, last) = (pieces[0], pieces[pieces.size - 1])
+  expect 0 < first.from.x - trip.edge() < 1 and 0 < first.from.y < land_height
+  expect (last.to - trip.hem() - garment.loose_end(yarn)).length() < 0.001
+
+  // The ends are pinned in place, which would leave a long piece if the rest were somewhere else.
+  expect pieces.all(piece => (piece.to - piece.from).length() < 4.5)
+
+  // The wool that's reaching the needles is that of the course after the one that's on them.
+  arriving = (trip.distance + 1.0).to_int_clamped() / 6
+  expect first.color == srgb(trip.design.stitches[arriving].color)
+  expect 0 <= trip.used_of_stitch() <= 1
+}
+
+test "whatever is done, the strand runs from the land's edge to the sweater's next stitch" (
+  seed: Int,
+  moves: Moves,
+) {
+  var trip = World(seed)
+  expect_joined(trip)
+  for move in moves {
+    make(edit trip, move)
+    expect_joined(trip)
+  }
+}
+
+test "the strand stays joined from the bus stop to the curtain, however hard it's plucked" {
+  var trip = World(each(1, 2)), steps = 0
+  trip.is_hurrying = true
+  while not trip.is_over() {
+    steps += 1
+    if steps % 9 == 0 {
+      make(edit trip, :grab(u8(steps % 61)))
+      trip.pull(shading.direction(F32(steps)) * 100)
+    }
+
+    if steps % 9 == 2 { trip.pluck() }
+    trip.step(0.1)
+    expect_joined(trip)
+  }
+}
+
+test "the strand outlasts a pull that isn't a number, and a year of running" {
+  var trip = World(1)
+  run_for(edit trip, 20)
+  make(edit trip, :grab(30))
+  trip.pull(vec2(1, F32.nan()))
+  expect_joined(trip)
+  trip.step(366.0 * 24.0 * 3600.0)
+  expect_joined(trip)
 }
