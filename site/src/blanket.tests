@@ -1,0 +1,129 @@
+// These compare the land that the GPU draws with the land that has been knitted.
+import test_tabs { TestColor }
+import ./fold { strip_courses }
+import ./shadowing { Shadowed }
+import ./trimmings
+
+with test_tabs
+
+// A pixel from each stitch, by its course and its place in that.
+type Stretch = Map<(Int, Int), TestColor>
+
+// Whether a pixel is this color on top of a stitch, where the light may be more than a screen has.
+fn looks_like(seen: TestColor, color: u32) -> Bool {
+  List
+    .filled_by(36, k => 80 + k)
+    .any(
+      percent => [(seen.r, 16), (seen.g, 8), (seen.b, 0)].all(
+        ((level, shift)) => (min(Int((color >> shift) & 0xff) * percent / 100, 255) - level).abs()
+          <= 5
+      )
+    )
+}
+
+// Reads the courses from `first` up to `end`, and expects each stitch to show its own color. It
+// leaves out those that smoke, birds or snow may be in front of.
+fn expect_stretch(page: Shadowed, first: Int, end: Int) -> Stretch {
+  in_front = trimmings.collage(page.trip, page.eye.seen(), 1).patches
+  var stretch = Stretch(), wrong = Stretch()
+  for x in first..end {
+    for y, stitch in page.trip.land.courses[x].stitches {
+      // This aims at one leg of the V, since the next stitch nests in its middle.
+      leg = vec2(F32(x) + 0.5, F32(y) + 0.75)
+      place = (leg * 2 - fabric.hand_knitted(leg)) * vec2(course_width, 1)
+      if in_front.any(patch => (patch.center - place).length() < patch.half.length() + 1) {
+        continue
+      }
+
+      seen = page.color_at(page.pixels_at(place, x / strip_courses)[0])
+      if not looks_like(seen, stitch.color) { wrong[(x, y)] = seen }
+      stretch[(x, y)] = seen
+    }
+  }
+
+  expect wrong == Stretch()
+  expect stretch.size > (end - first) * course.height * 3 / 4
+  stretch
+}
+
+fn expect_unchanged(before: Stretch, after: Stretch) {
+  for stitch, was in before {
+    now = after.get(stitch) else continue
+    expect [now.r - was.r, now.g - was.g, now.b - was.b].all(change => change.abs() <= 1)
+  }
+}
+
+test "a stretch looks the same after plucking, hurrying, pulling back and losing the GPU" {
+  set_time_limit(10m)
+  var page = Shadowed(2)
+  page.ride(80)
+
+  // The ribbing ends in the middle of it.
+  page.visit(256)
+  (first, end) = (264, 312)
+  before = expect_stretch(page, first, end)
+
+  page.pluck()
+  page.ride(6)
+  expect_unchanged(before, expect_stretch(page, first, end))
+
+  page.toggle_hurry()
+  page.ride(40)
+  expect_unchanged(before, expect_stretch(page, first, end))
+
+  page.visit(256)
+  expect_unchanged(before, expect_stretch(page, first, end))
+
+  page.lose_gpu()
+  expect_unchanged(before, expect_stretch(page, first, end))
+}
+
+test "a second sweater's land is all its own, when it's knitted in a hurry and across a seam" {
+  set_time_limit(10m)
+  var page = Shadowed(1)
+  page.toggle_hurry()
+  page.ride(42)
+  page.change_sweater()
+  page.toggle_hurry()
+  page.ride(37)
+
+  // The needles and their loops hide the newest courses.
+  end = page.trip.land.courses.size - 6
+  expect end - 60 < strip_courses < end
+  _ = expect_stretch(page, end - 60, end)
+}
+
+// From far away a pixel blends a few stitches, so its color is somewhere among theirs.
+fn is_among(seen: TestColor, stitches: [Stitch]) -> Bool {
+  [(seen.r, 16), (seen.g, 8), (seen.b, 0)].all(((level, shift)) => {
+    levels = stitches.map(stitch => Int((stitch.color >> shift) & 0xff))
+    levels.any(other => other - 10 <= level) and levels.any(other => level <= other + 3)
+  })
+}
+
+// Reads a grid of places all over the finished blanket, and expects each to show the land there.
+fn expect_blanket(page: Shadowed) -> Stretch {
+  var stretch = Stretch(), wrong = Stretch()
+  for x in 6..trip_courses - 6 by 12 {
+    for y in 3..course.height - 2 by 7 {
+      place = vec2((F32(x) + 0.5) * course_width, F32(y) + 0.5)
+      seen = page.color_at(page.pixels_at(place, x / strip_courses)[0])
+      around = page.trip.land.courses[x - 2..=x + 2].flat_map(line => line.stitches[y - 2..=y + 2])
+      if not is_among(seen, around) { wrong[(x, y)] = seen }
+      stretch[(x, y)] = seen
+    }
+  }
+
+  expect wrong == Stretch()
+  stretch
+}
+
+test "the blanket shows the whole trip, and all of it comes back after the GPU has been lost" {
+  set_time_limit(10m)
+  var page = Shadowed(3)
+  page.toggle_hurry()
+  page.ride(230)
+  before = expect_blanket(page)
+  page.lose_gpu()
+  expect expect_blanket(page) == before
+}

@@ -1,0 +1,83 @@
+// A page with a GPU, and a World of the test's own that takes the same steps. That one says what
+// each part of the page's picture should show.
+import shading { Vec2, floor, vec2 }
+import test_tabs { BrowserTab, TestColor, css, wait }
+import ./camera { Camera }
+import ./fold { strip_courses }
+import ./layout { course_width }
+import ./looking { open_ride, press_at, ride_for }
+import ./world { World }
+
+// `size` is the canvas's, in pixels.
+pub data Shadowed { tab: BrowserTab, size: Vec2, trip: World, eye: Camera }
+
+pub fn Shadowed.new(seed: Int) -> Shadowed {
+  tab = open_ride(seed)
+  box = tab.bounding_box(css("canvas"))
+  size = vec2(F32(box.width.round()), F32(box.height.round()))
+  Shadowed { tab, size, trip: World(seed), eye: Camera() }
+}
+
+pub fn Shadowed.ride(edit self, seconds: Int) {
+  ride_for(@tab, 1s * seconds)
+  for _ in 0..seconds * 2 { @follow_frame() }
+}
+
+fn Shadowed.follow_frame(edit self) {
+  was_over = @trip.is_over()
+  @trip.step(0.5)
+  if @trip.is_over() and not was_over { @eye.is_pulled_back = true }
+  @eye.step(@trip, @size.x / @size.y, 0.5)
+}
+
+pub fn Shadowed.toggle_hurry(edit self) {
+  @tab.press("h")
+  @trip.is_hurrying = not @trip.is_hurrying
+}
+
+pub fn Shadowed.pluck(edit self) {
+  @tab.press("p")
+  @trip.pluck()
+}
+
+pub fn Shadowed.toggle_blanket(edit self) {
+  @tab.press("b")
+  if @eye.is_pulled_back { @eye.return_to_bus() } else { @eye.is_pulled_back = true }
+}
+
+// Pulls back to the blanket, and taps course `x`.
+pub fn Shadowed.visit(edit self, x: Int) {
+  @toggle_blanket()
+  @ride(3)
+  (across, down) = @pixels_at(vec2(F32(x) * course_width, 40), x / strip_courses)[0]
+  press_at(@tab, across, down)
+  @tab.pointer_up()
+  @eye.visit(vec2(F32(across), F32(down)) / @size)
+  @ride(3)
+}
+
+pub fn Shadowed.change_sweater(edit self) {
+  @tab.click("New sweater")
+  seed = @tab.address().cut('=').1?.to_int() else panic("the address has no seed")
+  (@trip, @eye) = (World(seed), Camera())
+}
+
+// The bus waits until the page has found another GPU.
+pub fn Shadowed.lose_gpu(edit self) {
+  @tab.lose_gpu()
+  wait(6s)
+  @ride(1)
+}
+
+// The four pixels around a place on one strip of the ribbon, with the nearest first.
+pub fn Shadowed.pixels_at(self, place: Vec2, strip: Int) -> List<(Int, Int)> {
+  at = (place + @eye.laid_out.shift(strip) - @eye.seen().top_left) / @eye.seen().size * @size
+  [vec2(-0.5, -0.5), vec2(0.5, -0.5), vec2(-0.5, 0.5), vec2(0.5, 0.5)]
+    .map(corner => (at + corner).map(floor))
+    .sorted_by(pixel => (pixel + 0.5 - at).length())
+    .map(pixel => (pixel.x.to_int_clamped(), pixel.y.to_int_clamped()))
+}
+
+pub fn Shadowed.color_at(self, pixel: (Int, Int)) -> TestColor {
+  @tab.color_at(css("canvas"), F64(pixel.0), F64(pixel.1))
+}
