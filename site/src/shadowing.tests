@@ -13,21 +13,36 @@ pub data Shadowed { tab: BrowserTab, size: Vec2, trip: World, eye: Camera }
 
 pub fn Shadowed.new(seed: Int) -> Shadowed {
   tab = open_ride(seed)
+  Shadowed { tab, size: canvas_size(tab), trip: World(seed), eye: Camera() }
+}
+
+fn canvas_size(tab: BrowserTab) -> Vec2 {
   box = tab.bounding_box(css("canvas"))
-  size = vec2(F32(box.width.round()), F32(box.height.round()))
-  Shadowed { tab, size, trip: World(seed), eye: Camera() }
+  vec2(F32(box.width.round()), F32(box.height.round()))
+}
+
+pub fn Shadowed.resize(edit self, width: Int, height: Int) {
+  @tab.set_gpu_drawing(false)
+  @tab.resize(width, height)
+  @size = canvas_size(@tab)
 }
 
 pub fn Shadowed.ride(edit self, seconds: Int) {
   ride_for(@tab, 1s * seconds)
-  for _ in 0..seconds * 2 { @follow_frame() }
+  for _ in 0..seconds * 2 { @follow_frame(0.5) }
 }
 
-fn Shadowed.follow_frame(edit self) {
+// Draws one frame, less than half a second after the last.
+pub fn Shadowed.blink(edit self, time: Duration) {
+  wait(time)
+  @follow_frame(F64(time.ms()) / 1000.0)
+}
+
+fn Shadowed.follow_frame(edit self, seconds: F64) {
   was_over = @trip.is_over()
-  @trip.step(0.5)
+  @trip.step(seconds)
   if @trip.is_over() and not was_over { @eye.is_pulled_back = true }
-  @eye.step(@trip, @size.x / @size.y, 0.5)
+  @eye.step(@trip, @size.x / @size.y, F32(seconds))
 }
 
 pub fn Shadowed.toggle_hurry(edit self) {
