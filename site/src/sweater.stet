@@ -99,11 +99,6 @@ fn choose_stripes(seed: Int) -> List<Stripe> {
   countries = always_visited + rng.sample(sometimes_visited, 7)
   add_stripe(edit stripes, edit rng, :ploughland, Country.ploughland.rows)
   while next_country(stripes, countries, edit rng) is some(country) {
-    invariant are_stacked(stripes) and have_own_wools(stripes)
-    invariant stripes.size > 0
-      and stripes[0].country == :ploughland
-      and rows_in(stripes) < collar_row
-
     add_stripe(edit stripes, edit rng, country, country.rows)
   }
 

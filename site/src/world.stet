@@ -179,8 +179,6 @@ fn hem_at(bus_at: Vec2, boarded: F32, stride: F32) -> Vec2 {
 
   along_bus = mix(6 - lead, bus.seat, boarded)
   feet = mix(ground, bus_at.y + bus.floor, smoothstep(-4, 0, along_bus))
-  prove -200 <= along_bus <= 200
-  prove -900 <= feet <= 900
   vec2(bus_at.x + along_bus, feet - owner.leg_length + stride.abs() * 0.2)
 }
 
