@@ -14,23 +14,38 @@ A sweater snags on a bus shelter. As the bus drives off across a sheet of chart 
 
 ## Its rules
 
-Each of the sweater's stitches makes six *courses*, which are the land's upright lines of stitches. A course shows its wool unchanged at the top and bottom edges. In between, the ground is mostly shades of its stripe's wool, while the sky, the road, the trees and the houses have colors of their own.
+Each of the sweater's stitches makes six *courses*, which are the land's upright lines of stitches. A course shows its wool unchanged at the top and bottom edges. In between, much of the ground is in shades of its stripe's wool, while the sky, the road, the trees and the houses have colors of their own.
 
-These are proved:
+### Proved
+
+The proofs are about the values that the page holds and hands to its drawing code. None covers a shader, and none says that the code can't panic.
 
 - **The yarn is all one piece.** What's in the land, then the strand, then what's still worn, is always exactly the original sweater. The strand is never empty, and at least a row is always left on the owner (yarn.stet).
-- **Colors arrive in the order that they unravel.** Each course's wool is that of the matching stitch of the sweater, and its first and last stitches are that color (land.stet, course.stet).
-- **Land once knitted stays as it was.** Knitting adds just the courses that are asked for, up to the end of the trip, and changes none that are there (land.stet).
-- **The strand has no gap.** Each piece of it starts where the last one ended, from one given end to the other (strand.stet). That those ends are at the needles and at the sweater's next stitch is only tested.
+- **Everything comes from one design.** A trip's yarn, its scenery and every stitch of its land follow from its seed, however it's hurried or plucked (world.stet). The owner wears just the stitches that haven't unravelled, in that design's colors (garment.stet).
+- **A sweater's stripes run from a ribbed hem to the collar,** with no gap or overlap. Each has only its country's wools, and no two countries share a background (sweater.stet, country.stet). The patterns within a stripe aren't proved. The zigzag and the dots are tested.
+- **Colors arrive in the order that they unravel.** Each course's wool is that of the matching stitch of the sweater, and its top two and bottom two stitches are that color (land.stet, course.stet).
+- **The next row tells what's coming.** A course's sky, ground, water and road are painted for the stripe that its wool came from. Ribbing, mustard, the zigzag and the dots each get their own kind of ground (world.stet, scenery.stet, fields.stet). What those paintings look like is only tested.
+- **The caption tells the truth.** While the bus is on its way, it names the stripe on the needles and its country, and then the next stripe and its country, if there is one (narration.stet).
+- **Land once knitted stays as it was.** No method of `World` changes or removes a course, or backs the bus up, and there are always just as many courses as the bus has passed (world.stet). No button, key or gesture starts the trip again except through the task that watches the seed (app.stet, ride.stet). That the bus moves at all is only tested.
+- **The strand has no gap.** Each piece starts where the last one ended, has a width, and is at a place that's a real number, however the thread is pulled and however long the page runs. The pieces have the colors of the yarn between the land and the sweater, in order (strand.stet, world.stet, cast.stet). That its ends are at the needles and at the sweater's next stitch is only tested, and so is how far its colors have slid along.
 
-These are only tested:
+That each course's picture is the right height is checked as the page runs.
 
-- Seeds 0 to 999 make a thousand different sweaters. Each sweater runs from a ribbed hem to the collar, by way of wheat, mountains and snow.
-- The trip takes half an hour, or about three minutes in a hurry. Neither hurrying nor plucking changes what's knitted, and the owner reads until the gull tugs.
+### Only tested
+
+- Each of the million seeds that the page picks from makes a different sweater, with wheat, mountains and snow. Any other whole number works in the address, but may repeat a sweater.
+- The trip takes half an hour, or about three minutes in a hurry, and the owner reads until the gull tugs.
+- On three whole trips, which have all 14 countries, every course has its country's sky, and every row has its stripe's wool on the ground.
 - The hills join up between countries, and no tree or village is cut by a stripe's border.
-- What's drawn. app.tests opens the page on a software GPU, reads its captions, and looks in the picture for the land, a village, the strand, the needles, the bus, the sweater, the hoop, the gull and the blanket.
+- The strand stays joined at both ends under random waits, pulls and plucks, and through two whole trips of hard plucking (world.tests).
 
-No test listens to the pluck's note. The page hasn't been run on a real GPU, so its frame rate there isn't known.
+What's drawn is tested by opening the page on a software GPU. The first two files here keep a World of their own in step with the page (shadowing.tests), which says what each pixel should show.
+
+- **blanket.tests** reads a pixel from each stitch of 48 courses, apart from those behind smoke or birds. It reads them again after plucking, hurrying, pulling back and losing the GPU. It also reads a second sweater's land across a seam, and some 5,000 places on the finished blanket, before and after losing the GPU. It checks each stitch's color, and not whether it's knit or purl.
+- **cast.tests** follows the strand piece by piece: at the bus stop, in two wools, in mid-pluck, as the view pulls back, at the collar, and past the gull. In the whole blanket it follows it only as far as the bus's platform, since the rest is too thin to pick out.
+- **app.tests** uses the controls, reads the captions, and looks for a village, the needles, the bus, the sweater, the hoop and the gull.
+
+No test listens to the pluck's note, or pinches. The page hasn't been run on a real GPU, so its frame rate there isn't known.
 
 ## The code
 
@@ -40,7 +55,7 @@ It's all in site/src.
 |-|-|
 | The rules | wool, country, sweater, yarn, course, land |
 | What the needles knit | scenery, which uses region, hills, sky, fields, water, motifs, villages, lettering and charts/ |
-| What moves | world, which uses strand, twang, ripples and ending; and camera and fold |
+| What moves | world, which uses strand, twang, swing, ripples and ending; and camera and fold |
 | Drawing | picture, which draws the knitting by blanket, garment and fabric, loose yarn by cord, and most of the rest as collages of felt |
 | The page | app, ride, controls, narration, sound |
 
