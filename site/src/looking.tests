@@ -7,8 +7,9 @@ const canvas_width = 640
 const canvas_height = 320
 
 // Seed 1's stripes begin with peat ribbing, a slate zigzag and a pine sawtooth.
-pub fn open_ride(seed: Int = 1) -> BrowserTab {
+pub fn open_ride(seed: Int = 1, has_touch: Bool = false) -> BrowserTab {
   tab = open_blank_tab()
+  if has_touch { tab.add_touch_screen() }
   tab.add_gpu()
   tab.set_gpu_drawing(false)
   tab.set_frame_rate(2)
@@ -64,3 +65,10 @@ pub fn press_at(tab: BrowserTab, x: Int, y: Int) {
 }
 
 pub fn move_to(tab: BrowserTab, x: Int, y: Int) { tab.point_at(css("canvas"), F64(x), F64(y)) }
+
+pub fn tap_at(tab: BrowserTab, x: Int, y: Int) {
+  press_at(tab, x, y)
+  tab.pointer_up()
+}
+
+pub fn is_on(tab: BrowserTab, button: Str) -> Bool { tab.attribute(button, "aria-pressed") == "true" }
