@@ -28,3 +28,42 @@ test "a pinch zooms in on the owner, though one finger is on the thread" {
   start_pinch(tab, 445, 188, 95, 175)
   expect tab.is_visible("Back to the bus")
 }
+
+test "a tap anywhere on the blanket leaves it, wherever the bus has got to" {
+  set_time_limit(5m)
+  tab = open_ride()
+  tab.press("h")
+  tab.press("b")
+  var ignored = List<(Int, Int)>()
+  for strip in 0..3 {
+    wait(27s)
+    for x in 70..570 by 25 {
+      tap_at(tab, x, 35 + strip * 50)
+      if is_on(tab, "Blanket") { ignored.push((strip, x)) } else { tab.press("b") }
+    }
+  }
+
+  expect ignored == []
+}
+
+test "a pinch anywhere zooms in" {
+  set_time_limit(5m)
+  tab = open_ride(has_touch: true)
+  wait(25s)
+  var ignored = List<(Int, Int)>()
+  for y in [140, 200] {
+    for x in 40..=520 by 60 {
+      start_pinch(tab, x, y, 70, 110)
+      for finger in [1, 2] { tab.finger_up(finger) }
+      if tab.is_visible("Back to the bus") {
+        tab.click("Back to the bus")
+      } else {
+        ignored.push((x, y))
+      }
+
+      wait(2s)
+    }
+  }
+
+  expect ignored == []
+}
