@@ -45,8 +45,14 @@ fn share_of(event: PointerEvent, x: F64, y: F64) -> Vec2 {
   vec2(F32(x / event.width), F32(y / event.height))
 }
 
+// A second finger makes a pinch, even if the first is on the thread.
 pub fn press(event: PointerEvent) {
   @pointers.press(event)
+  if @pointers.count() > 1 {
+    @trip.let_go()
+    return
+  }
+
   reach = reach_pixels * @eye.seen().size.y / F32(event.height)
   place = @eye.place_at(share_of(event, event.x, event.y))
   @trip.grab(place - @eye.laid_out.shift(strip_at(@trip.edge())), reach)
@@ -74,10 +80,11 @@ fn look(event: PointerEvent, motion: gestures.Motion) {
 // A tap on the blanket goes to that place, and any other plucks the thread.
 pub fn lift(event: PointerEvent) {
   is_tap = @pointers.lift(event)
-  if @trip.is_thread_held or (is_tap and not @eye.is_pulled_back) {
-    pluck()
-  } else if is_tap {
+  if is_tap and @eye.is_pulled_back {
+    @trip.let_go()
     @eye.visit(share_of(event, event.x, event.y))
+  } else if is_tap or @trip.is_thread_held {
+    pluck()
   }
 }
 

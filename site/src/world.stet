@@ -218,6 +218,9 @@ pub fn World.pull(edit self, by: Vec2) {
     * (saturate(pull.length() / longest_pull) * longest_pull)
 }
 
+// Lets the thread go without rippling the hills.
+pub fn World.let_go(edit self) { @is_thread_held = false }
+
 // Lets the thread go. If it hasn't been pulled aside, it's given a flick.
 pub fn World.pluck(edit self) {
   if not @is_thread_held or @twang.pull.length() < 2 { @twang = Twang { pull: vec2(6, -5) } }
