@@ -67,3 +67,12 @@ test "a pinch anywhere zooms in" {
 
   expect ignored == []
 }
+
+test "a right click, as to save the picture, leaves the blanket showing" {
+  set_time_limit(3m)
+  tab = open_ride()
+  tab.press("b")
+  wait(4s)
+  tab.right_click(css("canvas"))
+  expect is_on(tab, "Blanket")
+}
