@@ -47,6 +47,10 @@ fn share_of(event: PointerEvent, x: F64, y: F64) -> Vec2 {
 
 // A second finger makes a pinch, even if the first is on the thread.
 pub fn press(event: PointerEvent) {
+  // Only a finger, a pen or the main button starts a gesture. The rest are the browser's.
+  claim before gestures.Pointers.press(_, _) { event.button == 0 }
+  claim before World.grab(_, _, _) { event.button == 0 }
+
   @pointers.press(event)
   if @pointers.count() > 1 {
     @trip.let_go()
