@@ -51,6 +51,7 @@ pub fn press(event: PointerEvent) {
   claim before gestures.Pointers.press(_, _) { event.button == 0 }
   claim before World.grab(_, _, _) { event.button == 0 }
 
+  if event.button != 0 { return }
   @pointers.press(event)
   if @pointers.count() > 1 {
     @trip.let_go()
