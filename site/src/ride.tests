@@ -76,3 +76,13 @@ test "a right click, as to save the picture, leaves the blanket showing" {
   tab.right_click(css("canvas"))
   expect is_on(tab, "Blanket")
 }
+
+test "a pinch pulls back to the blanket, though a finger slips a pixel as it ends" {
+  set_time_limit(3m)
+  tab = open_ride(has_touch: true)
+  wait(10s)
+  start_pinch(tab, 100, 188, 240, 60)
+  wait(500ms)
+  tab.finger_move(css("canvas"), 161.0, 188.0, finger: 2)
+  expect is_on(tab, "Blanket")
+}
