@@ -55,6 +55,27 @@ test "zooming out firmly pulls back to the blanket, and a nudge doesn't" {
   expect eye.is_pulled_back
 }
 
+type Tremor = Int where -3 <= it <= 3
+
+test "trembling fingers never leave the blanket, and a firm zoom always does" (
+  tremors: List<Tremor>,
+) {
+  trip = World(1)
+  var eye = Camera(), apart: F32 = 60
+  eye.is_pulled_back = true
+  eye.step(trip, 2, 0.1)
+  for tremor in tremors {
+    eye.move(Vec2.zero(), F32(60 + tremor) / apart, vec2(0.5, 0.5))
+    apart = F32(60 + tremor)
+    eye.step(trip, 2, 0.1)
+    expect eye.is_pulled_back
+  }
+
+  // This is one notch of a mouse's wheel.
+  eye.move(Vec2.zero(), 1.35, vec2(0.5, 0.5))
+  expect not eye.is_pulled_back
+}
+
 test "a phone shows the whole bus, and as much land again" {
   var trip = World(1), eye = Camera()
   run_for(edit trip, edit eye, 20)
