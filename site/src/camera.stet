@@ -9,6 +9,9 @@ const closest_zoom: F32 = 4
 const fold_seconds: F32 = 3
 const town_limit: F32 = -70
 
+// It takes this much zooming in to leave the blanket, since fingers tremble.
+const firm_zoom: F32 = 1.2
+
 // `home` is the usual view. `zoom` and `offset` say how the one that's shown differs from that.
 pub type Camera {
   home: Camera2d = Camera2d { top_left: Vec2.zero(), size: vec2(1, 1) },
@@ -17,6 +20,8 @@ pub type Camera {
   is_returning: Bool = false,
   // This builds up while someone tries to zoom out past the usual view.
   strain: F32 = 0,
+  // How far someone has tried to zoom in on the blanket.
+  approach: F32 = 1,
   pub is_pulled_back: Bool = false,
   pub readonly laid_out: Fold = Fold {},
 }
@@ -34,6 +39,7 @@ pub fn Camera.step(edit self, trip: World, aspect: F32, seconds: F32) {
   }
 
   @strain *= exp(-2 * seconds)
+  if not @is_pulled_back { @approach = 1 }
   @home = home
   @keep_in_bounds()
   @step_fold(seconds)
@@ -78,7 +84,8 @@ pub fn Camera.place_at(self, point: Vec2) -> Vec2 { @seen().top_left + point * @
 // Slides the picture by a share of the window, and scales it about a point of the window.
 pub fn Camera.move(edit self, by: Vec2, scale: F32, about: Vec2) {
   if @laid_out.amount > 0 {
-    if @is_pulled_back and scale > 1 { @visit(about) }
+    @approach = max(@approach * scale, 1)
+    if @is_pulled_back and @approach > firm_zoom { @visit(about) }
     return
   }
 
