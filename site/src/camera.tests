@@ -47,6 +47,17 @@ test "pulled back, both ends of every strip are in view, and a tap visits that p
   expect eye.seen().size.y == 80 and can_see(eye, vec2(1.5 * fold.strip_width, 40))
 }
 
+test "zooming straight back in stays by the bus, even from the paper above the land" {
+  var trip = World(1), eye = Camera()
+  trip.is_hurrying = true
+  run_for(edit trip, edit eye, 50)
+  eye.is_pulled_back = true
+  eye.step(trip, 0.5, 0.2)
+  eye.move(Vec2.zero(), 1.35, vec2(0.5, 0.3))
+  run_for(edit trip, edit eye, 1)
+  expect (center_of(eye.seen()).x - trip.edge()).abs() < 60
+}
+
 test "zooming out firmly pulls back to the blanket, and a nudge doesn't" {
   var eye = Camera()
   eye.move(Vec2.zero(), 0.8, Vec2.zero())
