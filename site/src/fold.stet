@@ -22,8 +22,16 @@ pub fn Fold.shift(self, strip: Int) -> Vec2 {
 // The top left corner of the blanket, once it's laid out.
 pub fn Fold.corner(self) -> Vec2 { vec2(strip_width, -land_height) * F32(@anchor) }
 
-// How far along the ribbon a place on the blanket is.
+// How far along the ribbon a place is, by the strip that's now nearest to it.
 pub fn Fold.along_ribbon(self, place: Vec2) -> F32 {
-  inside = (place - @corner()).max(Vec2.zero()).min(blanket_size - 1)
-  (inside.y / land_height).floor() * strip_width + inside.x
+  strips = List.filled_by(strip_count, strip => strip)
+  nearest = strips.min_by(strip => (@nearest_on(strip, place) + @shift(strip) - place).length())
+    else panic("there are no strips")
+  @nearest_on(nearest, place).x
+}
+
+// The point of a strip that has moved nearest to a place, measured as it lies in the ribbon.
+fn Fold.nearest_on(self, strip: Int, place: Vec2) -> Vec2 {
+  top_left = vec2(F32(strip) * strip_width, 0)
+  (place - @shift(strip)).max(top_left).min(top_left + vec2(strip_width, land_height) - 1)
 }
