@@ -32,6 +32,15 @@ test "the thread follows the hand that holds it, and can't be grabbed from afar"
   expect (trip.thread().point_at(0.3) - hand - vec2(5, -9)).length() < 0.01
 }
 
+test "the thread comes back with a hand that has pulled further than it stretches" {
+  var trip = World(1)
+  hand = trip.thread().point_at(0.3)
+  trip.grab(hand, 3)
+  trip.pull(vec2(-60, 0))
+  trip.pull(vec2(60, 0))
+  expect (trip.thread().point_at(0.3) - hand).length() < 0.01
+}
+
 test "a pluck lifts the hills for a while, and leaves the land as it would have been" {
   var plucked = World(1), quiet = World(1)
   run_for(edit plucked, 20)
