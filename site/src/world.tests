@@ -41,6 +41,20 @@ test "the thread comes back with a hand that has pulled further than it stretche
   expect (trip.thread().point_at(0.3) - hand).length() < 0.01
 }
 
+test "by any path, the thread is at the hand, or as near as it stretches" (path: List<(i8, i8)>) {
+  var trip = World(1)
+  start = trip.thread().point_at(0.3)
+  trip.grab(start, 3)
+  var hand = start
+  for (x, y) in path {
+    next = start + vec2(F32(x), F32(y))
+    trip.pull(next - hand)
+    hand = next
+    out_of_reach = max((hand - start).length() - 20, 0)
+    expect (trip.thread().point_at(0.3) - hand).length().is_near(out_of_reach, 0.01)
+  }
+}
+
 test "a pluck lifts the hills for a while, and leaves the land as it would have been" {
   var plucked = World(1), quiet = World(1)
   run_for(edit plucked, 20)
