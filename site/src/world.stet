@@ -41,6 +41,8 @@ pub type World {
   pub is_hurrying: Bool = false,
   twang: Twang = Twang {},
   pub readonly is_thread_held: Bool = false,
+  // How far the hand has moved since it took hold, which may be further than the thread stretches.
+  hand: Vec2 = Vec2.zero(),
   pub readonly ripples: Ripples = Ripples {},
 }
   // The scenery and the yarn, which includes what the owner wears, come from the seed's one design.
@@ -209,13 +211,13 @@ pub fn World.used_of_stitch(self) -> F32 {
 // Takes hold of the thread, if it's within `reach` of the place.
 pub fn World.grab(edit self, place: Vec2, reach: F32) {
   @twang = @thread().hold(place, reach) else return
-  @is_thread_held = true
+  (@is_thread_held, @hand) = (true, Vec2.zero())
 }
 
 pub fn World.pull(edit self, by: Vec2) {
-  pull = @twang.pull + by
-  @twang.pull = pull.normalize_or_zero().map(within_one)
-    * (saturate(pull.length() / longest_pull) * longest_pull)
+  @hand += by
+  @twang.pull = @hand.normalize_or_zero().map(within_one)
+    * (saturate(@hand.length() / longest_pull) * longest_pull)
 }
 
 // Lets the thread go without rippling the hills.
