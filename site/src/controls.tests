@@ -1,5 +1,5 @@
 // These use the page by its keyboard alone.
-import test_tabs { open_tab }
+import test_tabs { css, open_tab }
 import ./looking { is_on }
 
 with test_tabs
@@ -9,4 +9,16 @@ test "holding H down hurries the bus" {
   tab.key_down("h")
   tab.key_repeat("h")
   expect is_on(tab, "Hurry")
+}
+
+test "each shortcut does what one click on its button does, however long it's held" {
+  (command, pressed) = (commands[each(0..commands.size)], css("[aria-pressed=true]"))
+  clicked = open_tab("/")
+  clicked.click(command.label)
+  held = open_tab("/")
+  held.key_down(command.keys)
+  for _ in 0..4 {
+    expect held.texts(pressed) == clicked.texts(pressed)
+    held.key_repeat(command.keys)
+  }
 }
