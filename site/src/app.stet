@@ -61,10 +61,13 @@ view Page(edit seed: Int? = none) at "/" {
     if @seed is some(chosen) { ride.begin(chosen) } else { @seed = any_seed() }
   }
 
-  <main
-    class="light"
-    on.keydown={if @keys.press(event, controls.commands) is some(deed) { controls.perform(deed) }}
-  >
+  fn press_key(event: KeyEvent) {
+    if @keys.press(event, controls.commands) is some(deed) and not event.repeat {
+      controls.perform(deed)
+    }
+  }
+
+  <main class="light" on.keydown={press_key(event)}>
     <title>"The Long Way Unravelled"</title>
     <h1 class.faded={ride.trip.distance > 0.0}>"The Long Way Unravelled"</h1>
     <canvas
