@@ -1,6 +1,6 @@
 // These use the page by its keyboard alone.
-import test_tabs { css, open_tab }
-import ./looking { is_on }
+import test_tabs { css, open_tab, wait }
+import ./looking { is_on, open_ride }
 
 with test_tabs
 
@@ -21,4 +21,12 @@ test "each shortcut does what one click on its button does, however long it's he
     expect held.texts(pressed) == clicked.texts(pressed)
     held.key_repeat(command.keys)
   }
+}
+
+test "the left arrow looks back along the land" {
+  set_time_limit(3m)
+  tab = open_ride()
+  wait(25s)
+  tab.press("left")
+  expect tab.is_visible("Back to the bus")
 }
