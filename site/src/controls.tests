@@ -1,6 +1,6 @@
 // These use the page by its keyboard alone.
-import test_tabs { css, open_tab, wait }
-import ./looking { is_on, open_ride }
+import test_tabs { BrowserTab, TestColor, css, open_tab, wait }
+import ./looking { is_on, move_to, open_ride, press_at, ride_for }
 
 with test_tabs
 
@@ -29,4 +29,44 @@ test "the left arrow looks back along the land" {
   wait(25s)
   tab.press("left")
   expect tab.is_visible("Back to the bus")
+}
+
+fn diagonal(tab: BrowserTab) -> List<TestColor> {
+  ride_for(tab, 1s)
+  List.filled_by(16, k => tab.color_at(css("canvas"), F64(k * 40), F64(k * 20)))
+}
+
+test "the keys reach each far corner that the wheel and a drag do" {
+  set_time_limit(5m)
+  (keys, from, to) =
+    each((["left", "up"], (10, 60), (630, 310)), (["right", "down"], (630, 310), (10, 60)))
+  dragged = open_ride()
+  wait(25s)
+  for _ in 0..5 { dragged.scroll_by(css("canvas"), 0.0, -200.0) }
+  for _ in 0..5 {
+    press_at(dragged, from.0, from.1)
+    move_to(dragged, to.0, to.1)
+    dragged.pointer_up()
+  }
+
+  wanted = diagonal(dragged)
+  dragged.close()
+
+  keyed = open_ride()
+  wait(25s)
+  for _ in 0..2 { keyed.press("=") }
+  for _ in 0..40 {
+    for key in keys { keyed.press(key) }
+  }
+
+  expect diagonal(keyed) == wanted
+}
+
+test "the keys zoom in, and out to the blanket, whichever button has the focus" {
+  tab = open_tab("/")
+  tab.focus(each("Hurry", "Pluck", "Blanket", "Mute", "New sweater"))
+  tab.press("=")
+  expect tab.is_visible("Back to the bus")
+  for _ in 0..3 { tab.press("-") }
+  expect is_on(tab, "Blanket")
 }
