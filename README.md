@@ -9,7 +9,7 @@ A sweater snags on a bus shelter. As the bus drives off across a sheet of chart 
 | Drive ten times as fast | Press Hurry, or H |
 | Ripple the hills | Drag the thread and let go. Or tap the picture, or press Pluck or P |
 | See the whole trip as one blanket | Press Blanket or B, or zoom out. Tap a place on it to go there |
-| Look back, or closer | Drag the land, and scroll or pinch |
+| Look back, or closer | Drag the land, and scroll or pinch. Or use the arrow keys, + and - |
 | Change the sweater | Press New sweater, or put a number in the address, as in `/?seed=12` |
 
 ## Its rules

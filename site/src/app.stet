@@ -65,6 +65,8 @@ view Page(edit seed: Int? = none) at "/" {
     if @keys.press(event, controls.commands) is some(deed) and not event.repeat {
       controls.perform(deed)
     }
+
+    ride.look_by_key(event)
   }
 
   <main class="light" on.keydown={press_key(event)}>
