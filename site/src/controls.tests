@@ -1,6 +1,6 @@
-// These use the page by its keyboard alone.
+// These use the page by its keyboard, and see that the bar under the picture fits.
 import test_tabs { BrowserTab, TestColor, css, open_tab, wait }
-import ./looking { is_on, move_to, open_ride, press_at, ride_for }
+import ./looking { caption, is_on, move_to, open_ride, press_at, ride_for }
 
 with test_tabs
 
@@ -69,4 +69,24 @@ test "the keys zoom in, and out to the blanket, whichever button has the focus" 
   expect tab.is_visible("Back to the bus")
   for _ in 0..3 { tab.press("-") }
   expect is_on(tab, "Blanket")
+}
+
+// No stripes have longer names than these two, and no village's is over a letter longer.
+fn open_at_longest_caption() -> BrowserTab {
+  tab = open_ride(6781)
+  tab.press("h")
+  wait(20s)
+  expect caption(tab) == [
+    "The pewter band with white dots unrolls as a long snowfall, at Tension Parva.",
+    "Next, the damson band with gold flecks: a starry night. 28 minutes to go.",
+  ]
+  tab
+}
+
+test "a long caption stays on the screen of a phone that's on its side" {
+  set_time_limit(3m)
+  tab = open_at_longest_caption()
+  tab.resize(667, 375)
+  next = tab.bounding_box(css(".next"))
+  expect next.y + next.height <= 375.0
 }
