@@ -1,5 +1,5 @@
 // These use the page by its keyboard, and see that the bar under the picture fits.
-import test_tabs { BrowserTab, TestColor, css, open_tab, wait }
+import test_tabs { BoundingBox, BrowserTab, TestColor, css, open_tab, wait }
 import ./looking { caption, is_on, move_to, open_ride, press_at, ride_for }
 
 with test_tabs
@@ -89,4 +89,27 @@ test "a long caption stays on the screen of a phone that's on its side" {
   tab.resize(667, 375)
   next = tab.bounding_box(css(".next"))
   expect next.y + next.height <= 375.0
+}
+
+fn is_inside(inner: BoundingBox, outer: BoundingBox) -> Bool {
+  outer.x <= inner.x <= outer.x + outer.width - inner.width
+    and outer.y <= inner.y <= outer.y + outer.height - inner.height
+}
+
+test "at any width, the caption fits in its room, and that and the buttons fit in the bar" {
+  set_time_limit(5m)
+  tab = open_at_longest_caption()
+  var cramped = List<(Int, Text)>()
+  for width in 321..1400 by 20 {
+    tab.resize(width, 400)
+    for (inner, outer) in [
+      (".now", "hgroup"), (".next", "hgroup"), ("hgroup", "footer"), (".row", "footer"),
+    ] {
+      if not is_inside(tab.bounding_box(css(inner)), tab.bounding_box(css(outer))) {
+        cramped.push((width, inner))
+      }
+    }
+  }
+
+  expect cramped == []
 }
