@@ -54,16 +54,18 @@ footer .row { --gap: 0.2rem; flex-wrap: nowrap; }
 footer button[aria-pressed="true"] { color: #fffaf0; background: #b8362e; }
 
 @media (max-width: 1100px) {
+  hgroup { height: 3.8rem; } /* Three lines. */
   footer button { flex-direction: column; gap: 0.1rem; height: auto; padding: 0.3rem 0.5rem; }
   footer .label { font-size: 0.7rem; }
 }
 
 @media (max-width: 800px) {
+  hgroup { height: 4.3rem; } /* Four lines. */
   .now { font-size: 0.9rem; }
   .next { font-size: 0.8rem; }
 }
 
 @media (max-width: 640px) {
   footer { flex-direction: column; }
-  hgroup { flex: none; height: 4.3rem; text-align: center; }
+  hgroup { flex: none; text-align: center; }
 }
