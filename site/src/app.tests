@@ -48,6 +48,13 @@ test "each visit gets a seed in its address, and a new sweater gets another" {
   expect tab.address().contains("?seed=") and tab.address() != first
 }
 
+// Tests get the same random numbers on every run, and this is the first seed that they give.
+test "a new sweater is another one, even if the luck of the draw is the one that's showing" {
+  tab = open_tab("/?seed=359800")
+  tab.click("New sweater")
+  expect tab.address() != "/?seed=359800"
+}
+
 test "it opens with a loop of hem caught on the shelter" {
   set_time_limit(3m)
   tab = open_ride()
