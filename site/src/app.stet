@@ -46,7 +46,11 @@ task play {
   }
 }
 
-fn any_seed() -> Int { Random.below(seed_count) }
+fn another_seed(current: Int?) -> Int {
+  claim 0 <= result < seed_count and current != result
+
+  Random.below(seed_count)
+}
 
 // The seed is kept in the address, so that a sweater can be shared.
 view Page(edit seed: Int? = none) at "/" {
@@ -58,7 +62,7 @@ view Page(edit seed: Int? = none) at "/" {
   task board {
     restart on @seed
 
-    if @seed is some(chosen) { ride.begin(chosen) } else { @seed = any_seed() }
+    if @seed is some(chosen) { ride.begin(chosen) } else { @seed = another_seed(none) }
   }
 
   fn press_key(event: KeyEvent) {
@@ -86,6 +90,6 @@ view Page(edit seed: Int? = none) at "/" {
     if ride.eye.has_strayed() {
       <button class="primary return" on.click={ride.return_to_bus()}>"Back to the bus"</button>
     }
-    <Controls on.new_sweater={@seed = any_seed()}/>
+    <Controls on.new_sweater={@seed = another_seed(@seed)}/>
   </main>
 }
