@@ -49,7 +49,8 @@ task play {
 fn another_seed(current: Int?) -> Int {
   claim 0 <= result < seed_count and current != result
 
-  Random.below(seed_count)
+  drawn = Random.below(seed_count)
+  if current == drawn { (drawn + 1) % seed_count } else { drawn }
 }
 
 // The seed is kept in the address, so that a sweater can be shared.
