@@ -175,3 +175,11 @@ test "the strand outlasts a pull that isn't a number, and a year of running" {
   trip.step(366.0 * 24.0 * 3600.0)
   expect_joined(trip)
 }
+
+test "after a month on show, the thread still moves from one frame to the next" {
+  var trip = World(1)
+  trip.step(30.0 * 24.0 * 3600.0)
+  before = trip.thread().point_at(0.3)
+  trip.step(1.0 / 60.0)
+  expect trip.thread().point_at(0.3) != before
+}
