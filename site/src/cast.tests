@@ -1,9 +1,10 @@
 // These follow the drawn strand, a piece at a time, from the needles to the sweater.
-import shading { Vec2, srgb }
+import shading { Camera2d, Vec2, srgb, vec2 }
 import test_tabs
 import ./fold { strip_at }
 import ./looking { shows }
 import ./shadowing { Shadowed }
+import ./trimmings
 import ./wool { Wool }
 
 with test_tabs
@@ -118,4 +119,30 @@ test "the strand is unbroken at the collar, as the gull tugs, and in the finishe
   expect page.trip.thread().twang.age < 1 and unseen_pieces(page) == []
   page.ride(30)
   expect page.eye.laid_out.amount == 1 and unseen_outside_cabin(page) == []
+}
+
+// The parts that never rest: the bus, the owner, the smoke and birds, and the loose yarn.
+fn moving_parts(trip: World) -> List<List<Vec2>> {
+  all_land = Camera2d { top_left: Vec2.zero(), size: vec2(trip.edge(), 80) }
+  collages = [behind_sweater(trip), in_front_of_sweater(trip), trimmings.collage(trip, all_land, 1)]
+  collages.map(art => art.patches.map(patch => patch.center))
+    + [loose_yarn(trip).map(piece => piece.from)]
+}
+
+test "however long the page has run, everything has a place, and moves on in each frame" {
+  var trip = World(1), stuck = List<(F64, Int)>(), lost = List<(F64, Int)>()
+  for days in [1.0, 6.3, 23.1, 400.7, 4000.2] {
+    trip.step(days * 24.0 * 3600.0)
+    for _ in 0..3 {
+      before = moving_parts(trip)
+      trip.step(1.0 / 120.0)
+      for k, part in moving_parts(trip) {
+        if part == before[k] { stuck.push((days, k)) }
+        if not part.all(place => place.is_finite()) { lost.push((days, k)) }
+      }
+    }
+  }
+
+  expect stuck == []
+  expect lost == []
 }
