@@ -26,8 +26,8 @@ fn behind_sweater(trip: World) -> Collage {
   var art = Collage()
   needles.add(edit art, trip.thread().land_end, F32(trip.distance) * 2.5)
   art.origin = trip.bus_at()
-  bus.add_exhaust(edit art, F32(trip.time), trip.haste())
-  bus.add_inside(edit art, F32(trip.time))
+  bus.add_exhaust(edit art, trip.clock(), trip.haste())
+  bus.add_inside(edit art, trip.clock())
   art.origin = trip.hem()
   trip.reader.add_body(edit art, trip.pose())
   art

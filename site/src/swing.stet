@@ -9,7 +9,7 @@ pub fn within_one(share: F32) -> F32 {
   if share.is_nan() { 0 } else { share.clamp(-1, 1) }
 }
 
-// A sine that's always a number. `sin` isn't, once a page has been left running for a year.
+// A sine that's always a number. `sin` isn't, for a very large angle.
 pub fn swing(angle: F32) -> F32 {
   claim -1 <= result <= 1
 

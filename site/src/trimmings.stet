@@ -54,7 +54,7 @@ fn trim(edit art: Collage, trip: World, motif: Motif, clarity: F32) {
   top = vec2((F32(motif.left + column) + 0.5) * course_width, F32(motif.top))
   art.origin = top - vec2(0, trip.ripples.lift_at(trip.edge() - top.x, top.y))
   art.opacity = clarity * liveliness(trip, F32(motif.right()) * course_width)
-  time = F32(trip.time) + random(motif.left) * 20
+  time = trip.clock() + random(motif.left) * 20
   if chimney is not none { add_smoke(edit art, time) }
   if motif.chart == windmill { add_sails(edit art, time) }
   if motif.chart == lighthouse {
@@ -91,7 +91,7 @@ fn add_drift(edit art: Collage, trip: World, x: Int, clarity: F32) {
   is_snow = drift.wool == :white
   if random(x) >= drift.share or (is_snow and trip.land.courses[x].wool != :white) { return }
 
-  age = fract(F32(trip.time) * (0.05 + random(x * 3) * 0.04) + random(x * 5))
+  age = fract(trip.clock() * (0.05 + random(x * 3) * 0.04) + random(x * 5))
   sway = sin(age * 16 + F32(x))
   at = vec2(
     F32(x) * course_width + sway * 1.6 - age * 12,
@@ -110,7 +110,7 @@ fn add_birds(edit art: Collage, trip: World, x: Int, clarity: F32) {
   roost = vec2(F32(x) * course_width, 15)
   art.opacity = clarity * liveliness(trip, roost.x + 16)
   for bird in 0..3 {
-    time = F32(trip.time) + F32(bird) * 1.9 + random(x) * 40
+    time = trip.clock() + F32(bird) * 1.9 + random(x) * 40
     at = roost + vec2(sin(time * 0.2) * 15, sin(time * 0.33) * 4 + F32(bird) * 1.5)
     for side in [F32(-1), 1] {
       wrist = at + vec2(side * 0.8, -0.35 - sin(time * 5) * 0.35)

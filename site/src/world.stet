@@ -36,7 +36,7 @@ pub type World {
   pub readonly time: F64 = 0.0,
   pub readonly distance: F64 = 0.0,
   pace: F64 = 0.0,
-  // The seconds since the bus reached the sea.
+  // The seconds since the bus reached the sea, until the ending is over.
   pub readonly stopped_for: F32? = none,
   pub is_hurrying: Bool = false,
   twang: Twang = Twang {},
@@ -96,7 +96,7 @@ pub fn World.step(edit self, seconds: F64) {
 }
 
 fn World.play_ending(edit self, from: F32, to: F32) {
-  @stopped_for = to
+  @stopped_for = min(to, ending.curtain)
   if ending.tugs.any(tug => from < tug <= to) and not @is_thread_held { @pluck() }
 }
 
@@ -134,6 +134,10 @@ fn World.wanted_pace(self) -> F64 {
   1.0 + 2.0 * F64(smoothstep(110, 60, F32(@distance)))
 }
 
+// The time for whatever sways or drifts. It starts again every six hours, since an F32 that counted
+// on for days couldn't tell one frame from the next.
+pub fn World.clock(self) -> F32 { F32(@time % (6.0 * 3600.0)) }
+
 // How much of a rush the bus is in, from 0 to 1.
 pub fn World.haste(self) -> F32 { F32(@pace / hurried_pace) }
 
@@ -148,7 +152,7 @@ pub fn World.edge(self) -> F32 {
 pub fn World.bus_at(self) -> Vec2 {
   claim is_within(result, 6000) and ground - 1 <= result.y <= ground + 1
 
-  bounce = swing(F32(@time) * 7) * 0.04 + within_one(noise(vec2(@edge() * 0.3, 0)) - 0.5) * 0.4
+  bounce = swing(@clock() * 7) * 0.04 + within_one(noise(vec2(@edge() * 0.3, 0)) - 0.5) * 0.4
   vec2(@edge() + lead, ground + bounce)
 }
 
@@ -163,7 +167,7 @@ pub fn World.pose(self) -> Pose {
     mood: ending.beat_at(stopped).mood,
     stride: @stride(),
     book_drop: ending.book_drop(stopped),
-    time: F32(@time),
+    time: @clock(),
   }
 }
 
@@ -187,7 +191,7 @@ fn hem_at(bus_at: Vec2, boarded: F32, stride: F32) -> Vec2 {
 pub fn World.thread(self) -> Strand {
   claim result.is_in_bounds()
 
-  time = F32(@time)
+  time = @clock()
   Strand {
     land_end: needles.crossing(@edge(), time),
     sweater_end: on_sweater(@hem(), garment.loose_end(@land.yarn)),
