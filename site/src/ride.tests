@@ -1,6 +1,6 @@
 // These make gestures on the picture, and see what the page takes them for.
 import test_tabs { BrowserTab, css, wait }
-import ./looking { is_on, open_ride, tap_at }
+import ./looking { caption, is_on, move_to, open_ride, press_at, tap_at }
 
 with test_tabs
 
@@ -85,4 +85,25 @@ test "a pinch pulls back to the blanket, though a finger slips a pixel as it end
   wait(500ms)
   tab.finger_move(css("canvas"), 161.0, 188.0, finger: 2)
   expect is_on(tab, "Blanket")
+}
+
+test "no gesture, key or button but New sweater changes how far the trip has got" {
+  set_time_limit(3m)
+  tab = open_ride()
+  wait(14s)
+  before = caption(tab)
+  expect before[0].ends_with("at Cable End.")
+
+  tap_at(tab, 100, 100)
+  for x in [445, 200] {
+    press_at(tab, x, 188)
+    move_to(tab, x + 100, 250)
+    tab.pointer_up()
+  }
+
+  tab.scroll_by(css("canvas"), 0.0, -200.0)
+  for button in ["Back to the bus", "Hurry", "Pluck", "Mute", "Blanket"] { tab.click(button) }
+  tap_at(tab, 100, 100)
+  for key in ["left", "=", "-", "0", "h", "p", "b", "b"] { tab.press(key) }
+  expect caption(tab) == before
 }
