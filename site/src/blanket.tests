@@ -1,5 +1,6 @@
 // These compare the land that the GPU draws with the land that has been knitted.
 import test_tabs { TestColor }
+import ./felt { Patch }
 import ./fold { strip_courses }
 import ./shadowing { Shadowed }
 import ./trimmings
@@ -21,6 +22,16 @@ fn looks_like(seen: TestColor, color: u32) -> Bool {
     )
 }
 
+// Where the middle of a stitch's course is drawn, part of the way `down` the stitch.
+fn place_in(x: Int, y: Int, down: F32) -> Vec2 {
+  even = vec2(F32(x) + 0.5, F32(y) + down)
+  (even * 2 - fabric.hand_knitted(even)) * vec2(course_width, 1)
+}
+
+fn is_covered(place: Vec2, patches: [Patch]) -> Bool {
+  patches.any(patch => (patch.center - place).length() < patch.half.length() + 1)
+}
+
 // Reads the courses from `first` up to `end`, and expects each stitch to show its own color. It
 // leaves out those that smoke, birds or snow may be in front of.
 fn expect_stretch(page: Shadowed, first: Int, end: Int) -> Stretch {
@@ -29,11 +40,8 @@ fn expect_stretch(page: Shadowed, first: Int, end: Int) -> Stretch {
   for x in first..end {
     for y, stitch in page.trip.land.courses[x].stitches {
       // This aims at one leg of the V, since the next stitch nests in its middle.
-      leg = vec2(F32(x) + 0.5, F32(y) + 0.75)
-      place = (leg * 2 - fabric.hand_knitted(leg)) * vec2(course_width, 1)
-      if in_front.any(patch => (patch.center - place).length() < patch.half.length() + 1) {
-        continue
-      }
+      place = place_in(x, y, 0.75)
+      if is_covered(place, in_front) { continue }
 
       seen = page.color_at(page.pixels_at(place, x / strip_courses)[0])
       if not looks_like(seen, stitch.color) { wrong[(x, y)] = seen }
@@ -126,4 +134,39 @@ test "the blanket shows the whole trip, and all of it comes back after the GPU h
   before = expect_blanket(page)
   page.lose_gpu()
   expect expect_blanket(page) == before
+}
+
+// The middle of a stitch is the top of a purl, and the cleft of a V, which a bright one lightens.
+// Those have about 104, 67 and 83 percent of their wool's brightness.
+fn finish_seen(page: Shadowed, middle: Vec2, color: u32) -> course.Finish {
+  around = page.pixels_at(middle, 0).map(pixel => page.color_at(pixel))
+  darkest = around.map(seen => max(seen.r, max(seen.g, seen.b))).sorted()[0]
+  own = [0, 8, 16].map(shift => Int((color >> shift) & 0xff)).sorted()[2]
+  match darkest * 100 / own {
+    0..=78 => :knit
+    79..=92 => :bright
+    else => :purl
+  }
+}
+
+test "close up, each stitch of a sunrise over a hedge is knit, purl or bright, as it was knitted" {
+  set_time_limit(10m)
+  var page = Shadowed(1), finishes = Set<course.Finish>(), wrong = List<(Int, Int)>()
+  page.resize(1280, 720)
+  page.ride(25)
+  page.look_closer(9)
+  page.ride(1)
+  in_front = trimmings.collage(page.trip, page.eye.seen(), 1).patches
+  for x in 45..75 {
+    for y in 28..46 {
+      middle = place_in(x, y, 0.5)
+      if is_covered(middle, in_front) { continue }
+      stitch = page.trip.land.courses[x].stitches[y]
+      if finish_seen(page, middle, stitch.color) != stitch.finish { wrong.push((x, y)) }
+      _ = finishes.add(stitch.finish)
+    }
+  }
+
+  expect wrong == []
+  expect finishes.size == 3
 }

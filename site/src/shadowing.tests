@@ -60,6 +60,16 @@ pub fn Shadowed.toggle_blanket(edit self) {
   if @eye.is_pulled_back { @eye.return_to_bus() } else { @eye.is_pulled_back = true }
 }
 
+// Zooms all the way in, and then looks back by some tenths of the window.
+pub fn Shadowed.look_closer(edit self, tenths_back: Int) {
+  for _ in 0..2 { @tab.press("=") }
+  @eye.move(Vec2.zero(), 4, vec2(0.5, 0.5))
+  for _ in 0..tenths_back {
+    @tab.press("left")
+    @eye.move(vec2(0.1, 0), 1, vec2(0.5, 0.5))
+  }
+}
+
 // Pulls back to the blanket, and taps course `x`.
 pub fn Shadowed.visit(edit self, x: Int) {
   @toggle_blanket()
