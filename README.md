@@ -12,6 +12,13 @@ A sweater snags on a bus shelter. As the bus drives off across a sheet of chart 
 | Look back, or closer | Drag the land, and scroll or pinch. Or use the arrow keys, + and - |
 | Change the sweater | Press New sweater, or put a number in the address, as in `/?seed=12` |
 
+## Questions for the owner
+
+- **Should the address take only the million seeds that the page picks from?** Those all make different sweaters. Today any whole number works, and a few of the others repeat one: 10789926 has the same sweater as 636849, and there are 17 such pairs below 40 million. Refusing them would make "each seed makes a different sweater" exactly true, but would break links such as `/?seed=19850412`.
+- **Should "21 minutes to go" allow for Hurry?** Today it's the time at the usual pace, so in a hurry it's ten times too long.
+- **Should a trip survive a reload, or a slip on New sweater?** Today a reload starts the same sweater from the bus stop. New sweater doesn't ask first, and Back doesn't return to the old one. The page could keep the distance, and each seed in the history.
+- **Should the bus drive on while its tab is hidden?** Today it waits.
+
 ## Its rules
 
 Each of the sweater's stitches makes six *courses*, which are the land's upright lines of stitches. A course shows its wool unchanged at the top and bottom edges. In between, much of the ground is in shades of its stripe's wool, while the sky, the road, the trees and the houses have colors of their own.
@@ -25,27 +32,32 @@ The proofs are about the values that the page holds and hands to its drawing cod
 - **A sweater's stripes run from a ribbed hem to the collar,** with no gap or overlap. Each has only its country's wools, and no two countries share a background (sweater.stet, country.stet). The patterns within a stripe aren't proved. The zigzag and the dots are tested.
 - **Colors arrive in the order that they unravel.** Each course's wool is that of the matching stitch of the sweater, and its top two and bottom two stitches are that color (land.stet, course.stet).
 - **The next row tells what's coming.** A course's sky, ground, water and road are painted for the stripe that its wool came from. Ribbing, mustard, the zigzag and the dots each get their own kind of ground (world.stet, scenery.stet, fields.stet). What those paintings look like is only tested.
-- **The caption tells the truth.** While the bus is on its way, it names the stripe on the needles and its country, and then the next stripe and its country, if there is one (narration.stet).
-- **Land once knitted stays as it was.** No method of `World` changes or removes a course, or backs the bus up, and there are always just as many courses as the bus has passed (world.stet). No button, key or gesture starts the trip again except through the task that watches the seed (app.stet, ride.stet). That the bus moves at all is only tested.
+- **The caption names the right stripes.** While the bus is on its way, it names the stripe on the needles and its country, and then the next stripe and its country, if there is one (narration.stet). Its village and its minutes are only tested, and so is that it names nothing after the sea.
+- **Land once knitted stays as it was.** No method of `World` changes or removes a course, or backs the bus up, and there are always just as many courses as the bus has passed (world.stet). Only two functions in ride.stet make a World: `begin`, which a button, key or gesture reaches only through the task that watches the seed, and the one that makes a stand-in as the page opens (app.stet). That no control swaps the trip for that stand-in, or for an older copy, is only tested, and so is that the bus moves at all.
 - **The strand has no gap.** Each piece starts where the last one ended, has a width, and is at a place that's a real number, however the thread is pulled and however long the page runs. The pieces have the colors of the yarn between the land and the sweater, in order (strand.stet, world.stet, cast.stet). That its ends are at the needles and at the sweater's next stitch is only tested, and so is how far its colors have slid along.
+- **A new seed is one of the million,** and isn't the one that it was asked to replace (app.stet). That New sweater asks about the one in use is only tested.
+- **Only a finger, a pen or the main mouse button starts a gesture** (ride.stet). What each gesture does is only tested.
 
 That each course's picture is the right height is checked as the page runs.
 
 ### Only tested
 
-- Each of the million seeds that the page picks from makes a different sweater, with wheat, mountains and snow. Any other whole number works in the address, but may repeat a sweater.
+- Each of the million seeds that the page picks from makes a different sweater, with wheat, mountains and snow.
 - The trip takes half an hour, or about three minutes in a hurry, and the owner reads until the gull tugs.
 - On three whole trips, which have all 14 countries, every course has its country's sky, and every row has its stripe's wool on the ground.
 - The hills join up between countries, and no tree or village is cut by a stripe's border.
-- The strand stays joined at both ends under random waits, pulls and plucks, and through two whole trips of hard plucking (world.tests).
+- The strand stays joined at both ends under random waits, pulls and plucks, and through two whole trips of hard plucking (world.tests). A held thread follows the hand by any path.
+- A tap finds the place that's drawn under it at every stage of the fold, and trembling fingers don't leave the blanket.
+- After years of running, the bus, the owner, the smoke and the thread still move in every frame. They skip once in six hours.
 
 What's drawn is tested by opening the page on a software GPU. The first two files here keep a World of their own in step with the page (shadowing.tests), which says what each pixel should show.
 
-- **blanket.tests** reads a pixel from each stitch of 48 courses, apart from those behind smoke or birds. It reads them again after plucking, hurrying, pulling back and losing the GPU. It also reads a second sweater's land across a seam, and some 5,000 places on the finished blanket, before and after losing the GPU. It checks each stitch's color, and not whether it's knit or purl.
+- **blanket.tests** reads a pixel from each stitch of 48 courses, apart from those behind smoke or birds. It reads them again after plucking, hurrying, pulling back and losing the GPU. It also reads a second sweater's land across a seam, and some 5,000 places on the finished blanket, before and after losing the GPU. Those check each stitch's color. Whether it's knit, purl or bright is checked in one close-up.
 - **cast.tests** follows the strand piece by piece: at the bus stop, in two wools, in mid-pluck, as the view pulls back, at the collar, and past the gull. In the whole blanket it follows it only as far as the bus's platform, since the rest is too thin to pick out.
 - **app.tests** uses the controls, reads the captions, and looks for a village, the needles, the bus, the sweater, the hoop and the gull.
+- **ride.tests** taps and pinches all over the picture, and **controls.tests** uses the keys, and fits the bar to windows from 321 pixels wide.
 
-No test listens to the pluck's note, or pinches. The page hasn't been run on a real GPU, so its frame rate there isn't known.
+No test listens to the pluck's note. The page hasn't been run on a real touch screen or a real GPU, so its frame rate there isn't known.
 
 ## The code
 

@@ -10,7 +10,7 @@ import ./ride
 import ./sweater { seed_count }
 import ./world
 
-// A World keeps its land, so that can only be lost by making another World.
+// A World keeps its land, and only these two functions make another World.
 claim never uses world.World.new except [ride.before_boarding, ride.begin]
 
 // A hidden tab gets no frames, and the bus waits for it.
@@ -55,7 +55,7 @@ fn another_seed(current: Int?) -> Int {
 
 // The seed is kept in the address, so that a sweater can be shared.
 view Page(edit seed: Int? = none) at "/" {
-  // No button, key or gesture starts the trip again, unless it changes the seed.
+  // No button, key or gesture begins another trip, unless it changes the seed.
   claim never uses ride.begin except [board]
 
   var keys = shortcuts.Listener()
