@@ -71,4 +71,6 @@ pub fn tap_at(tab: BrowserTab, x: Int, y: Int) {
   tab.pointer_up()
 }
 
-pub fn is_on(tab: BrowserTab, button: Str) -> Bool { tab.attribute(button, "aria-pressed") == "true" }
+pub fn is_on(tab: BrowserTab, button: Str) -> Bool {
+  tab.attribute(button, "aria-pressed") == "true"
+}
