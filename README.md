@@ -12,16 +12,16 @@ A sweater snags on a bus shelter. As the bus drives off across a sheet of chart 
 | Look back, or closer | Drag the land, and scroll or pinch. Or use the arrow keys, + and - |
 | Change the sweater | Press New sweater, or put a number in the address, as in `/?seed=12` |
 
-## Questions for the owner
-
-- **Should the address take only the million seeds that the page picks from?** Those all make different sweaters. Today any whole number works, and a few of the others repeat one: 10789926 has the same sweater as 636849, and there are 17 such pairs below 40 million. Refusing them would make "each seed makes a different sweater" exactly true, but would break links such as `/?seed=19850412`.
-- **Should "21 minutes to go" allow for Hurry?** Today it's the time at the usual pace, so in a hurry it's ten times too long.
-- **Should a trip survive a reload, or a slip on New sweater?** Today a reload starts the same sweater from the bus stop. New sweater doesn't ask first, and Back doesn't return to the old one. The page could keep the distance, and each seed in the history.
-- **Should the bus drive on while its tab is hidden?** Today it waits.
-
 ## Its rules
 
 Each of the sweater's stitches makes six *courses*, which are the land's upright lines of stitches. A course shows its wool unchanged at the top and bottom edges. In between, much of the ground is in shades of its stripe's wool, while the sky, the road, the trees and the houses have colors of their own.
+
+- **The minutes to go** are the time that the rest of the way takes at the chosen pace, usual or hurried, rounded up. They change as soon as Hurry is pressed, ignore speeding up and braking, and are at least 1 until the bus has stopped at the sea.
+- **The seeds are 0 to 999,999.** Any other whole number, however long, stands for its remainder on division by a million, so 19850412 is 850412 and -1 is 999999. If the seed is missing or isn't a whole number, the page picks one. The address is corrected to show the trip's seed, which adds no step to the browser's history.
+- **Hurry goes off when the bus stops at the sea,** and is unavailable, by button and by H, until another trip begins.
+- **A picture that's over a quarter taller than it's wide,** as on an upright phone, has a blanket of twelve strips in place of six. The extra seams may cut through a village. On the ride it has a large hoop on the paper above the land. Turning the phone changes the layout at once, even in mid-fold, and the trip carries on.
+- **The bus waits while its tab is hidden,** so that nobody misses the view.
+- **A reload and New sweater both start from the bus stop.** A reload keeps the sweater.
 
 ### Proved
 
