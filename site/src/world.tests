@@ -183,3 +183,29 @@ test "after a month on show, the thread still moves from one frame to the next" 
   trip.step(1.0 / 60.0)
   expect trip.thread().point_at(0.3) != before
 }
+
+fn fingerprint(trip: World) -> u64 {
+  stitches = trip.design.stitches.map(wool => course.knit(wool.color))
+    + trip.land.courses.flat_map(line => line.stitches)
+  var hash: u64 = 0
+  for stitch in stitches {
+    hash = hash *% 1_099_511_628_211 +% u64(Int(stitch.color) * 3 + Int(stitch.finish))
+  }
+
+  hash
+}
+
+// People share their seeds, so these numbers must never change.
+test "a seed makes the sweater and the land that it always has" {
+  set_time_limit(3m)
+  fingerprints = [0, 7, 4242, 636_849, 999_999].map(seed => {
+    var trip = World(seed)
+    run_for(edit trip, 31 * 60)
+    fingerprint(trip)
+  })
+
+  expect fingerprints == [
+    15896992470731561191, 11747854751546876116, 5942391890651072741, 16576984938829093493,
+    4157676269260314522,
+  ]
+}
