@@ -113,3 +113,16 @@ test "at any width, the caption fits in its room, and that and the buttons fit i
 
   expect cramped == []
 }
+
+test "the minutes to go change as soon as Hurry is pressed" {
+  set_time_limit(3m)
+  tab = open_ride(4242)
+  wait(10s)
+  expect caption(tab)[1].ends_with(" 30 minutes to go.")
+  tab.click("Hurry")
+  expect caption(tab)[1].ends_with(" 3 minutes to go.")
+  wait(100s)
+  expect caption(tab)[1].ends_with(" 2 minutes to go.")
+  tab.click("Hurry")
+  expect caption(tab)[1].ends_with(" 14 minutes to go.")
+}

@@ -18,3 +18,15 @@ test "all trip long, the caption has the village on the needles, and the time le
     expect -10 < minutes * 60 - (captions.size - second) < 80
   }
 }
+
+test "there's a minute to go until the bus has stopped" {
+  var trip = World(4242), last = ""
+  trip.is_hurrying = true
+  while not caption(trip).now.starts_with("Castoff, the end of the line") {
+    last = caption(trip).next
+    expect not " {last}".contains(" 0 minutes")
+    trip.step(0.1)
+  }
+
+  expect last == "1 minute to go."
+}
