@@ -1,3 +1,7 @@
+fn minutes_in(words: Caption) -> Int {
+  words.next.words().list().filter_map(word => word.utf8()?.to_int())[0]
+}
+
 test "all trip long, the caption has the village on the needles, and the time left at the usual pace" {
   var trip = World(1), captions = List<Caption>()
   while trip.land.courses.is_empty() { trip.step(1.0) }
@@ -14,8 +18,7 @@ test "all trip long, the caption has the village on the needles, and the time le
 
   // It rounds up, and doesn't allow for leaving town briskly, or for braking.
   for second, words in captions {
-    minutes = words.next.words().list().filter_map(word => word.utf8()?.to_int())[0]
-    expect -10 < minutes * 60 - (captions.size - second) < 80
+    expect -10 < minutes_in(words) * 60 - (captions.size - second) < 80
   }
 }
 
@@ -29,4 +32,18 @@ test "there's a minute to go until the bus has stopped" {
   }
 
   expect last == "1 minute to go."
+}
+
+test "however often Hurry is pressed, the minutes are the rest of the way at that pace, rounded up" {
+  steps_per_press = each(1, 7, 100, 1000, 9000)
+  var trip = World(1), steps = 0
+  while trip.land.courses.is_empty() { trip.step(0.1) }
+  while trip.stopped_for is none {
+    if steps % steps_per_press == 0 { trip.is_hurrying = not trip.is_hurrying }
+    whole_way = if trip.is_hurrying { 3.0 } else { 30.0 }
+    share_left = 1.0 - trip.distance / F64(trip_courses)
+    expect F64(minutes_in(caption(trip))) == (whole_way * share_left).ceil() >= 1.0
+    trip.step(0.1)
+    steps += 1
+  }
 }
