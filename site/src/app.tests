@@ -198,7 +198,7 @@ test "the next stripe's wool is on its way along the strand, and has its place i
   ride_for(tab, 76s)
   expect caption(tab) == [
     "The mustard stripe unrolls as wheat country.",
-    "Next, the raspberry check: tulip fields. 19 minutes to go.",
+    "Next, the raspberry check: tulip fields. 2 minutes to go.",
   ]
 
   // These are the needle's loops.

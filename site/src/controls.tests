@@ -76,6 +76,7 @@ fn open_at_longest_caption() -> BrowserTab {
   tab = open_ride(6781)
   tab.press("h")
   wait(20s)
+  tab.press("h")
   expect caption(tab) == [
     "The pewter band with white dots unrolls as a long snowfall, at Tension Parva.",
     "Next, the damson band with gold flecks: a starry night. 28 minutes to go.",

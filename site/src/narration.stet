@@ -4,7 +4,7 @@ import ./ending
 import ./land { trip_courses }
 import ./region { Region }
 import ./sweater { Stripe, row_stitches }
-import ./world { World, trip_minutes }
+import ./world { World }
 
 pub data Caption { now: Text, next: Text }
 
@@ -58,8 +58,7 @@ pub fn caption(trip: World) -> Caption {
 }
 
 fn outlook(trip: World, knitted: Int) -> Text {
-  minutes = ((trip_courses - knitted) * trip_minutes).ceil_div(trip_courses)
-  to_go = "{minutes.with_noun("minute", "minutes")} to go."
+  to_go = "{trip.minutes_to_go().with_noun("minute", "minutes")} to go."
   next = trip.scenery.regions.first_where(place => place.start >= knitted) else return to_go
   "Next, the {stripe_name(next)}: {next.country.title}. {to_go}"
 }

@@ -17,9 +17,9 @@ import ./sweater { Sweater, row_stitches }
 import ./swing { swing, within_one }
 import ./twang { Twang }
 
-pub const trip_minutes = 30
+const trip_minutes = 30
 const courses_per_second = F64(trip_courses) / F64(trip_minutes * 60)
-const hurried_pace = 10.0
+const hurried_pace = 10
 const boarding_seconds = 6.0
 const longest_pull: F32 = 20
 
@@ -130,8 +130,30 @@ fn courses_in(distance: F64) -> Int {
 // The bus leaves town briskly, so that there's soon some land to look at.
 fn World.wanted_pace(self) -> F64 {
   if @time < boarding_seconds { return 0.0 }
-  if @is_hurrying { return hurried_pace }
+  if @is_hurrying { return F64(hurried_pace) }
   1.0 + 2.0 * F64(smoothstep(110, 60, F32(@distance)))
+}
+
+// How long the rest of the way takes at the chosen pace, with no speeding up or braking.
+pub fn World.minutes_to_go(self) -> Int {
+  // That many minutes would finish the land, and one fewer wouldn't.
+  spec per_minute = trip_courses / (if @is_hurrying { 3 } else { 30 })
+  claim (result - 1) * per_minute < trip_courses - finished_in(@distance) <= result * per_minute
+  claim (result >= 1) == (@distance < F64(trip_courses))
+
+  unfinished = trip_courses - finished_in(@distance)
+  chosen_pace = if @is_hurrying { hurried_pace } else { 1 }
+  (unfinished * trip_minutes).ceil_div(trip_courses * chosen_pace)
+}
+
+// A course isn't finished until all of it shows.
+fn finished_in(distance: F64) -> Int {
+  proved require 0.0 <= distance <= F64(trip_courses)
+  claim 0 <= result <= trip_courses
+  claim F64(result) == distance.floor()
+  claim (result < trip_courses) == (distance < F64(trip_courses))
+
+  distance.floor().to_int_clamped()
 }
 
 // The time for whatever sways or drifts. It starts again every six hours, since an F32 that counted
@@ -139,7 +161,7 @@ fn World.wanted_pace(self) -> F64 {
 pub fn World.clock(self) -> F32 { F32(@time % (6.0 * 3600.0)) }
 
 // How much of a rush the bus is in, from 0 to 1.
-pub fn World.haste(self) -> F32 { F32(@pace / hurried_pace) }
+pub fn World.haste(self) -> F32 { F32(@pace / F64(hurried_pace)) }
 
 // Where the needles are.
 pub fn World.edge(self) -> F32 {
