@@ -190,6 +190,24 @@ test "any whole number is a seed, and anything else gets a new one" {
   expect tab.is_visible("It's a very good book.") and not tab.address().contains("cardigan")
 }
 
+test "the address is corrected to one of the million seeds, and Back still leaves in one press" {
+  (typed, seed) = each(
+    ("10789926", 789_926),
+    ("19850412", 850_412),
+    ("1000000", 0),
+    ("-1", 999_999),
+    ("0", 0),
+    ("999999", 999_999),
+  )
+  tab = open_tab("/?seed=5")
+  tab.visit("/?seed={typed}")
+  wait(1s)
+  expect tab.address() == "/?seed={seed}"
+  tab.back()
+  wait(1s)
+  expect tab.address() == "/?seed=5"
+}
+
 test "the next stripe's wool is on its way along the strand, and has its place in the blanket" {
   set_time_limit(3m)
   tab = open_ride()
