@@ -7,7 +7,7 @@ import ./blanket { Blanket }
 import ./controls { Controls }
 import ./picture
 import ./ride
-import ./sweater { seed_count }
+import ./seeds { seed_count }
 import ./world
 
 // A World keeps its land, and only these two functions make another World.

@@ -2,6 +2,7 @@ import test_tabs { css, open_tab, wait }
 import ./looking {
   caption, find_down, move_to, open_ride, press_at, ride_for, shows, wools_along_top,
 }
+import ./seeds { Seed }
 import ./wool { Wool }
 
 with test_tabs
@@ -206,6 +207,15 @@ test "the address is corrected to one of the million seeds, and Back still leave
   tab.back()
   wait(1s)
   expect tab.address() == "/?seed=5"
+}
+
+test "any whole number in the address, however long, stands for its remainder" (
+  millions: Int,
+  seed: Seed,
+) {
+  tab = open_tab("/?seed={i128(millions) * 1_000_000 + i128(seed)}")
+  wait(1s)
+  expect tab.address() == "/?seed={seed}"
 }
 
 test "the next stripe's wool is on its way along the strand, and has its place in the blanket" {

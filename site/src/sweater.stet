@@ -8,9 +8,6 @@ pub const row_stitches = 24
 pub const stitch_count = row_count * row_stitches
 pub const collar_row = row_count - Country.sea.rows
 
-// The page picks its seeds below this, and no two of them make the same sweater.
-pub const seed_count = 1_000_000
-
 const always_visited: List<Country> = [:wheat, :mountains, :snowfall]
 
 const sometimes_visited: List<Country> = [

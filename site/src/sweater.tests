@@ -1,3 +1,5 @@
+import ./seeds { seed_count }
+
 // A stripe as a knitter would chart it, with its top row first.
 fn chart_of(sweater: Sweater, country: Country) -> List<Text> {
   stripe = sweater.stripes.first_where(other => other.country == country) else panic("no stripe")
@@ -40,7 +42,7 @@ fn fingerprint(sweater: Sweater) -> u64 {
   hash
 }
 
-test "every seed that the page can pick makes its own sweater, with wheat, mountains and snow" {
+test "every seed makes its own sweater, with wheat, mountains and snow" {
   set_time_limit(10m)
   var seen = Map<u64, Int>()
   for seed in 0..seed_count {

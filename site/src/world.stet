@@ -12,6 +12,7 @@ import ./needles
 import ./owner { Owner, Pose }
 import ./ripples { Ripples }
 import ./scenery { Scenery }
+import ./seeds { Seed }
 import ./strand { Strand }
 import ./sweater { Sweater, row_stitches }
 import ./swing { swing, within_one }
@@ -28,7 +29,7 @@ const lead: F32 = 14
 
 // `distance` is how far the bus has gone, in courses, and a `pace` of 1 is its usual speed.
 pub type World {
-  pub readonly seed: Int,
+  pub readonly seed: Seed,
   pub readonly design: Sweater,
   pub readonly reader: Owner,
   pub readonly scenery: Scenery,
@@ -75,7 +76,7 @@ pub proof fn lies_in_its_stripes_country(trip: World, x: Int, k: Int) {
   }
 }
 
-pub fn World.new(seed: Int) -> World {
+pub fn World.new(seed: Seed) -> World {
   claim result.seed == seed and result.land.courses.is_empty()
 
   design = Sweater(seed)

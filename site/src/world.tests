@@ -139,7 +139,7 @@ fn expect_joined(trip: World) {
 }
 
 test "whatever is done, the strand runs from the land's edge to the sweater's next stitch" (
-  seed: Int,
+  seed: Seed,
   moves: Moves,
 ) {
   var trip = World(seed)
