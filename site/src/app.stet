@@ -7,7 +7,7 @@ import ./blanket { Blanket }
 import ./controls { Controls }
 import ./picture
 import ./ride
-import ./seeds { seed_count }
+import ./seeds { Seed, seed_count }
 import ./world
 
 // A World keeps its land, and only these two functions make another World.
@@ -46,7 +46,7 @@ task play {
   }
 }
 
-fn another_seed(current: Int?) -> Int {
+fn another_seed(current: Seed?) -> Seed {
   claim 0 <= result < seed_count and current != result
 
   drawn = Random.below(seed_count)
@@ -54,7 +54,7 @@ fn another_seed(current: Int?) -> Int {
 }
 
 // The seed is kept in the address, so that a sweater can be shared.
-view Page(edit seed: Int? = none) at "/" {
+view Page(edit seed: Text? = none) at "/" {
   // No button, key or gesture begins another trip, unless it changes the seed.
   claim never uses ride.begin except [board]
 
@@ -63,7 +63,9 @@ view Page(edit seed: Int? = none) at "/" {
   task board {
     restart on @seed
 
-    if @seed is some(chosen) { ride.begin(chosen) } else { @seed = another_seed(none) }
+    // Correcting the address starts this task again.
+    chosen = seeds.parse(@seed else "") else another_seed(none)
+    if @seed == "{chosen}" { ride.begin(chosen) } else { @seed = "{chosen}" }
   }
 
   fn press_key(event: KeyEvent) {
@@ -91,6 +93,6 @@ view Page(edit seed: Int? = none) at "/" {
     if ride.eye.has_strayed() {
       <button class="primary return" on.click={ride.return_to_bus()}>"Back to the bus"</button>
     }
-    <Controls on.new_sweater={@seed = another_seed(@seed)}/>
+    <Controls on.new_sweater={@seed = "{another_seed(ride.trip.seed)}"}/>
   </main>
 }

@@ -218,6 +218,20 @@ test "any whole number in the address, however long, stands for its remainder" (
   expect tab.address() == "/?seed={seed}"
 }
 
+test "a seed that's missing, or isn't a whole number, is picked" {
+  tab = open_tab(each("/", "/?seed=", "/?seed=wool", "/?seed=1.5"))
+  wait(1s)
+  expect tab.address() == "/?seed=359800"
+}
+
+test "the trip is that of the seed in the corrected address" {
+  set_time_limit(3m)
+  tab = open_ride(each(4242, -995_758))
+  wait(10s)
+  expect tab.address() == "/?seed=4242"
+  expect caption(tab)[0] == "The chestnut ribbing unrolls as ploughed fields, at Much Ravelling."
+}
+
 test "the next stripe's wool is on its way along the strand, and has its place in the blanket" {
   set_time_limit(3m)
   tab = open_ride()

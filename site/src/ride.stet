@@ -3,6 +3,7 @@ import shading { Vec2, vec2 }
 import extra/gestures
 import ./camera { Camera }
 import ./fold { strip_at }
+import ./seeds { Seed }
 import ./sound
 import ./world { World }
 
@@ -16,7 +17,7 @@ var pointers = gestures.Pointers.new()
 // This stands in until the page has read its seed.
 fn before_boarding() -> World { World(0) }
 
-pub fn begin(seed: Int) { (@trip, @eye) = (World(seed), Camera()) }
+pub fn begin(seed: Seed) { (@trip, @eye) = (World(seed), Camera()) }
 
 pub fn step(seconds: F64, aspect: F32) {
   claim never uses begin
