@@ -1,6 +1,8 @@
 // These use the page by its keyboard, and see that the bar under the picture fits.
 import test_tabs { BoundingBox, BrowserTab, TestColor, css, open_tab, wait }
-import ./looking { caption, is_on, move_to, open_ride, press_at, ride_for }
+import ./country { Country }
+import ./looking { caption, is_on, move_to, open_ride, press_at, ride_for, shows }
+import ./wool { Wool }
 
 with test_tabs
 
@@ -126,4 +128,42 @@ test "the minutes to go change as soon as Hurry is pressed" {
   expect caption(tab)[1].ends_with(" 2 minutes to go.")
   tab.click("Hurry")
   expect caption(tab)[1].ends_with(" 14 minutes to go.")
+}
+
+// Whether the top edge of the land is in its place, a second from now.
+fn is_sea_calm(tab: BrowserTab) -> Bool {
+  ride_for(tab, 1s)
+  List
+    .filled_by(12, k => 230 + k * 14)
+    .all(x => shows(tab, x, 10, Wool.marine.color) or shows(tab, x, 10, Country.sea.contrast.color))
+}
+
+// The click leaves the focus on Hurry, which mustn't swallow the other keys once it's disabled.
+test "at the sea Hurry is off and unavailable, until another trip begins" {
+  set_time_limit(5m)
+  tab = open_ride()
+  tab.click("Hurry")
+  wait(180s)
+  expect is_on(tab, "Hurry") and tab.is_enabled("Hurry")
+  wait(13s)
+  expect caption(tab)[0].starts_with("Castoff, the end of the line")
+  expect not is_on(tab, "Hurry") and tab.is_disabled("Hurry")
+  tab.press("h")
+  expect not is_on(tab, "Hurry")
+
+  wait(30s)
+  expect is_on(tab, "Blanket")
+  tab.press("b")
+  expect not is_on(tab, "Blanket")
+  wait(3s)
+  expect is_sea_calm(tab)
+  tab.press("p")
+  expect not is_sea_calm(tab)
+
+  tab.click("New sweater")
+  expect not is_on(tab, "Hurry")
+  tab.click("Hurry")
+  expect is_on(tab, "Hurry")
+  tab.press("h")
+  expect not is_on(tab, "Hurry")
 }
