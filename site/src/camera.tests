@@ -35,7 +35,8 @@ test "zooming in keeps the same place under the pointer" {
 
 test "pulled back, both ends of every strip are in view, and a tap visits that place" {
   var trip = World(1), eye = Camera()
-  (trip.is_hurrying, eye.is_pulled_back) = (true, true)
+  trip.toggle_hurry()
+  eye.is_pulled_back = true
   run_for(edit trip, edit eye, 80)
   for strip in 0..fold.strip_count {
     corner = vec2(F32(strip) * fold.strip_width, 0) + eye.laid_out.shift(strip)
@@ -49,7 +50,7 @@ test "pulled back, both ends of every strip are in view, and a tap visits that p
 
 test "zooming straight back in stays by the bus, even from the paper above the land" {
   var trip = World(1), eye = Camera()
-  trip.is_hurrying = true
+  trip.toggle_hurry()
   run_for(edit trip, edit eye, 50)
   eye.is_pulled_back = true
   eye.step(trip, 0.5, 0.2)

@@ -24,7 +24,7 @@ test "all trip long, the caption has the village on the needles, and the time le
 
 test "there's a minute to go until the bus has stopped" {
   var trip = World(4242), last = ""
-  trip.is_hurrying = true
+  trip.toggle_hurry()
   while not caption(trip).now.starts_with("Castoff, the end of the line") {
     last = caption(trip).next
     expect not " {last}".contains(" 0 minutes")
@@ -39,7 +39,7 @@ test "however often Hurry is pressed, the minutes are the rest of the way at tha
   var trip = World(1), steps = 0
   while trip.land.courses.is_empty() { trip.step(0.1) }
   while trip.stopped_for is none {
-    if steps % steps_per_press == 0 { trip.is_hurrying = not trip.is_hurrying }
+    if steps % steps_per_press == 0 { trip.toggle_hurry() }
     whole_way = if trip.is_hurrying { 3.0 } else { 30.0 }
     share_left = 1.0 - trip.distance / F64(trip_courses)
     expect F64(minutes_in(caption(trip))) == (whole_way * share_left).ceil() >= 1.0

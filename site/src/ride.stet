@@ -34,7 +34,7 @@ pub fn toggle_blanket() {
   if @eye.is_pulled_back { return_to_bus() } else { @eye.is_pulled_back = true }
 }
 
-pub fn toggle_hurry() { @trip.is_hurrying = not @trip.is_hurrying }
+pub fn toggle_hurry() { @trip.toggle_hurry() }
 
 pub fn pluck() {
   @trip.pluck()

@@ -47,7 +47,7 @@ fn Shadowed.follow_frame(edit self, seconds: F64) {
 
 pub fn Shadowed.toggle_hurry(edit self) {
   @tab.press("h")
-  @trip.is_hurrying = not @trip.is_hurrying
+  @trip.toggle_hurry()
 }
 
 pub fn Shadowed.pluck(edit self) {

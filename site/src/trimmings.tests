@@ -1,6 +1,6 @@
 test "snow falls over the white dots, and nothing moves over bare paper" {
   var trip = World(1), flakes = 0
-  trip.is_hurrying = true
+  trip.toggle_hurry()
   first_dot = trip.design.stitches.find(:white) else panic("no dots")
   for _ in 0..200 {
     trip.step(1.0)

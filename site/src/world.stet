@@ -39,7 +39,7 @@ pub type World {
   pace: F64 = 0.0,
   // The seconds since the bus reached the sea, until the ending is over.
   pub readonly stopped_for: F32? = none,
-  pub is_hurrying: Bool = false,
+  pub readonly is_hurrying: Bool = false,
   twang: Twang = Twang {},
   pub readonly is_thread_held: Bool = false,
   // How far the hand has moved since it took hold, which may be further than the thread stretches.
@@ -55,6 +55,8 @@ pub type World {
   claim 0.0 <= @distance <= F64(trip_courses)
   claim F64(@land.courses.size) == @distance.ceil()
   claim is_within(@twang.pull, 25)
+  // A bus that has stopped at the sea is never in a hurry.
+  claim @stopped_for is none or not @is_hurrying
   // The bus never backs up, which would hide some land.
   claim every method { @distance >= old @distance }
   // Land once knitted stays as it was, whatever is done to the world.
@@ -102,6 +104,8 @@ fn World.play_ending(edit self, from: F32, to: F32) {
 }
 
 pub fn World.is_over(self) -> Bool { (@stopped_for else 0) >= ending.curtain }
+
+pub fn World.toggle_hurry(edit self) { @is_hurrying = not @is_hurrying }
 
 fn World.drive(edit self, seconds: F64) {
   @pace += (@wanted_pace() - @pace) * (1.0 - (-1.5 * seconds).exp())

@@ -70,7 +70,7 @@ test "a pluck lifts the hills for a while, and leaves the land as it would have 
 
 test "a hurried trip takes three minutes" {
   var trip = World(1)
-  trip.is_hurrying = true
+  trip.toggle_hurry()
   run_for(edit trip, 170)
   expect trip.land.courses.size < trip_courses
   run_for(edit trip, 30)
@@ -79,7 +79,7 @@ test "a hurried trip takes three minutes" {
 
 test "the owner reads all the way, and only notices when the gull tugs" {
   var trip = World(1)
-  trip.is_hurrying = true
+  trip.toggle_hurry()
   while trip.stopped_for is none {
     trip.step(0.5)
     expect trip.pose().mood == :reading
@@ -115,7 +115,7 @@ type Moves = List<Move> where it.size <= 12
 fn make(edit trip: World, move: Move) {
   match move {
     :wait(tenths) => trip.step(F64(tenths) / 10.0)
-    :hurry => trip.is_hurrying = not trip.is_hurrying
+    :hurry => trip.toggle_hurry()
     :grab(percent) => trip.grab(trip.thread().point_at(F32(percent % 100) / 100), 3)
     :pull(x, y) => trip.pull(vec2(x, y))
     :pluck => trip.pluck()
@@ -152,7 +152,7 @@ test "whatever is done, the strand runs from the land's edge to the sweater's ne
 
 test "the strand stays joined from the bus stop to the curtain, however hard it's plucked" {
   var trip = World(each(1, 2)), steps = 0
-  trip.is_hurrying = true
+  trip.toggle_hurry()
   while not trip.is_over() {
     steps += 1
     if steps % 9 == 0 {
