@@ -37,6 +37,7 @@ pub view Controls(on.new_sweater) {
         data-tip="Drive ten times as fast"
         data-tip-keys="H"
         aria-pressed={ride.trip.is_hurrying}
+        disabled={not ride.trip.can_hurry()}
         on.click={perform(:hurry)}
       />
       <Control

@@ -55,7 +55,8 @@ pub type World {
   claim 0.0 <= @distance <= F64(trip_courses)
   claim F64(@land.courses.size) == @distance.ceil()
   claim is_within(@twang.pull, 25)
-  // A bus that has stopped at the sea is never in a hurry.
+  // The bus stops just when it reaches the sea, and is never in a hurry after that.
+  claim (@stopped_for is none) == (@distance < F64(trip_courses))
   claim @stopped_for is none or not @is_hurrying
   // The bus never backs up, which would hide some land.
   claim every method { @distance >= old @distance }
@@ -99,13 +100,19 @@ pub fn World.step(edit self, seconds: F64) {
 }
 
 fn World.play_ending(edit self, from: F32, to: F32) {
+  proved require @stopped_for is not none
+
   @stopped_for = min(to, ending.curtain)
   if ending.tugs.any(tug => from < tug <= to) and not @is_thread_held { @pluck() }
 }
 
 pub fn World.is_over(self) -> Bool { (@stopped_for else 0) >= ending.curtain }
 
-pub fn World.toggle_hurry(edit self) { @is_hurrying = not @is_hurrying }
+pub fn World.can_hurry(self) -> Bool { @stopped_for is none }
+
+pub fn World.toggle_hurry(edit self) {
+  if @can_hurry() { @is_hurrying = not @is_hurrying }
+}
 
 fn World.drive(edit self, seconds: F64) {
   @pace += (@wanted_pace() - @pace) * (1.0 - (-1.5 * seconds).exp())
@@ -113,7 +120,6 @@ fn World.drive(edit self, seconds: F64) {
   @pace = min(@pace, braking)
   reached = min(@distance + seconds * @pace * courses_per_second, F64(trip_courses))
   if reached > @distance { @advance_to(reached) }
-  if @distance == F64(trip_courses) { @stopped_for = 0 }
 }
 
 fn World.advance_to(edit self, distance: F64) {
@@ -121,6 +127,7 @@ fn World.advance_to(edit self, distance: F64) {
 
   @distance = distance
   @land.knit_to(courses_in(distance), @scenery)
+  if distance == F64(trip_courses) { (@stopped_for, @is_hurrying) = (0, false) }
 }
 
 // A course counts as soon as any of it shows.
@@ -144,7 +151,7 @@ pub fn World.minutes_to_go(self) -> Int {
   // That many minutes would finish the land, and one fewer wouldn't.
   spec per_minute = trip_courses / (if @is_hurrying { 3 } else { 30 })
   claim (result - 1) * per_minute < trip_courses - finished_in(@distance) <= result * per_minute
-  claim (result >= 1) == (@distance < F64(trip_courses))
+  claim (result >= 1) == (@stopped_for is none)
 
   unfinished = trip_courses - finished_in(@distance)
   chosen_pace = if @is_hurrying { hurried_pace } else { 1 }
