@@ -2,6 +2,7 @@
 import test_tabs { TestColor }
 import ./felt { Patch }
 import ./fold { strip_courses }
+import ./looking { is_paper }
 import ./shadowing { Shadowed }
 import ./trimmings
 
@@ -134,6 +135,19 @@ test "the blanket shows the whole trip, and all of it comes back after the GPU h
   before = expect_blanket(page)
   page.lose_gpu()
   expect expect_blanket(page) == before
+}
+
+test "on an upright phone, the finished blanket fills two thirds of the picture's height" {
+  set_time_limit(10m)
+  var page = Shadowed(4242)
+  page.resize(390, 800)
+  page.toggle_hurry()
+  page.ride(230)
+  rows = List.filled_by(page.size.y.to_int_clamped() / 4, k => k * 4)
+  top = rows.first_where(y => not is_paper(page.tab, 195, y)) else panic("there's no blanket")
+  bottom = rows.last_where(y => not is_paper(page.tab, 195, y)) else panic("there's no blanket")
+  expect F32(bottom - top) >= page.size.y * 2 / 3
+  expect rows.first() != top and rows.last() != bottom
 }
 
 // The middle of a stitch is the top of a purl, and the cleft of a V, which a bright one lightens.

@@ -74,3 +74,9 @@ pub fn tap_at(tab: BrowserTab, x: Int, y: Int) {
 pub fn is_on(tab: BrowserTab, button: Str) -> Bool {
   tab.attribute(button, "aria-pressed") == "true"
 }
+
+// Whether a pixel is the cream of the chart paper, or one of its faint lines.
+pub fn is_paper(tab: BrowserTab, x: Int, y: Int) -> Bool {
+  seen = tab.color_at(css("canvas"), F64(x), F64(y))
+  seen.r > 205 and seen.g > 205 and 195 < seen.b < seen.g
+}
