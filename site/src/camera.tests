@@ -1,3 +1,5 @@
+import ./land { trip_courses }
+
 fn run_for(edit trip: World, edit eye: Camera, seconds: Int) {
   for _ in 0..seconds * 2 {
     trip.step(0.5)
@@ -93,4 +95,18 @@ test "a phone shows the whole bus, and as much land again" {
   run_for(edit trip, edit eye, 20)
   eye.step(trip, 0.5, 0)
   expect can_see(eye, trip.bus_at() + vec2(41, 0)) and can_see(eye, vec2(trip.edge() - 55, 0))
+}
+
+test "in a window of any usual shape, the blanket covers over a third of the picture" {
+  trip = World(1)
+  var too_small = List<Int>()
+  for percent in 35..=300 by 5 {
+    var eye = Camera()
+    eye.is_pulled_back = true
+    eye.step(trip, F32(percent) / 100, fold_seconds)
+    land_area = F32(trip_courses) * layout.course_width * land_height
+    if land_area < eye.seen().size.x * eye.seen().size.y / 3 { too_small.push(percent) }
+  }
+
+  expect too_small == []
 }
