@@ -5,7 +5,7 @@ import graphics { RenderPass, Texture }
 import shading { Quad, Rgba, Vec2, modulo, smoothstep, srgb, vec2 }
 import ./course { Course, Stitch }
 import ./fabric
-import ./fold { Fold, strip_at, strip_width }
+import ./fold { Fold }
 import ./land { trip_courses }
 import ./layout { course_width, land_height }
 import ./world { World }
@@ -49,7 +49,7 @@ data Strip { left: F32, right: F32, shift: Vec2 }
 // The ribbon's ends have room for its shadow, and neighboring strips overlap so that no crack
 // shows.
 fn strips(edge: F32, laid_out: Fold) -> List<Strip> {
-  last = strip_at(edge)
+  (last, strip_width) = (laid_out.strip_at(edge), laid_out.shape.strip_width())
   List.filled_by(last + 1, strip => Strip {
     left: if strip == 0 { -margin } else { F32(strip) * strip_width - 0.05 },
     right: if strip == last { edge + margin } else { F32(strip + 1) * strip_width },

@@ -1,7 +1,7 @@
 // These compare the land that the GPU draws with the land that has been knitted.
 import test_tabs { TestColor }
 import ./felt { Patch }
-import ./fold { strip_courses }
+import ./fold { Shape }
 import ./looking { is_paper }
 import ./shadowing { Shadowed }
 import ./trimmings
@@ -44,7 +44,7 @@ fn expect_stretch(page: Shadowed, first: Int, end: Int) -> Stretch {
       place = place_in(x, y, 0.75)
       if is_covered(place, in_front) { continue }
 
-      seen = page.color_at(page.pixels_at(place, x / strip_courses)[0])
+      seen = page.color_at(page.pixels_at(place, page.strip_of(x))[0])
       if not looks_like(seen, stitch.color) { wrong[(x, y)] = seen }
       stretch[(x, y)] = seen
     }
@@ -98,7 +98,7 @@ test "a second sweater's land is all its own, when it's knitted in a hurry and a
 
   // The needles and their loops hide the newest courses.
   end = page.trip.land.courses.size - 6
-  expect end - 60 < strip_courses < end
+  expect end - 60 < Shape.wide.strip_courses() < end
   _ = expect_stretch(page, end - 60, end)
 }
 
@@ -116,7 +116,7 @@ fn expect_blanket(page: Shadowed) -> Stretch {
   for x in 6..trip_courses - 6 by 12 {
     for y in 3..course.height - 2 by 7 {
       place = vec2((F32(x) + 0.5) * course_width, F32(y) + 0.5)
-      seen = page.color_at(page.pixels_at(place, x / strip_courses)[0])
+      seen = page.color_at(page.pixels_at(place, page.strip_of(x))[0])
       around = page.trip.land.courses[x - 2..=x + 2].flat_map(line => line.stitches[y - 2..=y + 2])
       if not is_among(seen, around) { wrong[(x, y)] = seen }
       stretch[(x, y)] = seen
@@ -148,6 +148,21 @@ test "on an upright phone, the finished blanket fills two thirds of the picture'
   bottom = rows.last_where(y => not is_paper(page.tab, 195, y)) else panic("there's no blanket")
   expect F32(bottom - top) >= page.size.y * 2 / 3
   expect rows.first() != top and rows.last() != bottom
+}
+
+test "in either shape, each knitted course is drawn on just one strip, and the bus is on the last" {
+  laid_out = Fold { shape: each(Shape.wide, Shape.tall), amount: 1 }
+  for seam in 480..=trip_courses by 480 {
+    for knitted in seam - 1..=min(seam + 1, trip_courses) {
+      edge = F32(knitted) * course_width
+      drawn = strips(edge, laid_out)
+      for x in 0..knitted {
+        expect drawn.count(strip => strip.left < (F32(x) + 0.5) * course_width < strip.right) == 1
+      }
+
+      expect drawn.last() is some(last) and last.left <= edge <= last.right
+    }
+  }
 }
 
 // The middle of a stitch is the top of a purl, and the cleft of a V, which a bright one lightens.

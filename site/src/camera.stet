@@ -1,7 +1,7 @@
 // Chooses the part of the world that the window shows. It rides along with the bus, unless it has
 // been dragged back to look at the land, or pulled back to see the whole blanket.
 import shading { Camera2d, Vec2, clamp, exp, mix, smoothstep, vec2 }
-import ./fold { Fold, blanket_size, strip_at }
+import ./fold { Fold, Shape, shape_of }
 import ./layout { land_height }
 import ./world { World }
 
@@ -42,12 +42,17 @@ pub fn Camera.step(edit self, trip: World, aspect: F32, seconds: F32) {
   if not @is_pulled_back { @approach = 1 }
   @home = home
   @keep_in_bounds()
-  @step_fold(seconds)
+  @step_fold(shape_of(aspect), seconds)
 }
 
-fn Camera.step_fold(edit self, seconds: F32) {
-  // A new anchor would make the strips jump, if they were on their way.
-  if not (0 < @laid_out.amount < 1) { @laid_out.anchor = strip_at(center_of(@near()).x) }
+fn Camera.step_fold(edit self, shape: Shape, seconds: F32) {
+  // A new anchor would make the strips jump, if they were on their way. But a new shape needs one,
+  // since it numbers them differently.
+  if shape != @laid_out.shape or not (0 < @laid_out.amount < 1) {
+    @laid_out.shape = shape
+    @laid_out.anchor = @laid_out.strip_at(center_of(@near()).x)
+  }
+
   change = (if @is_pulled_back { seconds } else { -seconds }) / fold_seconds
   @laid_out.amount = clamp(@laid_out.amount + change, 0, 1)
 }
@@ -71,7 +76,7 @@ fn Camera.near(self) -> Camera2d { around(center_of(@home) + @offset, @home.size
 
 // On the way out to the whole blanket, the view grows by a steady factor, which looks even.
 pub fn Camera.seen(self) -> Camera2d {
-  near = @near()
+  (near, blanket_size) = (@near(), @laid_out.shape.blanket_size())
   farthest = max(((blanket_size + vec2(130, 30)) / near.size).max_abs_component(), 2)
   scale = farthest.pow(smoothstep(0, 0.8, @laid_out.amount))
   middle = @laid_out.corner() + blanket_size / 2

@@ -1,4 +1,5 @@
 import ./land { trip_courses }
+import ./layout { course_width }
 
 fn run_for(edit trip: World, edit eye: Camera, seconds: Int) {
   for _ in 0..seconds * 2 {
@@ -40,14 +41,15 @@ test "pulled back, both ends of every strip are in view, and a tap visits that p
   trip.toggle_hurry()
   eye.is_pulled_back = true
   run_for(edit trip, edit eye, 80)
-  for strip in 0..fold.strip_count {
-    corner = vec2(F32(strip) * fold.strip_width, 0) + eye.laid_out.shift(strip)
-    expect can_see(eye, corner) and can_see(eye, corner + vec2(fold.strip_width, land_height))
+  for strip in 0..Shape.wide.strip_count {
+    corner = vec2(F32(strip) * Shape.wide.strip_width(), 0) + eye.laid_out.shift(strip)
+    expect can_see(eye, corner)
+      and can_see(eye, corner + vec2(Shape.wide.strip_width(), land_height))
   }
 
   eye.visit(vec2(0.5, 0.26))
   run_for(edit trip, edit eye, 4)
-  expect eye.seen().size.y == 80 and can_see(eye, vec2(1.5 * fold.strip_width, 40))
+  expect eye.seen().size.y == 80 and can_see(eye, vec2(1.5 * Shape.wide.strip_width(), 40))
 }
 
 test "zooming straight back in stays by the bus, even from the paper above the land" {
@@ -104,9 +106,50 @@ test "in a window of any usual shape, the blanket covers over a third of the pic
     var eye = Camera()
     eye.is_pulled_back = true
     eye.step(trip, F32(percent) / 100, fold_seconds)
-    land_area = F32(trip_courses) * layout.course_width * land_height
+    land_area = F32(trip_courses) * course_width * land_height
     if land_area < eye.seen().size.x * eye.seen().size.y / 3 { too_small.push(percent) }
   }
 
   expect too_small == []
+}
+
+// Where a place on the ribbon is now, if it moves with the strip that has `x`.
+fn moved(eye: Camera, place: Vec2, x: F32) -> Vec2 {
+  place + eye.laid_out.shift(eye.laid_out.strip_at(x))
+}
+
+test "in a window of any shape, every course is in view in reading order, and a tap finds it" {
+  aspect = F32(each(2, 30, 59, 79, 80, 100, 250, 5000)) / 100
+  var trip = World(1), eye = Camera(), last = vec2(0, -1e6)
+  trip.toggle_hurry()
+  run_for(edit trip, edit eye, each(20, 110, 200))
+  eye.is_pulled_back = true
+  eye.step(trip, aspect, fold_seconds)
+  for x in 0..trip_courses {
+    along = (F32(x) + 0.5) * course_width
+    top = moved(eye, vec2(along, 0), along)
+    expect can_see(eye, top) and can_see(eye, top + vec2(0, land_height))
+    expect (top - last - vec2(course_width, 0)).length() < 0.01 or top.y >= last.y + land_height
+    expect eye.laid_out.along_ribbon(top + vec2(0, 40)).is_near(along, course_width)
+    last = top
+  }
+
+  (stop_sign, bumper) = (vec2(-30, 40), trip.bus_at() + vec2(42, 0))
+  expect can_see(eye, moved(eye, stop_sign, 0)) and can_see(eye, moved(eye, bumper, trip.edge()))
+}
+
+test "a phone that's turned at any stage of the fold shows what it would have, if held that way all along" {
+  (from, to) = each((F32(0.59), F32(2.6)), (F32(2.6), F32(0.59)))
+  var trip = World(1), turned = Camera(), steady = Camera()
+  trip.toggle_hurry()
+  run_for(edit trip, edit turned, 110)
+  for is_pulled_back in [true, false] {
+    (turned.is_pulled_back, steady.is_pulled_back) = (is_pulled_back, is_pulled_back)
+    for _ in 0..14 {
+      turned.step(trip, from, 0.25)
+      turned.step(trip, to, 0)
+      steady.step(trip, to, 0.25)
+      expect turned.laid_out == steady.laid_out and turned.seen() == steady.seen()
+    }
+  }
 }

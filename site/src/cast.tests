@@ -1,7 +1,6 @@
 // These follow the drawn strand, a piece at a time, from the needles to the sweater.
 import shading { Camera2d, Vec2, srgb, vec2 }
 import test_tabs
-import ./fold { strip_at }
 import ./looking { shows }
 import ./shadowing { Shadowed }
 import ./trimmings
@@ -44,7 +43,7 @@ fn can_see(page: Shadowed, piece: Piece, place: Vec2) -> Bool {
   wool = page.trip.land.yarn.strand.first_where(other => srgb(other.color) == piece.color)
     else return false
   is_thin = piece.radius < 1.5 * page.eye.seen().size.y / page.size.y
-  page.pixels_at(place, strip_at(page.trip.edge())).any(
+  page.pixels_at(place, page.eye.laid_out.strip_at(page.trip.edge())).any(
     pixel => shows(page.tab, pixel.0, pixel.1, wool.color)
       or (is_thin and is_tinted(page, pixel, wool.color))
   )
@@ -105,7 +104,7 @@ test "the strand is unbroken while the land folds into a blanket, and once it ha
   page.visit(200)
   page.toggle_blanket()
   page.ride(3)
-  expect page.eye.laid_out.anchor != strip_at(page.trip.edge())
+  expect page.eye.laid_out.anchor != page.eye.laid_out.strip_at(page.trip.edge())
   expect unseen_outside_cabin(page) == []
 }
 

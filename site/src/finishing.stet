@@ -3,15 +3,16 @@ import shading { random, smoothstep, vec2 }
 import ./course
 import ./dye
 import ./felt { Collage }
-import ./fold { Fold, strip_count, strip_courses, strip_width }
+import ./fold { Fold }
 import ./layout { course_width, land_height }
 import ./world { World }
 
 pub fn add(edit art: Collage, trip: World, laid_out: Fold) {
   art.opacity = smoothstep(0.4, 0.9, laid_out.amount)
-  for strip in 0..strip_count {
+  strip_courses = laid_out.shape.strip_courses()
+  for strip in 0..laid_out.shape.strip_count {
     art.origin = laid_out.shift(strip)
-    add_plan(edit art, trip, strip)
+    add_plan(edit art, trip, strip, laid_out.shape.strip_width())
     add_fringe(edit art, trip, strip * strip_courses, -1)
     add_fringe(edit art, trip, (strip + 1) * strip_courses - 1, 1)
   }
@@ -20,7 +21,7 @@ pub fn add(edit art: Collage, trip: World, laid_out: Fold) {
 }
 
 // The stripes that are still to come are washed in on the paper.
-fn add_plan(edit art: Collage, trip: World, strip: Int) {
+fn add_plan(edit art: Collage, trip: World, strip: Int, strip_width: F32) {
   for place in trip.scenery.regions {
     left = max(F32(place.start) * course_width, F32(strip) * strip_width)
     right = min(F32(place.end) * course_width, F32(strip + 1) * strip_width)

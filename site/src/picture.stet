@@ -8,7 +8,6 @@ import ./camera { Camera }
 import ./cast { Cast }
 import ./felt { Collage }
 import ./finishing
-import ./fold { strip_at }
 import ./hoop { Hoop }
 import ./paper
 import ./trimmings
@@ -32,7 +31,7 @@ pub fn draw(canvas: HTMLCanvasElement, trip: World, eye: Camera, edit cloth: Bla
     pass.camera = following(eye, 0)
     bus_stop.draw(edit pass, trip.land.yarn.whole[0], pixel_size)
 
-    pass.camera = following(eye, strip_at(trip.edge()))
+    pass.camera = following(eye, eye.laid_out.strip_at(trip.edge()))
     figures.draw(edit pass, pixel_size)
     lens.draw(edit pass, close_up, pixel_size)
   })

@@ -2,7 +2,6 @@
 import shading { Vec2, vec2 }
 import extra/gestures
 import ./camera { Camera }
-import ./fold { strip_at }
 import ./seeds { Seed }
 import ./sound
 import ./world { World }
@@ -61,7 +60,7 @@ pub fn press(event: PointerEvent) {
 
   reach = reach_pixels * @eye.seen().size.y / F32(event.height)
   place = @eye.place_at(share_of(event, event.x, event.y))
-  @trip.grab(place - @eye.laid_out.shift(strip_at(@trip.edge())), reach)
+  @trip.grab(place - @eye.laid_out.shift(@eye.laid_out.strip_at(@trip.edge())), reach)
 }
 
 pub fn drag(event: PointerEvent) {

@@ -3,7 +3,6 @@
 import shading { Vec2, floor, vec2 }
 import test_tabs { BrowserTab, TestColor, css, wait }
 import ./camera { Camera }
-import ./fold { strip_courses }
 import ./layout { course_width }
 import ./looking { open_ride, press_at, ride_for }
 import ./world { World }
@@ -74,7 +73,7 @@ pub fn Shadowed.look_closer(edit self, tenths_back: Int) {
 pub fn Shadowed.visit(edit self, x: Int) {
   @toggle_blanket()
   @ride(3)
-  (across, down) = @pixels_at(vec2(F32(x) * course_width, 40), x / strip_courses)[0]
+  (across, down) = @pixels_at(vec2(F32(x) * course_width, 40), @strip_of(x))[0]
   press_at(@tab, across, down)
   @tab.pointer_up()
   @eye.visit(vec2(F32(across), F32(down)) / @size)
@@ -93,6 +92,9 @@ pub fn Shadowed.lose_gpu(edit self) {
   wait(6s)
   @ride(1)
 }
+
+// The strip that course `x` is on.
+pub fn Shadowed.strip_of(self, x: Int) -> Int { x / @eye.laid_out.shape.strip_courses() }
 
 // The four pixels around a place on one strip of the ribbon, with the nearest first.
 pub fn Shadowed.pixels_at(self, place: Vec2, strip: Int) -> List<(Int, Int)> {

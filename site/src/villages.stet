@@ -4,7 +4,7 @@ import ./chart { Chart }
 import ./charts/houses { church, cottage, inn, tall_house, thatch }
 import ./charts/things { lighthouse }
 import ./course { road_bottom, road_top }
-import ./fold { strip_courses }
+import ./fold { Shape }
 import ./hills { Ridge }
 import ./lettering
 import ./motifs { Motif }
@@ -51,8 +51,10 @@ pub fn settle(regions: [Region], edit rng: Rng) -> List<Village> {
   villages
 }
 
-// Moves a village that would be cut in two when the land is laid out as a blanket.
+// Moves a village that would be cut in two when the land is laid out as a wide blanket. The land is
+// the same in every window, so a tall blanket's extra seams may cut one.
 fn off_seam(start: Int, place: Region) -> Int {
+  strip_courses = Shape.wide.strip_courses()
   seam = start.ceil_div(strip_courses) * strip_courses
   if start + breadth <= seam { return start }
   if seam - breadth >= place.start { seam - breadth } else { seam }

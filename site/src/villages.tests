@@ -12,7 +12,8 @@ test "no two villages share a name, and the road ends at Castoff" (seed: Int) {
   expect villages.last()?.name == "Castoff" and villages.last()?.end == trip_courses
 }
 
-test "no village is split between two strips of the blanket" (seed: Int) {
+test "no village is split between two strips of the wide blanket" (seed: Int) {
+  strip_courses = Shape.wide.strip_courses()
   for village in Scenery(Sweater(seed), seed).villages {
     expect village.start / strip_courses == (village.end - 1) / strip_courses
   }
