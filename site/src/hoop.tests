@@ -1,4 +1,6 @@
 import test_tabs
+import ./camera { Camera }
+import ./layout { land_height }
 import ./looking { is_paper }
 import ./shadowing { Shadowed }
 
@@ -22,4 +24,39 @@ test "an upright phone has a hoop over 240 pixels across, above land that's over
   expect right - left >= 240 and 0 < left and right < 386
   (top, bottom) = span(land_top, y => not is_paper(page.tab, 180, y))
   expect bottom - top >= 240 and 0 < top and bottom < land_top - 2
+}
+
+// This includes the wooden rings.
+fn Hoop.reach(self) -> F32 { @radius + 1.4 }
+
+fn Hoop.covers(self, top_left: Vec2, bottom_right: Vec2) -> Bool {
+  (@center.max(top_left).min(bottom_right) - @center).length() < @reach()
+}
+
+fn expect_on_bare_paper(hoop: Hoop, trip: World, eye: Camera) {
+  from_corner = hoop.center - eye.seen().top_left
+  for to_sides in [from_corner, eye.seen().size - from_corner] {
+    expect min(to_sides.x, to_sides.y) >= hoop.reach()
+  }
+
+  expect not hoop.covers(trip.bus_at() - vec2(0, 30), trip.bus_at() + vec2(42, 0))
+  strip_width = eye.laid_out.shape.strip_width()
+  for strip in 0..=eye.laid_out.strip_at(trip.edge()) {
+    (left, shift) = (F32(strip) * strip_width, eye.laid_out.shift(strip))
+    right = min(left + strip_width, trip.edge())
+    expect not hoop.covers(vec2(left, 0) + shift, vec2(right, land_height) + shift)
+  }
+}
+
+test "in any tall window the hoop opens to half its width or more, in view and on bare paper" {
+  aspect = F32(each(5, 35, 50, 59, 65, 72, 79)) / 100
+  var trip = World(7), eye = Camera()
+  trip.toggle_hurry()
+  for _ in 0..150 {
+    trip.step(0.1)
+    eye.step(trip, aspect, 0.1)
+    expect_on_bare_paper(Hoop(trip), trip, eye)
+  }
+
+  expect Hoop(trip).radius * 2 >= eye.seen().size.x / 2
 }
