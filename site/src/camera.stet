@@ -9,6 +9,9 @@ const closest_zoom: F32 = 4
 const fold_seconds: F32 = 3
 const town_limit: F32 = -70
 
+// A tall picture keeps up to this much of its paper above the land, for the hoop.
+const most_headroom: F32 = 92
+
 // It takes this much zooming in to leave the blanket, since fingers tremble.
 const firm_zoom: F32 = 1.2
 
@@ -62,10 +65,23 @@ fn riding(trip: World, aspect: F32) -> Camera2d {
   widened = smoothstep(5, 9, F32(trip.time))
   height = max(mix(44, land_height + 4, widened), mix(92, 116, widened) / aspect)
   size = vec2(height * aspect, height)
-  Camera2d {
-    top_left: vec2(trip.edge() + 58 - size.x, mix(47, land_height / 2, widened) - height / 2),
-    size,
+  headroom = if shape_of(aspect) == :tall {
+    min(height - land_height - 4, most_headroom)
+  } else {
+    0
   }
+
+  middle = mix(47, (land_height - headroom) / 2, widened)
+  Camera2d { top_left: vec2(trip.edge() + 58 - size.x, middle - height / 2), size }
+}
+
+// A square of the bare paper above a tall picture's land. It comes along with a view that looks
+// back.
+pub fn Camera.headroom(self) -> Camera2d? {
+  if @laid_out.shape == :wide { return none }
+  side = min(-@home.top_left.y - 2, most_headroom)
+  looked_back = min(@offset.x + @leeway().x, 0)
+  around(vec2(center_of(@home).x + looked_back, -2 - side / 2), vec2(side, side))
 }
 
 fn center_of(seen: Camera2d) -> Vec2 { seen.top_left + seen.size / 2 }

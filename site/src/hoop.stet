@@ -1,7 +1,8 @@
-// An embroidery hoop above the bus, which magnifies the window so that the next rows can be read.
+// An embroidery hoop that magnifies the bus's window, so that the next rows can be read.
 import gpu
 import graphics { Frame, RenderPass, Texture }
-import shading { Camera2d, Quad, Vec2, smoothstep, vec2 }
+import shading { Camera2d, Quad, Vec2, mix, smoothstep, vec2 }
+import ./camera { Camera }
 import ./cast { Cast }
 import ./felt { Collage }
 import ./world { World }
@@ -12,11 +13,22 @@ const shown_width: F32 = 16
 
 pub data Hoop { center: Vec2, radius: F32, subject: Vec2 }
 
-// It opens once the bus is under way.
-pub fn Hoop.new(trip: World) -> Hoop {
+// It opens once the bus is under way. It's above the bus, unless there's more room above the land.
+pub fn Hoop.new(trip: World, eye: Camera) -> Hoop {
+  var center = vec2(trip.edge() + 34, 17.4), radius: F32 = 15.6
+  if eye.headroom() is some(room) {
+    // The blanket needs that paper, so the hoop shrinks aside, and then drops down past the
+    // needles.
+    (aside, down) =
+      (smoothstep(0, 0.2, eye.laid_out.amount), smoothstep(0.1, 0.4, eye.laid_out.amount))
+    middle = room.top_left + room.size / 2
+    center = vec2(mix(middle.x, center.x, aside), mix(middle.y, center.y, down))
+    radius = mix(room.size.y / 2 - 3, radius, aside)
+  }
+
   Hoop {
-    center: vec2(trip.edge() + 34, 17.4),
-    radius: 15.6 * smoothstep(8, 20, trip.edge()),
+    center,
+    radius: radius * smoothstep(8, 20, trip.edge()),
     subject: trip.hem() + vec2(0.7, -5.9),
   }
 }

@@ -1,5 +1,4 @@
 import test_tabs
-import ./camera { Camera }
 import ./layout { land_height }
 import ./looking { is_paper }
 import ./shadowing { Shadowed }
@@ -55,8 +54,33 @@ test "in any tall window the hoop opens to half its width or more, in view and o
   for _ in 0..150 {
     trip.step(0.1)
     eye.step(trip, aspect, 0.1)
-    expect_on_bare_paper(Hoop(trip), trip, eye)
+    expect_on_bare_paper(Hoop(trip, eye), trip, eye)
   }
 
-  expect Hoop(trip).radius * 2 >= eye.seen().size.x / 2
+  expect Hoop(trip, eye).radius * 2 >= eye.seen().size.x / 2
+}
+
+test "the hoop keeps off the land and the bus all through the fold, wherever the bus has got to" {
+  aspect = F32(each(35, 59, 79, 200)) / 100
+  var trip = World(7)
+  trip.toggle_hurry()
+  for _ in 0..10 { trip.step(1.0) }
+  while trip.stopped_for is none {
+    trip.step(1.0)
+    var eye = Camera()
+    eye.is_pulled_back = true
+    while eye.laid_out.amount < 1 {
+      eye.step(trip, aspect, 0.05)
+      expect_on_bare_paper(Hoop(trip, eye), trip, eye)
+    }
+  }
+}
+
+test "a tall picture's hoop stays in view when someone looks back" {
+  var trip = World(7), eye = Camera()
+  trip.step(60.0)
+  eye.step(trip, 0.59, 0)
+  eye.move(vec2(2, 0), 1, Vec2.zero())
+  expect eye.has_strayed()
+  expect_on_bare_paper(Hoop(trip, eye), trip, eye)
 }

@@ -19,7 +19,7 @@ pub fn draw(canvas: HTMLCanvasElement, trip: World, eye: Camera, edit cloth: Bla
   finishing.add(edit underneath, trip, eye.laid_out)
   on_top = trimmings.collage(trip, eye.seen(), 1 - eye.laid_out.amount * 8)
   pixel_size = eye.seen().size.y / F32(frame.height)
-  (figures, lens) = (Cast(trip), Hoop(trip))
+  (figures, lens) = (Cast(trip), Hoop(trip, eye))
   close_up = lens.magnify(edit frame, figures, pixel_size)
   frame.render_to_screen(shading.white, (edit pass) => {
     pass.camera = eye.seen()
