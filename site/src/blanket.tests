@@ -5,6 +5,7 @@ import ./fold { Shape }
 import ./looking { is_paper }
 import ./shadowing { Shadowed }
 import ./trimmings
+import ./villages { Village }
 
 with test_tabs
 
@@ -110,10 +111,10 @@ fn is_among(seen: TestColor, stitches: [Stitch]) -> Bool {
   })
 }
 
-// Reads a grid of places all over the finished blanket, and expects each to show the land there.
-fn expect_blanket(page: Shadowed) -> Stretch {
+// Reads a grid of places all over what's been knitted, and expects each to show the land there.
+fn expect_blanket(page: Shadowed, spacing: Int = 12) -> Stretch {
   var stretch = Stretch(), wrong = Stretch()
-  for x in 6..trip_courses - 6 by 12 {
+  for x in 6..page.trip.land.courses.size - 6 by spacing {
     for y in 3..course.height - 2 by 7 {
       place = vec2((F32(x) + 0.5) * course_width, F32(y) + 0.5)
       seen = page.color_at(page.pixels_at(place, page.strip_of(x))[0])
@@ -162,6 +163,59 @@ test "in either shape, each knitted course is drawn on just one strip, and the b
 
       expect drawn.last() is some(last) and last.left <= edge <= last.right
     }
+  }
+}
+
+fn expect_row_in_view(page: Shadowed, y: Int, first: Int, end: Int) {
+  for x in first..end {
+    color = page.trip.land.courses[x].stitches[y].color
+    expect page.pixels_at(place_in(x, y, 0.75), page.strip_of(x))
+      .any(pixel => looks_like(page.color_at(pixel), color))
+  }
+}
+
+test "on an upright phone, the + key zooms in on the land, and not on the paper above it" {
+  set_time_limit(10m)
+  var page = Shadowed(1)
+  page.resize(390, 800)
+  page.ride(25)
+  page.look_closer(9)
+  page.ride(1)
+  expect_row_in_view(page, course.height / 2, 78, 102)
+}
+
+test "the tall blanket shows the whole trip, and a tap on a village goes there" {
+  set_time_limit(10m)
+  var page = Shadowed(4242)
+  page.resize(390, 800)
+  page.toggle_hurry()
+  page.ride(230)
+  _ = expect_blanket(page, spacing: 60)
+  for name in ["Cuffley", "Castoff"] {
+    village =
+      page.trip.scenery.villages.first_where(other => other.name == name) else panic("no {name}")
+    page.visit((village.start + village.end) / 2)
+
+    // This row runs through the letters of its name.
+    expect_row_in_view(page, course.road_bottom + 3, village.start, village.end - 6)
+  }
+}
+
+test "a phone that's turned in mid-fold gets the other blanket, and the bus drives on" {
+  set_time_limit(10m)
+  var page = Shadowed(4242)
+  page.resize(390, 800)
+  page.toggle_hurry()
+  page.ride(96)
+  page.toggle_hurry()
+  page.toggle_blanket()
+  page.ride(1)
+  for (width, height, strip_count) in [(800, 390, 6), (390, 800, 12)] {
+    before = page.trip.distance
+    page.resize(width, height)
+    page.ride(3)
+    expect page.eye.laid_out.shape.strip_count == strip_count and page.trip.distance > before + 9.0
+    _ = expect_blanket(page, spacing: 60)
   }
 }
 

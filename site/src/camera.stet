@@ -33,7 +33,7 @@ pub fn Camera.new() -> Camera { Camera {} }
 
 // `aspect` is the window's width over its height.
 pub fn Camera.step(edit self, trip: World, aspect: F32, seconds: F32) {
-  home = riding(trip, aspect)
+  (home, shape) = (riding(trip, aspect), shape_of(aspect))
   if @is_returning {
     left = exp(-4 * seconds)
     (@zoom, @offset) = (mix(1, @zoom, left), @offset * left)
@@ -41,11 +41,14 @@ pub fn Camera.step(edit self, trip: World, aspect: F32, seconds: F32) {
     @offset.x -= center_of(home).x - center_of(@home).x
   }
 
+  // A close view stays on its place as the phone is turned.
+  if shape != @laid_out.shape { @offset.y -= center_of(home).y - center_of(@home).y }
+
   @strain *= exp(-2 * seconds)
   if not @is_pulled_back { @approach = 1 }
   @home = home
   @keep_in_bounds()
-  @step_fold(shape_of(aspect), seconds)
+  @step_fold(shape, seconds)
 }
 
 fn Camera.step_fold(edit self, shape: Shape, seconds: F32) {
@@ -101,6 +104,12 @@ pub fn Camera.seen(self) -> Camera2d {
 
 // The place in the world at a point of the window, which runs from (0, 0) to (1, 1).
 pub fn Camera.place_at(self, point: Vec2) -> Vec2 { @seen().top_left + point * @seen().size }
+
+// The point of the window that the keys zoom about. A tall picture's land is below its middle.
+pub fn Camera.focus(self) -> Vec2 {
+  if @laid_out.shape == :wide or @laid_out.amount > 0 { return vec2(0.5, 0.5) }
+  vec2(0.5, (land_height / 2 - @home.top_left.y) / @home.size.y)
+}
 
 // Slides the picture by a share of the window, and scales it about a point of the window.
 pub fn Camera.move(edit self, by: Vec2, scale: F32, about: Vec2) {

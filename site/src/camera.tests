@@ -153,3 +153,14 @@ test "a phone that's turned at any stage of the fold shows what it would have, i
     }
   }
 }
+
+test "a close view of the land stays on its place as the phone is turned, and turned back" {
+  var trip = World(1), eye = Camera()
+  run_for(edit trip, edit eye, 200)
+  eye.move(vec2(1, 0), 4, vec2(0.5, 0.7))
+  place = center_of(eye.seen())
+  for aspect in [F32(0.59), 2] {
+    eye.step(trip, aspect, 0.1)
+    expect (center_of(eye.seen()) - place).length() < 0.01
+  }
+}

@@ -120,6 +120,24 @@ test "the strand is unbroken at the collar, as the gull tugs, and in the finishe
   expect page.eye.laid_out.amount == 1 and unseen_outside_cabin(page) == []
 }
 
+test "in a tall window the strand is unbroken on the ride, in mid-fold and in the blanket" {
+  set_time_limit(10m)
+  var page = Shadowed(7)
+  page.resize(390, 800)
+  page.ride(60)
+  expect unseen_pieces(page) == []
+
+  // This takes the bus past a seam that a wide blanket doesn't have.
+  page.resize(780, 1400)
+  page.toggle_hurry()
+  page.ride(10)
+  page.toggle_blanket()
+  page.ride(1)
+  expect page.eye.laid_out.strip_at(page.trip.edge()) == 1 and unseen_pieces(page) == []
+  page.ride(3)
+  expect unseen_outside_cabin(page) == []
+}
+
 // The parts that never rest: the bus, the owner, the smoke and birds, and the loose yarn.
 fn moving_parts(trip: World) -> List<List<Vec2>> {
   all_land = Camera2d { top_left: Vec2.zero(), size: vec2(trip.edge(), 80) }

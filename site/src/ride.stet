@@ -87,7 +87,7 @@ fn look(event: PointerEvent, motion: gestures.Motion) {
 pub fn look_by_key(event: KeyEvent) {
   motion = gestures.key(KeyEvent { ..event, target_is_self: true }, 1.0, 1.0) else return
   event.prevent_default()
-  @eye.move(vec2(F32(motion.dx), F32(motion.dy)), F32(motion.scale), vec2(0.5, 0.5))
+  @eye.move(vec2(F32(motion.dx), F32(motion.dy)), F32(motion.scale), @eye.focus())
 }
 
 // A tap on the blanket goes to that place, and any other plucks the thread.

@@ -62,7 +62,7 @@ pub fn Shadowed.toggle_blanket(edit self) {
 // Zooms all the way in, and then looks back by some tenths of the window.
 pub fn Shadowed.look_closer(edit self, tenths_back: Int) {
   for _ in 0..2 { @tab.press("=") }
-  @eye.move(Vec2.zero(), 4, vec2(0.5, 0.5))
+  @eye.move(Vec2.zero(), 4, @eye.focus())
   for _ in 0..tenths_back {
     @tab.press("left")
     @eye.move(vec2(0.1, 0), 1, vec2(0.5, 0.5))
@@ -71,7 +71,7 @@ pub fn Shadowed.look_closer(edit self, tenths_back: Int) {
 
 // Pulls back to the blanket, and taps course `x`.
 pub fn Shadowed.visit(edit self, x: Int) {
-  @toggle_blanket()
+  if not @eye.is_pulled_back { @toggle_blanket() }
   @ride(3)
   (across, down) = @pixels_at(vec2(F32(x) * course_width, 40), @strip_of(x))[0]
   press_at(@tab, across, down)
