@@ -19,7 +19,7 @@ Each of the sweater's stitches makes six *courses*, which are the land's upright
 - **The minutes to go** are the time that the rest of the way takes at the chosen pace, usual or hurried, rounded up. They change as soon as Hurry is pressed, ignore speeding up and braking, and are at least 1 until the bus has stopped at the sea.
 - **The seeds are 0 to 999,999.** Any other whole number, however long, stands for its remainder on division by a million, so 19850412 is 850412 and -1 is 999999. If the seed is missing or isn't a whole number, the page picks one. The address is corrected to show the trip's seed, which adds no step to the browser's history.
 - **Hurry goes off when the bus stops at the sea,** and is unavailable, by button and by H, until another trip begins.
-- **A picture that's over a quarter taller than it's wide,** as on an upright phone, has a blanket of twelve strips in place of six. The extra seams may cut through a village. On the ride it has a large hoop on the paper above the land. Turning the phone changes the layout at once, even in mid-fold, and the trip carries on.
+- **A picture that's over a quarter taller than it's wide,** as on an upright phone, has a blanket of twelve strips in place of six. The extra seams may cut through a village. On the ride it has a large hoop on the paper above the land, which comes along when you look back, and shrinks to its place over the bus in the blanket. Turning the phone changes the layout at once, even in mid-fold, and the trip carries on.
 - **The bus waits while its tab is hidden,** so that nobody misses the view.
 - **A reload and New sweater both start from the bus stop.** A reload keeps the sweater.
 
@@ -32,9 +32,12 @@ The proofs are about the values that the page holds and hands to its drawing cod
 - **A sweater's stripes run from a ribbed hem to the collar,** with no gap or overlap. Each has only its country's wools, and no two countries share a background (sweater.stet, country.stet). The patterns within a stripe aren't proved. The zigzag and the dots are tested.
 - **Colors arrive in the order that they unravel.** Each course's wool is that of the matching stitch of the sweater, and its top two and bottom two stitches are that color (land.stet, course.stet).
 - **The next row tells what's coming.** A course's sky, ground, water and road are painted for the stripe that its wool came from. Ribbing, mustard, the zigzag and the dots each get their own kind of ground (world.stet, scenery.stet, fields.stet). What those paintings look like is only tested.
-- **The caption names the right stripes.** While the bus is on its way, it names the stripe on the needles and its country, and then the next stripe and its country, if there is one (narration.stet). Its village and its minutes are only tested, and so is that it names nothing after the sea.
+- **The caption names the right stripes.** While the bus is on its way, it names the stripe on the needles and its country, and then the next stripe and its country, if there is one (narration.stet). Its village is only tested, and so is that it names nothing after the sea.
+- **The minutes to go are the fewest that would finish the land,** at 30 for the whole way or 3 in a hurry, and are at least 1 until the bus has stopped (world.stet). That the caption shows that number is only tested.
+- **The bus stops just when it reaches the sea, and is never in a hurry there** (world.stet). That the button is disabled, and that Hurry works on the way, are only tested.
 - **Land once knitted stays as it was.** No method of `World` changes or removes a course, or backs the bus up, and there are always just as many courses as the bus has passed (world.stet). Only two functions in ride.stet make a World: `begin`, which a button, key or gesture reaches only through the task that watches the seed, and the one that makes a stand-in as the page opens (app.stet). That no control swaps the trip for that stand-in, or for an older copy, is only tested, and so is that the bus moves at all.
 - **The strand has no gap.** Each piece starts where the last one ended, has a width, and is at a place that's a real number, however the thread is pulled and however long the page runs. The pieces have the colors of the yarn between the land and the sweater, in order (strand.stet, world.stet, cast.stet). That its ends are at the needles and at the sweater's next stitch is only tested, and so is how far its colors have slid along.
+- **Every trip's seed is from 0 to 999,999,** by its type. A whole number of any length is read as its remainder, and no other text is read as a seed (seeds.stet). That the address shows the trip's seed, with no step added to the history, is only tested.
 - **A new seed is one of the million,** and isn't the one that it was asked to replace (app.stet). That New sweater asks about the one in use is only tested.
 - **Only a finger, a pen or the main mouse button starts a gesture** (ride.stet). What each gesture does is only tested.
 
@@ -42,19 +45,22 @@ That each course's picture is the right height is checked as the page runs.
 
 ### Only tested
 
-- Each of the million seeds that the page picks from makes a different sweater, with wheat, mountains and snow.
+- Each of the million seeds makes a different sweater, with wheat, mountains and snow. Five of them have their sweater and land pinned, stitch for stitch.
 - The trip takes half an hour, or about three minutes in a hurry, and the owner reads until the gull tugs.
 - On three whole trips, which have all 14 countries, every course has its country's sky, and every row has its stripe's wool on the ground.
 - The hills join up between countries, and no tree or village is cut by a stripe's border.
 - The strand stays joined at both ends under random waits, pulls and plucks, and through two whole trips of hard plucking (world.tests). A held thread follows the hand by any path.
-- A tap finds the place that's drawn under it at every stage of the fold, and trembling fingers don't leave the blanket.
+- In windows from very tall to very wide, the blanket has every course once, in reading order and in view, with the shelter and the bus. The phone can be turned at any stage of the fold.
+- A tall picture's hoop is at least half its width and wholly in view, and keeps off the land and the bus, also as the view pulls back from the bus.
+- A tap finds the place that's drawn under it at every stage of either fold, and trembling fingers don't leave the blanket.
 - After years of running, the bus, the owner, the smoke and the thread still move in every frame. They skip once in six hours.
 
 What's drawn is tested by opening the page on a software GPU. The first two files here keep a World of their own in step with the page (shadowing.tests), which says what each pixel should show.
 
-- **blanket.tests** reads a pixel from each stitch of 48 courses, apart from those behind smoke or birds. It reads them again after plucking, hurrying, pulling back and losing the GPU. It also reads a second sweater's land across a seam, and some 5,000 places on the finished blanket, before and after losing the GPU. Those check each stitch's color. Whether it's knit, purl or bright is checked in one close-up.
-- **cast.tests** follows the strand piece by piece: at the bus stop, in two wools, in mid-pluck, as the view pulls back, at the collar, and past the gull. In the whole blanket it follows it only as far as the bus's platform, since the rest is too thin to pick out.
+- **blanket.tests** reads a pixel from each stitch of 48 courses, apart from those behind smoke or birds. It reads them again after plucking, hurrying, pulling back and losing the GPU. It also reads a second sweater's land across a seam, and some 5,000 places on the finished blanket, before and after losing the GPU. Those check each stitch's color. Whether it's knit, purl or bright is checked in one close-up. On an upright phone it reads the tall blanket, two villages that are tapped on it, and both blankets after a turn in mid-fold.
+- **cast.tests** follows the strand piece by piece: at the bus stop, in two wools, in mid-pluck, as the view pulls back, at the collar, past the gull, and in a tall window. In the whole blanket it follows it only as far as the bus's platform, since the rest is too thin to pick out.
 - **app.tests** uses the controls, reads the captions, and looks for a village, the needles, the bus, the sweater, the hoop and the gull.
+- **hoop.tests** measures the hoop and the land on an upright phone.
 - **ride.tests** taps and pinches all over the picture, and **controls.tests** uses the keys, and fits the bar to windows from 321 pixels wide.
 
 No test listens to the pluck's note. The page hasn't been run on a real touch screen or a real GPU, so its frame rate there isn't known.
@@ -65,7 +71,7 @@ It's all in site/src.
 
 | Part | Files |
 |-|-|
-| The rules | wool, country, sweater, yarn, course, land |
+| The rules | seeds, wool, country, sweater, yarn, course, land |
 | What the needles knit | scenery, which uses region, hills, sky, fields, water, motifs, villages, lettering and charts/ |
 | What moves | world, which uses strand, twang, swing, ripples and ending; and camera and fold |
 | Drawing | picture, which draws the knitting by blanket, garment and fabric, loose yarn by cord, and most of the rest as collages of felt |
