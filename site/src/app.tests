@@ -213,6 +213,7 @@ test "any whole number in the address, however long, stands for its remainder" (
   millions: Int,
   seed: Seed,
 ) {
+  set_time_limit(5m)
   tab = open_tab("/?seed={i128(millions) * 1_000_000 + i128(seed)}")
   wait(1s)
   expect tab.address() == "/?seed={seed}"

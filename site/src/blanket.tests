@@ -5,7 +5,6 @@ import ./fold { Shape }
 import ./looking { is_paper }
 import ./shadowing { Shadowed }
 import ./trimmings
-import ./villages { Village }
 
 with test_tabs
 
