@@ -6,22 +6,42 @@ A sweater snags on a bus shelter. As the bus drives off across a sheet of chart 
 
 | To | Do this |
 |-|-|
+| Halt the bus, and ride on | Press Pause, or K |
 | Drive ten times as fast | Press Hurry, or H |
 | Ripple the hills | Drag the thread and let go. Or tap the picture, or press Pluck or P |
 | See the whole trip as one blanket | Press Blanket or B, or zoom out. Tap a place on it to go there |
 | Look back, or closer | Drag the land, and scroll or pinch. Or use the arrow keys, + and - |
 | Change the sweater | Press New sweater, or put a number in the address, as in `/?seed=12` |
+| Take up, start again or forget a trip | Press Drawer, or D. Tab, the up and down arrows, Home and End move about in it, and Escape or D closes it |
 
 ## Its rules
 
 Each of the sweater's stitches makes six *courses*, which are the land's upright lines of stitches. A course shows its wool unchanged at the top and bottom edges. In between, much of the ground is in shades of its stripe's wool, while the sky, the road, the trees and the houses have colors of their own.
 
 - **The minutes to go** are the time that the rest of the way takes at the chosen pace, usual or hurried, rounded up. They change as soon as Hurry is pressed, ignore speeding up and braking, and are at least 1 until the bus has stopped at the sea.
-- **The seeds are 0 to 999,999.** Any other whole number, however long, stands for its remainder on division by a million, so 19850412 is 850412 and -1 is 999999. If the seed is missing or isn't a whole number, the page picks one. The address is corrected to show the trip's seed, which adds no step to the browser's history.
+- **The seeds are 0 to 999,999.** Any other whole number, however long, stands for its remainder on division by a million, so 19850412 is 850412 and -1 is 999999. If the seed is missing or isn't a whole number, the page opens the unfinished trip that was driven most recently, or else a new one. Neither that nor New sweater picks a kept seed. The address is corrected to show the trip's seed, which adds no step to the browser's history. New sweater does add one, and so does going to another seed from the drawer.
 - **Hurry goes off when the bus stops at the sea,** and is unavailable, by button and by H, until another trip begins.
 - **A picture that's over a quarter taller than it's wide,** as on an upright phone, has a blanket of twelve strips in place of six. The extra seams may cut through a village. On the ride it has a large hoop on the paper above the land, which comes along when you look back, and shrinks to its place over the bus in the blanket. Turning the phone changes the layout at once, even in mid-fold, and the trip carries on.
 - **The bus waits while its tab is hidden,** so that nobody misses the view.
-- **A reload and New sweater both start from the bus stop.** A reload keeps the sweater.
+- **Pause halts the bus and the needles at once,** along with boarding, the ending, the smoke and the birds. Plucking, looking about, the blanket and Hurry's setting still work. The bus rides on from a standstill. A trip is *finished* once its ending is over, and can't then be paused.
+
+### Keeping
+
+These must always hold:
+
+- What's kept of a trip never gets shorter, and never goes, except by Start again or Forget on that trip.
+- A trip that's taken up has exactly the land, strand and sweater of one that was driven there without a break.
+- While paused, nothing unravels or is knitted.
+
+The other rules are:
+
+- **The browser keeps one trip for each seed,** from its first course on, and as many as it has room for. A trip that's paused or left comes back at exactly the same place. Otherwise at most two seconds are lost.
+- **Opening a kept seed takes its trip up,** paused, with Hurry off and the view at the bus. That includes choosing the trip in use from the drawer. An interrupted ending starts again from the gull's landing, and a finished trip opens on its blanket.
+- **The drawer lists the kept trips,** most recently driven first. Playing the ending counts as driving, but opening a trip or looking at a finished one doesn't. A trip whose ending was interrupted has 0 minutes to go. The trip in use waits while the drawer is open, and the ride's keys do nothing.
+- **Start again and Forget both ask first,** and take the trip out of the drawer. One that's started again comes back with its first course. The trip in use can't be forgotten.
+- **No tab moves another's bus.** Where two ride one seed, the further trip is kept, a finished one is furthest, and driving either makes it the most recent.
+- **Start again and Forget don't reach into other tabs.** One that has that trip open still has its own copy, and puts it back in the drawer if it drives on, but not otherwise.
+- **If the browser won't keep a trip,** the ride goes on, and a note on the picture says so until it will. A kept trip that's unreadable or impossible is ignored, and is replaced when its seed is next driven.
 
 ### Proved
 
