@@ -13,7 +13,7 @@ main {
   background: #f3ebd8;
 }
 
-canvas { width: 100%; height: 100%; cursor: grab; touch-action: none; }
+canvas { grid-area: 1 / 1; width: 100%; height: 100%; cursor: grab; touch-action: none; }
 canvas:active { cursor: grabbing; }
 
 /* The title hangs over the bus until it leaves. */
@@ -32,6 +32,23 @@ h1.faded { opacity: 0; }
 
 .return { position: absolute; top: 1rem; right: 1rem; }
 .alert { position: absolute; inset: 1rem 1rem auto; }
+
+/* A cloth label, with a running stitch all round. */
+.tape {
+  margin: 0;
+  border-radius: 3px;
+  outline: 1.5px dashed #c9372f;
+  outline-offset: -5px;
+  font-family: Georgia, serif;
+  background: #fffaf0;
+  box-shadow: 0 1px 5px #40301c80;
+}
+
+/* These lie on the foot of the picture, and let the pointer through to it. */
+.notes { grid-area: 1 / 1; place-self: end start; display: grid; gap: 0.4rem; justify-items: start; margin: 0.7rem; pointer-events: none; }
+.paused { display: flex; gap: 1rem; align-items: center; padding: 0.7rem 0.8rem 0.7rem 1.1rem; rotate: -1.5deg; }
+.paused span { font-size: 1.5rem; font-style: italic; color: #b8362e; }
+.paused button { pointer-events: auto; }
 
 /* The bar is a cloth label, sewn on along its top. */
 footer {
@@ -53,16 +70,23 @@ hgroup p { margin: 0; line-height: 1.25; }
 footer .row { --gap: 0.2rem; flex-wrap: nowrap; }
 footer button[aria-pressed="true"] { color: #fffaf0; background: #b8362e; }
 
-@media (max-width: 1100px) {
-  hgroup { height: 3.8rem; } /* Three lines. */
+@media (max-width: 1300px) {
   footer button { flex-direction: column; gap: 0.1rem; height: auto; padding: 0.3rem 0.5rem; }
   footer .label { font-size: 0.7rem; }
+}
+
+@media (max-width: 1100px) {
+  hgroup { height: 3.8rem; } /* Three lines. */
 }
 
 @media (max-width: 800px) {
   hgroup { height: 4.3rem; } /* Four lines. */
   .now { font-size: 0.9rem; }
   .next { font-size: 0.8rem; }
+  footer { column-gap: 0.5rem; padding-inline: 0.5rem; }
+  footer .row { --gap: 0; }
+  footer button { min-width: 2.3rem; padding-inline: 0.15rem; }
+  footer .label { font-size: 0.65rem; }
 }
 
 @media (max-width: 640px) {

@@ -90,6 +90,14 @@ view Page(edit seed: Text? = none) at "/" {
       on.wheel.prevent={ride.turn_wheel(event)}
     ></canvas>
     if @has_gpu == false { <p class="alert">"This page needs WebGPU."</p> }
+    <div class="notes" role="status">
+      if ride.trip.is_paused {
+        <p class="tape paused">
+          <span>"Paused"</span>
+          <button class="primary" on.click={ride.toggle_pause()}>"Ride on"</button>
+        </p>
+      }
+    </div>
     if ride.eye.has_strayed() {
       <button class="primary return" on.click={ride.return_to_bus()}>"Back to the bus"</button>
     }

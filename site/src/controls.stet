@@ -6,9 +6,10 @@ import ./narration
 import ./ride
 import ./sound
 
-pub type Deed = hurry | pluck | pull_back
+pub type Deed = pause | hurry | pluck | pull_back
 
 pub const commands: List<Command<Deed>> = [
+  Command { id: :pause, label: "Pause", keys: "k" },
   Command { id: :hurry, label: "Hurry", keys: "h" },
   Command { id: :pluck, label: "Pluck", keys: "p" },
   Command { id: :pull_back, label: "Blanket", keys: "b" },
@@ -16,6 +17,7 @@ pub const commands: List<Command<Deed>> = [
 
 pub fn perform(deed: Deed) {
   match deed {
+    :pause => ride.toggle_pause()
     :hurry => ride.toggle_hurry()
     :pluck => ride.pluck()
     :pull_back => ride.toggle_blanket()
@@ -31,6 +33,15 @@ pub view Controls(on.new_sweater) {
       <p class="next muted">{@caption.next}</p>
     </hgroup>
     <div class="row">
+      <Control
+        label="Pause"
+        icon={icons.pause}
+        data-tip="Halt the bus and the needles"
+        data-tip-keys="K"
+        aria-pressed={ride.trip.is_paused}
+        disabled={ride.trip.is_over()}
+        on.click={perform(:pause)}
+      />
       <Control
         label="Hurry"
         icon={icons.fast_forward}

@@ -66,7 +66,7 @@ test "the keys reach each far corner that the wheel and a drag do" {
 
 test "the keys zoom in, and out to the blanket, whichever button has the focus" {
   tab = open_tab("/")
-  tab.focus(each("Hurry", "Pluck", "Blanket", "Mute", "New sweater"))
+  tab.focus(each("Pause", "Hurry", "Pluck", "Blanket", "Mute", "New sweater"))
   tab.press("=")
   expect tab.is_visible("Back to the bus")
   for _ in 0..3 { tab.press("-") }
@@ -152,7 +152,9 @@ test "at the sea Hurry is off and unavailable, until another trip begins" {
   expect not is_on(tab, "Hurry")
 
   wait(30s)
-  expect is_on(tab, "Blanket")
+  expect is_on(tab, "Blanket") and tab.is_disabled("Pause")
+  tab.press("k")
+  expect not is_on(tab, "Pause")
   tab.press("b")
   expect not is_on(tab, "Blanket")
   wait(3s)
@@ -166,4 +168,21 @@ test "at the sea Hurry is off and unavailable, until another trip begins" {
   expect is_on(tab, "Hurry")
   tab.press("h")
   expect not is_on(tab, "Hurry")
+}
+
+test "K halts the boarding, the picture says so, and Ride on or a new sweater ends the pause" {
+  set_time_limit(3m)
+  tab = open_ride(12)
+  wait(2s)
+  tab.press("k")
+  wait(1m)
+  expect caption(tab)[0] == "A loop of hem has caught on the shelter."
+  expect is_on(tab, "Pause") and tab.is_visible("Paused")
+
+  tab.click(each("Ride on", "Pause", "New sweater"))
+  expect not is_on(tab, "Pause") and not tab.is_visible("Paused")
+  wait(3s)
+  expect caption(tab)[0] == "A loop of hem has caught on the shelter."
+  wait(5s)
+  expect caption(tab)[0].contains("ploughed fields")
 }

@@ -35,6 +35,8 @@ pub fn toggle_blanket() {
 
 pub fn toggle_hurry() { @trip.toggle_hurry() }
 
+pub fn toggle_pause() { @trip.toggle_pause() }
+
 pub fn pluck() {
   @trip.pluck()
   sound.pluck(@trip.land.yarn.strand[0])

@@ -34,12 +34,14 @@ pub type World {
   pub readonly reader: Owner,
   pub readonly scenery: Scenery,
   pub readonly land: Land,
+  // This stands still during a pause.
   pub readonly time: F64 = 0.0,
   pub readonly distance: F64 = 0.0,
   pace: F64 = 0.0,
   // The seconds since the bus reached the sea, until the ending is over.
   pub readonly stopped_for: F32? = none,
   pub readonly is_hurrying: Bool = false,
+  pub readonly is_paused: Bool = false,
   twang: Twang = Twang {},
   pub readonly is_thread_held: Bool = false,
   // How far the hand has moved since it took hold, which may be further than the thread stretches.
@@ -58,6 +60,15 @@ pub type World {
   // The bus stops just when it reaches the sea, and is never in a hurry after that.
   claim (@stopped_for is none) == (@distance < F64(trip_courses))
   claim @stopped_for is none or not @is_hurrying
+  // A finished trip is never paused.
+  claim not (@is_paused and (@stopped_for else 0) >= ending.curtain)
+  // While it's paused nothing unravels or is knitted, and boarding and the ending wait.
+  claim every pub method {
+    if old @is_paused {
+      identical(@land, old @land)
+        and identical((@distance, @time, @stopped_for), old (@distance, @time, @stopped_for))
+    }
+  }
   // The bus never backs up, which would hide some land.
   claim every method { @distance >= old @distance }
   // Land once knitted stays as it was, whatever is done to the world.
@@ -89,9 +100,11 @@ pub fn World.new(seed: Seed) -> World {
 // A step that goes back in time, or isn't a number, does nothing.
 pub fn World.step(edit self, seconds: F64) {
   if not (seconds >= 0.0) { return }
-  @time += seconds
   @ripples.step(F32(seconds))
   if not @is_thread_held { @twang.age += F32(seconds) }
+  if @is_paused { return }
+
+  @time += seconds
   if @stopped_for is some(before) {
     @play_ending(before, before + F32(seconds))
   } else {
@@ -100,7 +113,7 @@ pub fn World.step(edit self, seconds: F64) {
 }
 
 fn World.play_ending(edit self, from: F32, to: F32) {
-  proved require @stopped_for is not none
+  proved require @stopped_for is not none and not @is_paused
 
   @stopped_for = min(to, ending.curtain)
   if ending.tugs.any(tug => from < tug <= to) and not @is_thread_held { @pluck() }
@@ -112,6 +125,13 @@ pub fn World.can_hurry(self) -> Bool { @stopped_for is none }
 
 pub fn World.toggle_hurry(edit self) {
   if @can_hurry() { @is_hurrying = not @is_hurrying }
+}
+
+// The bus stops dead, so it rides on from a standstill whatever its pace was.
+pub fn World.toggle_pause(edit self) {
+  claim @is_paused == (not old @is_paused and not old @is_over())
+
+  if not @is_over() { (@is_paused, @pace) = (not @is_paused, 0.0) }
 }
 
 fn World.drive(edit self, seconds: F64) {

@@ -109,12 +109,48 @@ test "a step back in time, or one that isn't a number, unknits nothing" {
   expect trip == before
 }
 
-type Move = wait(tenths: u8) | hurry | grab(percent: u8) | pull(x: F32, y: F32) | pluck
+test "a pause halts the boarding, the bus, the needles and the ending, until it's over" {
+  var trip = World(1)
+  trip.toggle_hurry()
+  run_for(edit trip, each(2, 20, 198))
+  trip.toggle_pause()
+  before = copy trip
+  run_for(edit trip, 300)
+  expect trip.land == before.land and trip.distance == before.distance
+  expect trip.hem() == before.hem() and trip.pose() == before.pose()
+  expect trip.thread().land_end == before.thread().land_end
+  expect trip.stopped_for == before.stopped_for
+
+  trip.toggle_pause()
+  run_for(edit trip, 220)
+  expect trip.is_over()
+  trip.toggle_pause()
+  expect not trip.is_paused
+}
+
+test "in a pause a pluck ripples the hills, and Hurry sets the pace to ride on at" {
+  var trip = World(1)
+  trip.toggle_hurry()
+  run_for(edit trip, 20)
+  trip.toggle_pause()
+  halted = trip.distance
+  trip.toggle_hurry()
+  trip.pluck()
+  run_for(edit trip, 1)
+  expect trip.ripples.lift_at(30, 35) > 2 and trip.distance == halted
+
+  trip.toggle_pause()
+  run_for(edit trip, 10)
+  expect 29.0 < trip.distance - halted <= 32.0
+}
+
+type Move = wait(tenths: u8) | pause | hurry | grab(percent: u8) | pull(x: F32, y: F32) | pluck
 type Moves = List<Move> where it.size <= 12
 
 fn make(edit trip: World, move: Move) {
   match move {
     :wait(tenths) => trip.step(F64(tenths) / 10.0)
+    :pause => trip.toggle_pause()
     :hurry => trip.toggle_hurry()
     :grab(percent) => trip.grab(trip.thread().point_at(F32(percent % 100) / 100), 3)
     :pull(x, y) => trip.pull(vec2(x, y))
