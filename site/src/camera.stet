@@ -3,7 +3,7 @@
 import shading { Camera2d, Vec2, clamp, exp, mix, smoothstep, vec2 }
 import ./fold { Fold, Shape, shape_of }
 import ./layout { land_height }
-import ./world { World }
+import ./world { World, opening_seconds }
 
 const closest_zoom: F32 = 4
 const fold_seconds: F32 = 3
@@ -30,6 +30,10 @@ pub type Camera {
 }
 
 pub fn Camera.new() -> Camera { Camera {} }
+
+pub fn Camera.on_blanket() -> Camera {
+  Camera { is_pulled_back: true, laid_out: Fold { amount: 1 } }
+}
 
 // `aspect` is the window's width over its height.
 pub fn Camera.step(edit self, trip: World, aspect: F32, seconds: F32) {
@@ -65,7 +69,7 @@ fn Camera.step_fold(edit self, shape: Shape, seconds: F32) {
 
 // The view opens close to the bus stop, and widens to the whole height of the land.
 fn riding(trip: World, aspect: F32) -> Camera2d {
-  widened = smoothstep(5, 9, F32(trip.time))
+  widened = smoothstep(5, F32(opening_seconds), F32(trip.time))
   height = max(mix(44, land_height + 4, widened), mix(92, 116, widened) / aspect)
   size = vec2(height * aspect, height)
   headroom = if shape_of(aspect) == :tall {

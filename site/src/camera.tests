@@ -164,3 +164,12 @@ test "a close view of the land stays on its place as the phone is turned, and tu
     expect (center_of(eye.seen()) - place).length() < 0.01
   }
 }
+
+test "a view that opens on the blanket is at once the one that pulling back ends in" {
+  (trip, aspect) = (World(1), F32(each(50, 200)) / 100)
+  var opened = Camera.on_blanket(), pulled = Camera()
+  opened.step(trip, aspect, 0)
+  pulled.is_pulled_back = true
+  for _ in 0..4 { pulled.step(trip, aspect, 1) }
+  expect opened == pulled
+}

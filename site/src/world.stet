@@ -10,6 +10,7 @@ import ./land { Land, trip_courses }
 import ./layout { course_width, ground, is_within }
 import ./needles
 import ./owner { Owner, Pose }
+import ./progress { Progress }
 import ./ripples { Ripples }
 import ./scenery { Scenery }
 import ./seeds { Seed }
@@ -23,6 +24,9 @@ const courses_per_second = F64(trip_courses) / F64(trip_minutes * 60)
 const hurried_pace = 10
 const boarding_seconds = 6.0
 const longest_pull: F32 = 20
+
+// By this time the owner is seated, and the view has widened.
+pub const opening_seconds = 9.0
 
 // The bus keeps this far ahead of the needles.
 const lead: F32 = 14
@@ -95,6 +99,37 @@ pub fn World.new(seed: Seed) -> World {
 
   design = Sweater(seed)
   World { seed, design, reader: Owner(seed), scenery: Scenery(design, seed), land: Land(design) }
+}
+
+// A trip that was put down. An ending that wasn't over starts again.
+pub fn World.taken_up(seed: Seed, from: Progress) -> World {
+  claim result.seed == seed and result.distance == from.courses
+  claim result.is_over() == from.is_finished and result.is_paused == not from.is_finished
+  claim from.is_finished or (result.stopped_for else 0) == 0
+  claim not result.is_hurrying and result.time >= boarding_seconds
+
+  var trip = World(seed)
+  trip.advance_to(from.courses)
+  trip.time = opening_seconds
+  if from.is_finished { trip.stopped_for = ending.curtain } else { trip.is_paused = true }
+  trip
+}
+
+// There's none until the first course.
+pub fn World.progress(self) -> Progress? {
+  claim (result is none) == @land.courses.is_empty()
+  claim if result is some(made) { made.courses == @distance and made.is_finished == @is_over() }
+
+  if @distance > 0.0 { Progress { courses: @distance, is_finished: @is_over() } } else { none }
+}
+
+// Two trips that have gone equally far in one seed have the same sweater, strand and land, whether
+// they were driven there or taken up.
+pub proof fn breaks_leave_no_mark(one: World, other: World) {
+  require one.seed == other.seed and one.distance == other.distance
+
+  claim one.design == other.design and one.land.yarn == other.land.yarn
+  claim one.land.courses == other.land.courses
 }
 
 // A step that goes back in time, or isn't a number, does nothing.

@@ -220,6 +220,30 @@ test "after a month on show, the thread still moves from one frame to the next" 
   expect trip.thread().point_at(0.3) != before
 }
 
+test "a trip that's taken up is as it was left, with its owner seated and its strand joined" {
+  set_time_limit(3m)
+  var driven = World(4242)
+  driven.toggle_hurry()
+  for seconds in [6, 1, 100, 91, 30] {
+    run_for(edit driven, seconds)
+    trip = World.taken_up(4242, driven.progress() else panic("there's no course"))
+    expect trip.land == driven.land and trip.used_of_stitch() == driven.used_of_stitch()
+    expect trip.reader == driven.reader
+    expect (trip.hem().x - trip.bus_at().x).is_near(bus.seat, 0.001)
+    expect_joined(trip)
+    expect trip.is_over() == driven.is_over() and trip.is_paused != trip.is_over()
+    expect trip.pose().mood == (if trip.is_over() { :delighted } else { :reading })
+    expect not trip.is_hurrying
+  }
+
+  expect driven.is_over()
+}
+
+test "a trip that was left in its last course still has to reach the sea" {
+  trip = World.taken_up(1, Progress { courses: 5759.5 })
+  expect trip.land.courses.size == 5760 and trip.stopped_for is none and trip.minutes_to_go() == 1
+}
+
 fn fingerprint(trip: World) -> u64 {
   stitches = trip.design.stitches.map(wool => course.knit(wool.color))
     + trip.land.courses.flat_map(line => line.stitches)
