@@ -1,0 +1,39 @@
+// What's kept of a trip, and how it's written down.
+import json { Json }
+import ./progress { Progress }
+import ./seeds { Seed }
+
+pub const key_prefix = "trip/"
+
+// Every record takes this much room from the start, so it can still grow once the storage is full.
+const record_size = 176
+
+// `cast_on` is when it was first kept, which tells it from an earlier trip that was discarded.
+pub data Kept { seed: Seed, progress: Progress, cast_on: Moment, driven: Moment }
+Kept is Json { is_saved = true }
+
+pub fn key_of(seed: Seed) -> Text { "{key_prefix}{seed}" }
+
+pub fn Kept.record(self) -> Text { json.encode(self).pad_end(record_size) }
+
+// Gives none for a record that's unreadable, impossible or under another seed's key.
+pub fn parse(key: Str, record: Str) -> Kept? {
+  trip = try json.try_decode<Kept>(record)
+  if key_of(trip.seed) == key { trip } else { none }
+}
+
+// What to keep when a tab offers its trip, and the browser may have one for that seed already.
+pub fn merge(stored: Kept?, seed: Seed, offered: Progress, driven: Moment) -> Kept {
+  claim result.seed == seed and result.progress.reaches(offered) and result.driven >= driven
+  claim result.progress == offered or result.progress == stored?.progress
+
+  // No course is lost, and no ending.
+  claim if stored is some(was) {
+    result.progress.courses >= was.progress.courses
+      and (result.progress.is_finished or not was.progress.is_finished)
+  }
+
+  before = stored else return Kept { seed, progress: offered, cast_on: driven, driven }
+  further = if before.progress.reaches(offered) { before.progress } else { offered }
+  Kept { seed, progress: further, cast_on: before.cast_on, driven: max(before.driven, driven) }
+}
