@@ -46,6 +46,7 @@ h1.faded { opacity: 0; }
 
 /* These lie on the foot of the picture, and let the pointer through to it. */
 .notes { grid-area: 1 / 1; place-self: end start; display: grid; gap: 0.4rem; justify-items: start; margin: 0.7rem; pointer-events: none; }
+.unkept { padding: 0.55rem 0.8rem; font-size: 0.8rem; font-style: italic; }
 .paused { display: flex; gap: 1rem; align-items: center; padding: 0.7rem 0.8rem 0.7rem 1.1rem; rotate: -1.5deg; }
 .paused span { font-size: 1.5rem; font-style: italic; color: #b8362e; }
 .paused button { pointer-events: auto; }

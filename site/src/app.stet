@@ -2,9 +2,11 @@
 import browser
 import gpu
 import graphics
+import router
 import widgets/shortcuts
 import ./blanket { Blanket }
 import ./controls { Controls }
+import ./keeping
 import ./picture
 import ./ride
 import ./seeds { Seed, seed_count }
@@ -91,6 +93,9 @@ view Page(edit seed: Text? = none) at "/" {
     ></canvas>
     if @has_gpu == false { <p class="alert">"This page needs WebGPU."</p> }
     <div class="notes" role="status">
+      if keeping.is_refused {
+        <p class="tape unkept">"This trip isn't being kept, as the browser won't store it."</p>
+      }
       if ride.trip.is_paused {
         <p class="tape paused">
           <span>"Paused"</span>
@@ -101,6 +106,6 @@ view Page(edit seed: Text? = none) at "/" {
     if ride.eye.has_strayed() {
       <button class="primary return" on.click={ride.return_to_bus()}>"Back to the bus"</button>
     }
-    <Controls on.new_sweater={@seed = "{another_seed(ride.trip.seed)}"}/>
+    <Controls on.new_sweater={router.step("/?seed={another_seed(ride.trip.seed)}")}/>
   </main>
 }

@@ -100,6 +100,10 @@ test "a second sweater's land is all its own, when it's knitted in a hurry and a
   end = page.trip.land.courses.size - 6
   expect end - 60 < Shape.wide.strip_courses() < end
   _ = expect_stretch(page, end - 60, end)
+
+  // A reload knits it again.
+  page.reload()
+  _ = expect_stretch(page, end - 20, end)
 }
 
 // From far away a pixel blends a few stitches, so its color is somewhere among theirs.
@@ -127,7 +131,7 @@ fn expect_blanket(page: Shadowed, spacing: Int = 12) -> Stretch {
   stretch
 }
 
-test "the blanket shows the whole trip, and all of it comes back after the GPU has been lost" {
+test "the blanket shows the whole trip, and comes back after losing the GPU or a reload" {
   set_time_limit(10m)
   var page = Shadowed(3)
   page.toggle_hurry()
@@ -135,6 +139,8 @@ test "the blanket shows the whole trip, and all of it comes back after the GPU h
   before = expect_blanket(page)
   page.lose_gpu()
   expect expect_blanket(page) == before
+  page.reload()
+  _ = expect_blanket(page, spacing: 60)
 }
 
 test "on an upright phone, the finished blanket fills two thirds of the picture's height" {

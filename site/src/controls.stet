@@ -76,7 +76,7 @@ pub view Controls(on.new_sweater) {
       <Control
         label="New sweater"
         icon={icons.shirt}
-        data-tip="Start again from the bus stop"
+        data-tip="Start another trip from the bus stop"
         on.click={on.new_sweater()}
       />
     </div>

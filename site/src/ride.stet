@@ -2,7 +2,9 @@
 import shading { Vec2, vec2 }
 import extra/gestures
 import ./camera { Camera }
+import ./keeping
 import ./seeds { Seed }
+import ./shelf
 import ./sound
 import ./world { World }
 
@@ -16,13 +18,27 @@ var pointers = gestures.Pointers.new()
 // This stands in until the page has read its seed.
 fn before_boarding() -> World { World(0) }
 
-pub fn begin(seed: Seed) { (@trip, @eye) = (World(seed), Camera()) }
+// Takes up the seed's kept trip, or else starts at the bus stop.
+pub fn begin(seed: Seed) {
+  keeping.put_away()
+  @trip = if shelf.find(seed) is some(found) {
+    World.taken_up(seed, found.progress)
+  } else {
+    World(seed)
+  }
+
+  @eye = if @trip.is_over() { Camera.on_blanket() } else { Camera() }
+}
 
 pub fn step(seconds: F64, aspect: F32) {
   claim never uses begin
 
   was_over = @trip.is_over()
   @trip.step(seconds)
+  if not was_over and not @trip.is_paused and @trip.progress() is some(made) {
+    keeping.note(@trip.seed, made)
+  }
+
   if @trip.is_over() and not was_over { @eye.is_pulled_back = true }
   @eye.step(@trip, aspect, F32(seconds))
 }
@@ -35,7 +51,10 @@ pub fn toggle_blanket() {
 
 pub fn toggle_hurry() { @trip.toggle_hurry() }
 
-pub fn toggle_pause() { @trip.toggle_pause() }
+pub fn toggle_pause() {
+  @trip.toggle_pause()
+  keeping.keep()
+}
 
 pub fn pluck() {
   @trip.pluck()

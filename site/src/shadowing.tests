@@ -86,6 +86,15 @@ pub fn Shadowed.change_sweater(edit self) {
   (@trip, @eye) = (World(seed), Camera())
 }
 
+// It has two seconds to show the trip again.
+pub fn Shadowed.reload(edit self) {
+  @tab.set_gpu_drawing(false)
+  @tab.reload()
+  @eye = if @trip.is_over() { Camera.on_blanket() } else { Camera() }
+  @trip = World.taken_up(@trip.seed, @trip.progress() else panic("nothing has been kept"))
+  @ride(2)
+}
+
 // The bus waits until the page has found another GPU.
 pub fn Shadowed.lose_gpu(edit self) {
   @tab.lose_gpu()

@@ -1,0 +1,128 @@
+// These put trips down and take them up again, and see what the browser has kept.
+import test_tabs { BrowserTab, TestColor, css, open_tab, wait }
+import ./looking { caption, is_on, open_ride, ride_for }
+import ./shelving { courses_kept, expect_paused_at, hurry_to_mountains, kept_of, stock }
+
+with test_tabs
+
+const not_kept = "This trip isn't being kept, as the browser won't store it."
+
+test "a paused trip waits, and comes back from a reload at the very same place" {
+  set_time_limit(10m)
+  tab = open_ride(4242)
+  hurry_to_mountains(tab)
+  tab.click("Pause")
+  halted = courses_kept(tab, 4242)
+  expect caption(tab)[0] == "The slate zigzag unrolls as mountains."
+  expect caption(tab)[1].ends_with(" 2 minutes to go.")
+
+  tab.set_frame_rate(1)
+  wait(5m)
+  tab.set_frame_rate(2)
+  calm = top_edge(tab)
+  expect top_edge(tab) == calm
+  tab.press("p")
+  expect top_edge(tab) != calm
+
+  tab.click("Hurry")
+  wait(5s)
+  words = caption(tab)
+  expect words[1].ends_with(" 14 minutes to go.") and courses_kept(tab, 4242) == halted
+
+  tab.set_gpu_drawing(false)
+  tab.reload()
+  wait(2s)
+  expect caption(tab) == words and tab.browser_messages() == []
+  expect_paused_at(tab, 4242, halted)
+}
+
+fn top_edge(tab: BrowserTab) -> List<TestColor> {
+  ride_for(tab, 1s)
+  List.filled_by(12, k => tab.color_at(css("canvas"), F64(230 + k * 14), 10.0))
+}
+
+test "a reload in a hurry loses at most two seconds, and Back and Forward lose nothing" {
+  set_time_limit(5m)
+  tab = open_ride(4242)
+  hurry_to_mountains(tab)
+  tab.press("left")
+  wait(500ms)
+
+  // The bus has gone 3,245 courses. This is what a tab that died now would leave.
+  expect courses_kept(tab, 4242) >= 3245.0 - 64.0
+  tab.reload()
+  left = courses_kept(tab, 4242)
+  expect left >= 3245.0 - 64.0 and tab.is_visible("Paused") and not is_on(tab, "Hurry")
+  expect caption(tab)[0] == "The slate zigzag unrolls as mountains."
+  expect caption(tab)[1].ends_with(" 14 minutes to go.")
+
+  tab.click("New sweater")
+  wait(1s)
+  tab.back()
+  expect_paused_at(tab, 4242, left)
+
+  tab.forward()
+  other = tab.address().cut('=').1?.to_int() else panic("the address has no seed")
+  wait(10.5s)
+  tab.back()
+  tab.forward()
+  expect_paused_at(tab, other, shelving.courses_after(21))
+}
+
+test "an interrupted ending plays again, and a finished trip opens on its blanket" {
+  set_time_limit(5m)
+  tab = open_ride(4242)
+  tab.click("Hurry")
+  wait(201s)
+  expect caption(tab)[0] == "Something is tugging at that collar."
+  tab.reload()
+  wait(10s)
+  expect courses_kept(tab, 4242) == 5760.0
+  tab.click("Ride on")
+  wait(4s)
+  expect caption(tab)[0].starts_with("Castoff, the end of the line.")
+  wait(6s)
+  expect caption(tab)[0] == "Something is tugging at that collar."
+
+  wait(17s)
+  finished = kept_of(tab, 4242)
+  tab.reload()
+  wait(5s)
+  expect caption(tab)[0] == "It never fitted so well." and is_on(tab, "Blanket")
+  expect tab.is_disabled("Hurry") and tab.is_disabled("Pause") and not tab.is_visible("Paused")
+  expect kept_of(tab, 4242) == finished
+}
+
+test "with the storage full a trip drives to the sea, and the page says that it isn't kept" {
+  set_time_limit(5m)
+  tab = open_ride(4242)
+  for seed in 1..=199 { stock(tab, seed, F64(seed)) }
+  tab.set_storage_full(true)
+  tab.click("Hurry")
+  wait(220s)
+  expect caption(tab)[0] == "It never fitted so well." and tab.is_visible(not_kept)
+  expect kept_of(tab, 4242) is none
+  for seed in 1..=199 { expect courses_kept(tab, seed) == F64(seed) }
+
+  tab.set_storage_full(false)
+  wait(2s)
+  expect not tab.is_visible(not_kept) and kept_of(tab, 4242)?.progress.is_finished == true
+}
+
+test "a seed whose trip can't be read starts at the bus stop, and is then kept afresh" {
+  set_time_limit(3m)
+  tab = open_ride(7)
+  tab.store(:unsent, "trip/7", "moths")
+  tab.reload()
+  expect caption(tab)[0] == "A loop of hem has caught on the shelter."
+  wait(10s)
+  expect courses_kept(tab, 7) > 10.0
+}
+
+test "a friend who opens a kept trip's address starts at the bus stop" {
+  tab = open_tab("/")
+  stock(tab, 7, 100.0)
+  tab.visit("/?seed=7")
+  expect tab.is_visible("Paused")
+  expect open_tab(tab.address(), browser: "friend").is_visible("It's a very good book.")
+}

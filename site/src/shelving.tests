@@ -1,0 +1,56 @@
+// Helpers for tests that read and write the browser's kept trips.
+import test_tabs { BrowserTab, wait }
+import ./kept { Kept }
+import ./looking { is_on }
+import ./progress { Progress }
+import ./seeds { Seed }
+import ./world { World }
+
+// Keeps a trip that was driven `minute` minutes into a day that's weeks before the test begins.
+pub fn stock(
+  tab: BrowserTab,
+  seed: Seed,
+  courses: F64,
+  minute: Int = 0,
+  is_finished: Bool = false,
+) {
+  driven = Moment.from_seconds(1_800_000_000 + minute * 60)
+  trip = Kept { seed, progress: Progress { courses, is_finished }, cast_on: driven, driven }
+  tab.store(:unsent, kept.key_of(seed), trip.record())
+}
+
+pub fn kept_of(tab: BrowserTab, seed: Seed) -> Kept? {
+  kept.parse(kept.key_of(seed), try tab.stored(:unsent, kept.key_of(seed)))
+}
+
+pub fn courses_kept(tab: BrowserTab, seed: Seed) -> F64 {
+  (kept_of(tab, seed) else panic("seed {seed} isn't kept")).progress.courses
+}
+
+// Seed 4242 is in the mountains after this.
+pub fn hurry_to_mountains(tab: BrowserTab) {
+  wait(10s)
+  tab.click("Hurry")
+  wait(100s)
+}
+
+// How far a new trip has gone after some frames of half a second.
+pub fn courses_after(frames: Int) -> F64 { distance_after(World(0), frames) }
+
+fn distance_after(take trip: World, frames: Int) -> F64 {
+  if trip.is_paused { trip.toggle_pause() }
+  for _ in 0..frames { trip.step(0.5) }
+  trip.distance
+}
+
+// The page doesn't say how many courses it has. So this rides on for three seconds, pauses again,
+// and sees that the bus has got to just where it should from there, at the usual pace.
+pub fn expect_paused_at(tab: BrowserTab, seed: Seed, courses: F64) {
+  wait(1s)
+  expect tab.address() == "/?seed={seed}"
+  expect not is_on(tab, "Hurry") and not tab.is_visible("Back to the bus")
+  tab.click("Ride on")
+  wait(3s)
+  tab.click("Pause")
+  expect courses_kept(tab, seed) == distance_after(World.taken_up(seed, Progress { courses }), 6)
+}
