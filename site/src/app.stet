@@ -7,9 +7,11 @@ import widgets/shortcuts
 import ./blanket { Blanket }
 import ./controls { Controls }
 import ./keeping
+import ./kept
 import ./picture
 import ./ride
 import ./seeds { Seed, seed_count }
+import ./shelf
 import ./world
 
 // A World keeps its land, and only these two functions make another World.
@@ -50,9 +52,16 @@ task play {
 
 fn another_seed(current: Seed?) -> Seed {
   claim 0 <= result < seed_count and current != result
+  claim last shelf.trips() returned trips and every trip in trips { trip.seed != result }
 
-  drawn = Random.below(seed_count)
-  if current == drawn { (drawn + 1) % seed_count } else { drawn }
+  var taken = Set.of(shelf.trips().map(trip => trip.seed))
+  if current is some(seed) { _ = taken.add(seed) }
+  seeds.first_free(Random.below(seed_count), taken) else panic("no browser has room for every seed")
+}
+
+// The seed for an address that has none.
+fn default_seed() -> Seed {
+  kept.latest_unfinished(shelf.trips())?.seed else another_seed(none)
 }
 
 // The seed is kept in the address, so that a sweater can be shared.
@@ -66,7 +75,7 @@ view Page(edit seed: Text? = none) at "/" {
     restart on @seed
 
     // Correcting the address starts this task again.
-    chosen = seeds.parse(@seed else "") else another_seed(none)
+    chosen = seeds.parse(@seed else "") else default_seed()
     if @seed == "{chosen}" { ride.begin(chosen) } else { @seed = "{chosen}" }
   }
 

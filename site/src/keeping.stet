@@ -9,6 +9,9 @@ data Driven { seed: Seed, progress: Progress, at: Moment }
 var own: Driven? = none
 pub var is_refused = false
 
+// The latest that any trip is known to have been driven. The clock may since have been put back.
+var latest = Moment.epoch()
+
 task keep_every_second {
   loop {
     await sleep(1s)
@@ -23,7 +26,11 @@ task keep_when_hidden {
   }
 }
 
-pub fn note(seed: Seed, made: Progress) { @own = Driven { seed, progress: made, at: Clock.now() } }
+pub fn note(seed: Seed, made: Progress) {
+  if @own is none and shelf.trips().first() is some(top) { @latest = top.driven }
+  @latest = max(Clock.now(), @latest + 1ms)
+  @own = Driven { seed, progress: made, at: @latest }
+}
 
 pub fn keep() {
   trip = @own else return

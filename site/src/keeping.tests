@@ -67,6 +67,11 @@ test "a reload in a hurry loses at most two seconds, and Back and Forward lose n
   tab.back()
   tab.forward()
   expect_paused_at(tab, other, shelving.courses_after(21))
+
+  tab.back()
+  expect_paused_at(tab, 4242, courses_kept(tab, 4242))
+  tab.visit("/")
+  expect_paused_at(tab, 4242, courses_kept(tab, 4242))
 }
 
 test "an interrupted ending plays again, and a finished trip opens on its blanket" {
@@ -91,6 +96,8 @@ test "an interrupted ending plays again, and a finished trip opens on its blanke
   expect caption(tab)[0] == "It never fitted so well." and is_on(tab, "Blanket")
   expect tab.is_disabled("Hurry") and tab.is_disabled("Pause") and not tab.is_visible("Paused")
   expect kept_of(tab, 4242) == finished
+  tab.visit("/")
+  expect tab.address() != "/?seed=4242" and tab.is_visible("It's a very good book.")
 }
 
 test "with the storage full a trip drives to the sea, and the page says that it isn't kept" {
@@ -125,4 +132,39 @@ test "a friend who opens a kept trip's address starts at the bus stop" {
   tab.visit("/?seed=7")
   expect tab.is_visible("Paused")
   expect open_tab(tab.address(), browser: "friend").is_visible("It's a very good book.")
+}
+
+test "an address with no usable seed opens the unfinished trip that was driven last" {
+  tab = open_tab("/?seed=9")
+  stock(tab, 1, 3000.0, minute: 1)
+  stock(tab, 2, each(10.0, 5760.0), minute: 3)
+  stock(tab, 3, 3000.0, minute: 2)
+  stock(tab, 4, 5760.0, minute: 4, is_finished: true)
+
+  // Opening a trip isn't driving it.
+  tab.visit("/?seed=1")
+  wait(5s)
+  tab.visit(each("/", "/?seed=wool"))
+  expect tab.address() == "/?seed=2" and tab.is_visible("Paused")
+  tab.back()
+  expect tab.address() == "/?seed=1"
+}
+
+// A test's random numbers give 359800 on its first page, and 600600 on its second.
+test "neither a bare address nor New sweater picks a kept seed" {
+  tab = open_tab("/?seed=9")
+  for seed in [359_800, 359_801, 600_600] { stock(tab, seed, 5760.0, is_finished: true) }
+  tab.click("New sweater")
+  expect tab.address() == "/?seed=359802"
+  tab.visit("/")
+  expect tab.address() == "/?seed=600601"
+}
+
+test "the trip that was driven last is the latest, even if the clock has been put back" {
+  set_time_limit(3m)
+  tab = open_ride(7)
+  stock(tab, 8, 100.0, minute: 100_000_000)
+  wait(8s)
+  tab.visit("/")
+  expect tab.address() == "/?seed=7"
 }

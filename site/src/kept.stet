@@ -37,3 +37,22 @@ pub fn merge(stored: Kept?, seed: Seed, offered: Progress, driven: Moment) -> Ke
   further = if before.progress.reaches(offered) { before.progress } else { offered }
   Kept { seed, progress: further, cast_on: before.cast_on, driven: max(before.driven, driven) }
 }
+
+pub fn latest_first(take trips: List<Kept>) -> List<Kept> {
+  claim is_permutation(result, old trips)
+  claim every k in 1..result.size { result[k - 1].driven >= result[k].driven }
+
+  trips.sort_by(trip => -trip.driven.micros())
+  trips
+}
+
+pub fn latest_unfinished(trips: [Kept]) -> Kept? {
+  claim (result is none) == trips.all(trip => trip.progress.is_finished)
+  claim if result is some(chosen) {
+    trips.has(chosen)
+      and not chosen.progress.is_finished
+      and every other in trips { other.progress.is_finished or other.driven <= chosen.driven }
+  }
+
+  trips.filter(trip => not trip.progress.is_finished).max_by(trip => trip.driven)
+}

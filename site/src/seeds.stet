@@ -27,3 +27,22 @@ fn remainder_of(digits: [u8]) -> Seed? {
 
   remainder
 }
+
+// The first seed that isn't taken, counting on from `start` and round past the last.
+pub fn first_free(start: Seed, taken: Set<Seed>) -> Seed? {
+  claim if result is some(seed) {
+    not taken.has(seed)
+  } else {
+    every seed: Seed { taken.has(seed) }
+  }
+
+  for seed in start..seed_count {
+    if not taken.has(seed) { return seed }
+  }
+
+  for seed in 0..start {
+    if not taken.has(seed) { return seed }
+  }
+
+  none
+}

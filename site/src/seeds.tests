@@ -19,3 +19,8 @@ test "two numbers that have different remainders make different sweaters" {
   expect parse("10789926").map(seed => Sweater(seed).stitches) == Sweater(789_926).stitches
   expect Sweater(789_926).stitches != Sweater(636_849).stitches
 }
+
+test "the search for a free seed goes round past the last" {
+  taken: List<Seed> = [999_998, 999_999, 0, 2]
+  expect first_free(999_998, Set.of(taken)) == 1 and first_free(3, Set.of(taken)) == 3
+}

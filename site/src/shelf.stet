@@ -10,6 +10,11 @@ const area = StorageArea.unsent
 
 pub fn find(seed: Seed) -> Kept? { read_key(kept.key_of(seed)) }
 
+// The most recently driven is first.
+pub fn trips() -> List<Kept> {
+  kept.latest_first(Storage.keys(area).filter_map(key => read_key(key)))
+}
+
 fn read_key(key: Str) -> Kept? { kept.parse(key, try Storage.get(area, key)) }
 
 // Keeps a trip, unless a further one is kept. Gives false if the browser refuses.
