@@ -66,13 +66,13 @@ fn default_seed() -> Seed {
 
 // The seed is kept in the address, so that a sweater can be shared.
 view Page(edit seed: Text? = none) at "/" {
-  // No button, key or gesture begins another trip, unless it changes the seed.
+  // No button, key or gesture begins another trip, unless it changes the seed or opens it again.
   claim never uses ride.begin except [board]
 
   var keys = shortcuts.Listener()
 
   task board {
-    restart on @seed
+    restart on @seed, ride.reopenings
 
     // Correcting the address starts this task again.
     chosen = seeds.parse(@seed else "") else default_seed()

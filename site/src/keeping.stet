@@ -1,17 +1,24 @@
-// Puts this tab's trip on the shelf as it goes.
+// Takes this tab's trip off the shelf, and puts it back as it goes.
 import ./progress { Progress }
 import ./seeds { Seed }
 import ./shelf
 
-data Driven { seed: Seed, progress: Progress, at: Moment }
+// `cast_on` tells which kept trip this has been offered to. It's none after each step of the bus.
+data Driven { seed: Seed, progress: Progress, cast_on: Moment? = none }
+
+// `driven` is what the kept trip said then, if there was one.
+data Opening { seed: Seed, at: Moment, driven: Moment? }
 
 // Where this tab has driven the trip in use to, if it has driven it at all.
 var own: Driven? = none
+var opened: Opening? = none
 pub var is_refused = false
 
 // The latest that any trip is known to have been driven. The clock may since have been put back.
 var latest = Moment.epoch()
 
+// This goes on in a pause. The browser may have room by then, or a tab that saved at the same
+// instant may have written a shorter trip over this one.
 task keep_every_second {
   loop {
     await sleep(1s)
@@ -26,19 +33,40 @@ task keep_when_hidden {
   }
 }
 
+// Keeps the trip in use for the last time, and gives what's kept of the one that takes its place.
+pub fn change_to(seed: Seed) -> Progress? {
+  keep()
+  found = shelf.find(seed)
+  (@own, @is_refused) = (none, false)
+  @opened = Opening { seed, at: Clock.now(), driven: found?.driven }
+  found?.progress
+}
+
 pub fn note(seed: Seed, made: Progress) {
   if @own is none and shelf.trips().first() is some(top) { @latest = top.driven }
-  @latest = max(Clock.now(), @latest + 1ms)
-  @own = Driven { seed, progress: made, at: @latest }
+  @own = Driven { seed, progress: made }
 }
 
 pub fn keep() {
   trip = @own else return
-  @is_refused = not shelf.offer(trip.seed, trip.progress, trip.at)
+  if trip.cast_on is none {
+    @latest = max(Clock.now(), @latest + 1ms)
+  } else if shelf.find(trip.seed)?.cast_on != trip.cast_on {
+    // It has been forgotten or started again, and only driving on brings it back.
+    return
+  }
+
+  @is_refused = not shelf.offer(trip.seed, trip.progress, @latest)
+  @own = Driven { ..trip, cast_on: shelf.find(trip.seed)?.cast_on }
 }
 
-// Keeps the trip in use for the last time, before another takes its place.
-pub fn put_away() {
-  keep()
-  (@own, @is_refused) = (none, false)
+// After a crash, the browser's last saves come back a moment after the page has opened. Unlike
+// another tab's, they're dated before that.
+pub fn has_late_save() -> Bool {
+  opening = @opened else return false
+  found = shelf.find(opening.seed) else return false
+  @own is none
+    and opening.at.is_within_last(10s, Clock.now())
+    and opening.driven != found.driven
+    and found.driven < opening.at
 }

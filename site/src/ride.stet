@@ -1,10 +1,11 @@
 // The page's state, and what a person can do to it.
 import shading { Vec2, vec2 }
+import storage
 import extra/gestures
 import ./camera { Camera }
 import ./keeping
+import ./kept
 import ./seeds { Seed }
-import ./shelf
 import ./sound
 import ./world { World }
 
@@ -15,14 +16,30 @@ pub var trip = before_boarding()
 pub var eye = Camera()
 var pointers = gestures.Pointers.new()
 
+// Whenever this changes, the page opens its seed again.
+pub var reopenings = 0
+
+live outside_saves =
+  storage.watch(kept.key_prefix, on.outside_change: if keeping.has_late_save() { reopen() })
+
+// Back and Forward may bring the page back just as it was, without loading it.
+task reopen_on_return {
+  loop {
+    await Window.wait_for(["pagehide"])
+    await Window.wait_for(["pageshow"])
+    if not keeping.is_refused { reopen() }
+  }
+}
+
+pub fn reopen() { @reopenings += 1 }
+
 // This stands in until the page has read its seed.
 fn before_boarding() -> World { World(0) }
 
 // Takes up the seed's kept trip, or else starts at the bus stop.
 pub fn begin(seed: Seed) {
-  keeping.put_away()
-  @trip = if shelf.find(seed) is some(found) {
-    World.taken_up(seed, found.progress)
+  @trip = if keeping.change_to(seed) is some(made) {
+    World.taken_up(seed, made)
   } else {
     World(seed)
   }
