@@ -80,7 +80,7 @@ footer button[aria-pressed="true"] { color: #fffaf0; background: #b8362e; }
   hgroup { height: 3.8rem; } /* Three lines. */
 }
 
-@media (max-width: 800px) {
+@media (max-width: 900px) {
   hgroup { height: 4.3rem; } /* Four lines. */
   .now { font-size: 0.9rem; }
   .next { font-size: 0.8rem; }

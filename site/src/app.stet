@@ -2,10 +2,10 @@
 import browser
 import gpu
 import graphics
-import router
 import widgets/shortcuts
 import ./blanket { Blanket }
 import ./controls { Controls }
+import ./drawer { Drawer }
 import ./keeping
 import ./kept
 import ./picture
@@ -44,7 +44,8 @@ task play {
     now = await Window.next_frame()
     graphics.resize_to_display(canvas, most_pixels: 3_000_000)
     aspect = F32(max(canvas.width, 1)) / F32(max(canvas.height, 1))
-    ride.step(min((now - last_frame) / 1000.0, longest_step_seconds), aspect)
+    seconds = min((now - last_frame) / 1000.0, longest_step_seconds)
+    ride.step(if drawer.is_open { 0.0 } else { seconds }, aspect)
     last_frame = now
     picture.draw(canvas, ride.trip, ride.eye, edit cloth)
   }
@@ -74,12 +75,15 @@ view Page(edit seed: Text? = none) at "/" {
   task board {
     restart on @seed, ride.reopenings
 
+    drawer.close()
+
     // Correcting the address starts this task again.
     chosen = seeds.parse(@seed else "") else default_seed()
     if @seed == "{chosen}" { ride.begin(chosen) } else { @seed = "{chosen}" }
   }
 
   fn press_key(event: KeyEvent) {
+    if drawer.is_open { return }
     if @keys.press(event, controls.commands) is some(deed) and not event.repeat {
       controls.perform(deed)
     }
@@ -115,6 +119,7 @@ view Page(edit seed: Text? = none) at "/" {
     if ride.eye.has_strayed() {
       <button class="primary return" on.click={ride.return_to_bus()}>"Back to the bus"</button>
     }
-    <Controls on.new_sweater={router.step("/?seed={another_seed(ride.trip.seed)}")}/>
+    <Controls on.new_sweater={ride.go_to(another_seed(ride.trip.seed))}/>
+    if drawer.is_open { <Drawer/> }
   </main>
 }

@@ -2,17 +2,19 @@
 import icons { Icon }
 import widgets/shortcuts { Command }
 import widgets/tooltips { Tooltips }
+import ./drawer
 import ./narration
 import ./ride
 import ./sound
 
-pub type Deed = pause | hurry | pluck | pull_back
+pub type Deed = pause | hurry | pluck | pull_back | open_drawer
 
 pub const commands: List<Command<Deed>> = [
   Command { id: :pause, label: "Pause", keys: "k" },
   Command { id: :hurry, label: "Hurry", keys: "h" },
   Command { id: :pluck, label: "Pluck", keys: "p" },
   Command { id: :pull_back, label: "Blanket", keys: "b" },
+  Command { id: :open_drawer, label: "Drawer", keys: "d" },
 ]
 
 pub fn perform(deed: Deed) {
@@ -21,6 +23,7 @@ pub fn perform(deed: Deed) {
     :hurry => ride.toggle_hurry()
     :pluck => ride.pluck()
     :pull_back => ride.toggle_blanket()
+    :open_drawer => drawer.open()
   }
 }
 
@@ -72,6 +75,14 @@ pub view Controls(on.new_sweater) {
         data-tip="Pluck the thread silently"
         aria-pressed={not sound.is_on}
         on.click={sound.toggle()}
+      />
+      <Control
+        label="Drawer"
+        icon={icons.archive}
+        data-tip="See the trips that are kept"
+        data-tip-keys="D"
+        aria-haspopup="dialog"
+        on.click={perform(:open_drawer)}
       />
       <Control
         label="New sweater"

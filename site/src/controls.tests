@@ -14,7 +14,7 @@ test "holding H down hurries the bus" {
 }
 
 test "each shortcut does what one click on its button does, however long it's held" {
-  (command, pressed) = (commands[each(0..commands.size)], css("[aria-pressed=true]"))
+  (command, pressed) = (commands[each(0..commands.size)], css("[aria-pressed=true], dialog"))
   clicked = open_tab("/")
   clicked.click(command.label)
   held = open_tab("/")
@@ -66,7 +66,7 @@ test "the keys reach each far corner that the wheel and a drag do" {
 
 test "the keys zoom in, and out to the blanket, whichever button has the focus" {
   tab = open_tab("/")
-  tab.focus(each("Pause", "Hurry", "Pluck", "Blanket", "Mute", "New sweater"))
+  tab.focus(each("Pause", "Hurry", "Pluck", "Blanket", "Mute", "Drawer", "New sweater"))
   tab.press("=")
   expect tab.is_visible("Back to the bus")
   for _ in 0..3 { tab.press("-") }

@@ -1,4 +1,5 @@
 // The page's state, and what a person can do to it.
+import router
 import shading { Vec2, vec2 }
 import storage
 import extra/gestures
@@ -27,11 +28,18 @@ task reopen_on_return {
   loop {
     await Window.wait_for(["pagehide"])
     await Window.wait_for(["pageshow"])
-    if not keeping.is_refused { reopen() }
+    reopen_if_kept()
   }
 }
 
 pub fn reopen() { @reopenings += 1 }
+
+// Opening a trip that the browser is refusing would lose its newest land.
+pub fn reopen_if_kept() {
+  if not keeping.is_refused { reopen() }
+}
+
+pub fn go_to(seed: Seed) { router.step("/?seed={seed}") }
 
 // This stands in until the page has read its seed.
 fn before_boarding() -> World { World(0) }
@@ -50,9 +58,9 @@ pub fn begin(seed: Seed) {
 pub fn step(seconds: F64, aspect: F32) {
   claim never uses begin
 
-  was_over = @trip.is_over()
+  (was_over, time_before) = (@trip.is_over(), @trip.time)
   @trip.step(seconds)
-  if not was_over and not @trip.is_paused and @trip.progress() is some(made) {
+  if not was_over and @trip.time > time_before and @trip.progress() is some(made) {
     keeping.note(@trip.seed, made)
   }
 

@@ -186,7 +186,7 @@ fn World.advance_to(edit self, distance: F64) {
 }
 
 // A course counts as soon as any of it shows.
-fn courses_in(distance: F64) -> Int {
+pub fn courses_in(distance: F64) -> Int {
   proved require 0.0 <= distance <= F64(trip_courses)
   claim 0 <= result <= trip_courses
   claim F64(result) == distance.ceil()
@@ -208,8 +208,14 @@ pub fn World.minutes_to_go(self) -> Int {
   claim (result - 1) * per_minute < trip_courses - finished_in(@distance) <= result * per_minute
   claim (result >= 1) == (@stopped_for is none)
 
-  unfinished = trip_courses - finished_in(@distance)
-  chosen_pace = if @is_hurrying { hurried_pace } else { 1 }
+  minutes_from(@distance, @is_hurrying)
+}
+
+pub fn minutes_from(distance: F64, is_hurrying: Bool) -> Int {
+  proved require 0.0 <= distance <= F64(trip_courses)
+
+  unfinished = trip_courses - finished_in(distance)
+  chosen_pace = if is_hurrying { hurried_pace } else { 1 }
   (unfinished * trip_minutes).ceil_div(trip_courses * chosen_pace)
 }
 

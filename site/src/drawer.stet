@@ -1,0 +1,87 @@
+// The drawer of kept trips, seen from above with its front toward the viewer.
+import storage
+import widgets/dialog
+import widgets/shortcuts
+import ./controls
+import ./keeping
+import ./kept { Kept }
+import ./label { Label }
+import ./ride
+import ./seeds { Seed }
+import ./shelf
+
+pub var is_open = false
+var trips: List<Kept> = []
+
+live other_tabs =
+  storage.watch(kept.key_prefix, on.outside_change: if @is_open { @trips = shelf.trips() })
+
+pub fn open() {
+  keeping.keep()
+  (@trips, @is_open) = (shelf.trips(), true)
+}
+
+pub fn close() { @is_open = false }
+
+fn choose(seed: Seed) {
+  close()
+  if seed == ride.trip.seed { ride.reopen_if_kept() } else { ride.go_to(seed) }
+}
+
+pub view Drawer() {
+  var keys = shortcuts.Listener()
+
+  fn press_key(event: KeyEvent) {
+    if @keys.press(event, controls.commands) == :open_drawer and not event.repeat { close() }
+  }
+
+  <dialog.Dialog
+    class="drawer"
+    aria-label="Kept trips"
+    on.close={close()}
+    on.keydown={press_key(event)}
+  >
+    <div class="front">
+      <h2>"Kept trips"</h2>
+      <button type="button" class="plain knob" on.click={close()}>"Close"</button>
+    </div>
+    if @trips.is_empty() {
+      <div class="lining bare">
+        <p class="tape">
+          "Nothing here yet. Every trip is kept in this drawer from its first course, so you can put it down and take it up another day."
+        </p>
+      </div>
+    } else {
+      <ul id="trips" class="lining" tabindex="-1">
+        for trip in @trips key trip.seed row_height 170 { <Trip trip={trip}/> }
+      </ul>
+    }
+  </dialog.Dialog>
+}
+
+view Trip(trip: Kept) {
+  live sewn = Label(trip)
+  live is_in_use = trip.seed == ride.trip.seed
+
+  <li class="trip" aria-current={if @is_in_use { "true" }}>
+    <div class="tape">
+      <div class="name">
+        <button
+          type="button"
+          id="trip-{trip.seed}"
+          class="plain"
+          aria-describedby="label-{trip.seed}"
+          on.click={choose(trip.seed)}
+        >
+          "Seed {trip.seed}"
+        </button>
+        if @is_in_use { <span class="pin">"In use"</span> }
+      </div>
+      <div id="label-{trip.seed}">
+        <p>{@sewn.country.title}</p>
+        if @sewn.village is some(name) { <p>"Reached {name}"</p> }
+        <p><em>{@sewn.to_go}</em></p>
+      </div>
+    </div>
+  </li>
+}

@@ -1,0 +1,86 @@
+import test_tabs { BrowserTab, css, open_tab, wait }
+import ./looking { caption, is_on, open_ride }
+import ./shelving { courses_after, courses_kept, kept_of, stock }
+
+with test_tabs
+
+// This is where seed 4242 is after ten seconds, and a hundred more in a hurry.
+const in_mountains = 3228.9
+
+fn listed(tab: BrowserTab) -> List<Text> { tab.texts(css(".name button, .pin")) }
+
+fn label_of(tab: BrowserTab, seed: Seed) -> List<Text> { tab.texts(css("#label-{seed} p")) }
+
+test "the drawer lists the trips from the latest, and the one in use waits until it's closed" {
+  set_time_limit(5m)
+  tab = open_ride(7)
+  stock(tab, 4242, in_mountains)
+  wait(1m)
+  tab.press("d")
+  expect listed(tab) == ["Seed 7", "In use", "Seed 4242"]
+  expect label_of(tab, 7) == ["ploughed fields", "Reached St Merino", "29 minutes to go"]
+  expect label_of(tab, 4242) == ["mountains", "Reached Bobbin Green", "14 minutes to go"]
+
+  for key in ["h", "p", "b", "k", "left"] { tab.press(key) }
+  wait(1m)
+  expect courses_kept(tab, 7) == courses_after(120)
+  tab.press("escape")
+  expect listed(tab) == [] and tab.count(css("[aria-pressed=true]")) == 0
+  expect not tab.is_visible("Back to the bus")
+  wait(2s)
+  tab.press("k")
+  expect courses_kept(tab, 7) == courses_after(124) and caption(tab)[0].contains("ploughed fields")
+}
+
+test "a trip with no course isn't kept, and an empty drawer says what it's for" {
+  set_time_limit(3m)
+  tab = open_ride(12)
+  wait(2s)
+  tab.press("k")
+  wait(10s)
+  for _ in 0..5 {
+    tab.click("New sweater")
+    expect not is_on(tab, "Pause")
+    wait(1s)
+  }
+
+  tab.click("Drawer")
+  expect listed(tab) == [] and tab.has_text(css("dialog"), "Every trip is kept in this drawer")
+}
+
+fn open_drawer_of_three() -> BrowserTab {
+  tab = open_tab("/?seed=9")
+  stock(tab, 7, 250.0, minute: 2)
+  stock(tab, 4242, in_mountains, minute: 3)
+  stock(tab, 1, 5760.0, minute: 1, is_finished: true)
+  tab.visit("/?seed=7")
+  tab.click("Drawer")
+  tab
+}
+
+test "however the drawer is closed, a paused trip stays paused" {
+  tab = open_drawer_of_three()
+  expect listed(tab) == ["Seed 4242", "Seed 7", "In use", "Seed 1"]
+  tab.press(each("escape", "d", "enter"))
+  expect listed(tab) == [] and tab.is_visible("Paused") and tab.is_focused("Drawer")
+}
+
+test "choosing a trip opens it, and Back returns to the one before and closes the drawer" {
+  tab = open_drawer_of_three()
+  expect label_of(tab, 1) == ["the sea", "Reached Castoff", "Finished"]
+  tab.click("Seed 1")
+  expect tab.address() == "/?seed=1" and listed(tab) == [] and is_on(tab, "Blanket")
+  tab.press("d")
+  tab.back()
+  expect tab.address() == "/?seed=7" and listed(tab) == [] and tab.is_visible("Paused")
+}
+
+test "the drawer follows another tab, and choosing the trip in use takes up what's kept of it" {
+  tab = open_drawer_of_three()
+  stock(tab, 7, 5000.0, minute: 100_000)
+  expect listed(tab) == ["Seed 7", "In use", "Seed 4242", "Seed 1"]
+  expect label_of(tab, 7)[2] == "4 minutes to go"
+    and caption(tab)[1].ends_with(" 29 minutes to go.")
+  tab.click("Seed 7")
+  expect listed(tab) == [] and caption(tab)[1].ends_with(" 4 minutes to go.")
+}

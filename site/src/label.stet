@@ -1,0 +1,23 @@
+// The words that are sewn beside a sweater in the drawer.
+import ./country { Country }
+import ./kept { Kept }
+import ./scenery { Scenery }
+import ./sweater { Sweater }
+import ./world
+
+pub data Label { country: Country, village: Text?, to_go: Text }
+
+pub fn Label.new(trip: Kept) -> Label {
+  (route, knitted) =
+    (Scenery(Sweater(trip.seed), trip.seed), world.courses_in(trip.progress.courses))
+  minutes = world.minutes_from(trip.progress.courses, is_hurrying: false)
+  Label {
+    country: route.region_at(knitted - 1).country,
+    village: route.villages.last_where(village => village.start < knitted)?.name,
+    to_go: if trip.progress.is_finished {
+      "Finished"
+    } else {
+      "{minutes.with_noun("minute", "minutes")} to go"
+    },
+  }
+}
