@@ -79,6 +79,7 @@ h2 {
 .bare p { margin: 3rem 1rem; padding: 1.2rem; font-style: italic; text-align: center; }
 
 .trip { position: relative; display: flex; gap: min(1rem, 1.5vw); align-items: center; margin: 0; padding: 0.5rem 0; }
+.trip svg { flex: none; width: 46%; height: auto; stroke-width: 2.5; stroke-linejoin: round; filter: drop-shadow(0 2px 2px #40301c99); }
 .trip .tape { flex: 1; min-width: 0; padding: 0.7rem min(1rem, 3.5vw); outline-color: #b9a584; }
 .trip:hover .tape { outline-color: #3a2e28; }
 .trip[aria-current] .tape { outline: 2px dashed #c9372f; }

@@ -3,12 +3,16 @@ import storage
 import widgets/dialog
 import widgets/shortcuts
 import ./controls
+import ./dye
 import ./keeping
 import ./kept { Kept }
+import ./knitwear
 import ./label { Label }
 import ./ride
 import ./seeds { Seed }
 import ./shelf
+import ./sweater { Sweater }
+import ./world
 
 pub var is_open = false
 var trips: List<Kept> = []
@@ -64,6 +68,7 @@ view Trip(trip: Kept) {
   live is_in_use = trip.seed == ride.trip.seed
 
   <li class="trip" aria-current={if @is_in_use { "true" }}>
+    <Knitwear seed={trip.seed} courses={world.courses_in(trip.progress.courses)}/>
     <div class="tape">
       <div class="name">
         <button
@@ -84,4 +89,19 @@ view Trip(trip: Kept) {
       </div>
     </div>
   </li>
+}
+
+view Knitwear(seed: Seed, courses: Int) {
+  live patches = knitwear.patches(Sweater(seed), courses)
+
+  <svg viewBox="-520 -850 1040 880" role="img" aria-label="The sweater of seed {seed}">
+    for k, patch in @patches key k {
+      (wool, gap) = (dye.levels(patch.color), dye.levels(dye.darker(patch.color, 28)))
+      <path
+        d={patch.path}
+        fill="rgb({wool.0} {wool.1} {wool.2})"
+        stroke="rgb({gap.0} {gap.1} {gap.2})"
+      />
+    }
+  </svg>
 }

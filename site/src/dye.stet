@@ -20,5 +20,10 @@ pub fn darker(color: u32, percent: Int) -> u32 { blend(color, shadow, percent) }
 
 pub fn paler(color: u32, percent: Int) -> u32 { blend(color, bleach, percent) }
 
+// Its red, green and blue.
+pub fn levels(color: u32) -> (u8, u8, u8) {
+  (u8.wrap(color >> 16), u8.wrap(color >> 8), u8.wrap(color))
+}
+
 expect blend(0x10ff00, 0x300164, 50) == 0x208032
 expect blend(0x123456, 0xabcdef, -5) == 0x123456 and blend(0x123456, 0xabcdef, 120) == 0xabcdef

@@ -7,14 +7,14 @@ import ./layout { is_within }
 import ./sweater { Sweater, collar_row, place_of, row_count, row_stitches, stitch_count }
 import ./yarn { Yarn }
 
-const row_height: F32 = 0.2
+pub const row_height: F32 = 0.2
 const yoke_rows: F32 = 12
-const half_row = F32(row_stitches) / 2
+pub const half_row = F32(row_stitches) / 2
 
 data Cell { color: Rgb = shading.black, is_purl: Bool = false, is_worn: Bool = false }
 
 // The yoke gathers the same number of stitches in from the chest to the neck.
-fn half_width(row: F32) -> F32 {
+pub fn half_width(row: F32) -> F32 {
   up_yoke = saturate((row - F32(collar_row)) / yoke_rows + 1)
   1.75 + 2.05 * sqrt(saturate(1 - up_yoke * up_yoke)) - smoothstep(5, 0, row) * 0.25
 }
