@@ -51,6 +51,9 @@ h1.faded { opacity: 0; }
 .paused span { font-size: 1.5rem; font-style: italic; color: #b8362e; }
 .paused button { pointer-events: auto; }
 
+dialog.confirm { outline: 2px dashed #c9372f; outline-offset: -8px; border-radius: 4px; font-family: Georgia, serif; background: #fffaf0; }
+dialog.confirm h2 { font-family: inherit; }
+
 /* The bar is a cloth label, sewn on along its top. */
 footer {
   display: flex;

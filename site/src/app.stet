@@ -2,6 +2,7 @@
 import browser
 import gpu
 import graphics
+import widgets/dialog
 import widgets/shortcuts
 import ./blanket { Blanket }
 import ./controls { Controls }
@@ -16,6 +17,12 @@ import ./world
 
 // A World keeps its land, and only these two functions make another World.
 claim never uses world.World.new except [ride.before_boarding, ride.begin]
+
+// What's kept changes only by an offer, which never shortens it, or once someone has agreed to
+// start a trip again or forget it.
+claim never uses Storage.set except [shelf.offer, shelf.discard]
+claim never uses shelf.discard except [drawer.start_again, drawer.forget]
+claim before shelf.discard(_) { dialog.confirm returned true }
 
 // A hidden tab gets no frames, and the bus waits for it.
 const longest_step_seconds = 0.5
@@ -121,5 +128,6 @@ view Page(edit seed: Text? = none) at "/" {
     }
     <Controls on.new_sweater={ride.go_to(another_seed(ride.trip.seed))}/>
     if drawer.is_open { <Drawer/> }
+    <dialog.ConfirmDialog/>
   </main>
 }

@@ -92,3 +92,6 @@ h2 {
 .name button::after { content: ""; position: absolute; inset: 0; }
 
 .pin { padding: 0 0.5rem; border-radius: 2px; font-size: 0.8rem; font-style: italic; color: #fffaf0; background: #b8362e; }
+
+.deeds { display: flex; flex-wrap: wrap; gap: 0.3rem; margin-top: 0.4rem; }
+.deeds button { position: relative; padding-inline: min(0.6rem, 1.6vw); font-size: 0.8rem; background: #f3ebd8; }

@@ -21,8 +21,13 @@ live other_tabs =
   storage.watch(kept.key_prefix, on.outside_change: if @is_open { @trips = shelf.trips() })
 
 pub fn open() {
+  refresh()
+  @is_open = true
+}
+
+fn refresh() {
   keeping.keep()
-  (@trips, @is_open) = (shelf.trips(), true)
+  @trips = shelf.trips()
 }
 
 pub fn close() { @is_open = false }
@@ -30,6 +35,40 @@ pub fn close() { @is_open = false }
 fn choose(seed: Seed) {
   close()
   if seed == ride.trip.seed { ride.reopen_if_kept() } else { ride.go_to(seed) }
+}
+
+action start_again(seed: Seed) {
+  skip if running
+
+  claim before shelf.discard(gone) { gone == seed }
+
+  is_sure = await dialog.confirm(
+    "Start seed {seed} again?",
+    detail: "Its land is discarded, and the sweater goes back to the bus stop.",
+    accept: "Start again",
+    decline: "Keep it",
+    is_destructive: true,
+  )
+  if not is_sure { return }
+  shelf.discard(seed)
+  if seed == ride.trip.seed { ride.reopen() } else { ride.go_to(seed) }
+}
+
+action forget(seed: Seed) {
+  skip if running
+
+  claim before shelf.discard(gone) { gone == seed }
+
+  is_sure = await dialog.confirm(
+    "Forget seed {seed}?",
+    detail: "It leaves the drawer, and its land is discarded.",
+    accept: "Forget",
+    decline: "Keep it",
+    is_destructive: true,
+  )
+  if not is_sure { return }
+  shelf.discard(seed)
+  refresh()
 }
 
 pub view Drawer() {
@@ -86,6 +125,26 @@ view Trip(trip: Kept) {
         <p>{@sewn.country.title}</p>
         if @sewn.village is some(name) { <p>"Reached {name}"</p> }
         <p><em>{@sewn.to_go}</em></p>
+      </div>
+      <div class="deeds">
+        <button
+          type="button"
+          class="small"
+          aria-label="Start again with seed {trip.seed}"
+          on.click={start_again(trip.seed)}
+        >
+          "Start again"
+        </button>
+        if not @is_in_use {
+          <button
+            type="button"
+            class="small"
+            aria-label="Forget seed {trip.seed}"
+            on.click={forget(trip.seed)}
+          >
+            "Forget"
+          </button>
+        }
       </div>
     </div>
   </li>

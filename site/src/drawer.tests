@@ -1,5 +1,5 @@
 import test_tabs { BrowserTab, css, open_tab, wait }
-import ./looking { caption, is_on, open_ride }
+import ./looking { caption, is_on, is_paper, open_ride, ride_for }
 import ./shelving { courses_after, courses_kept, kept_of, stock }
 
 with test_tabs
@@ -83,4 +83,61 @@ test "the drawer follows another tab, and choosing the trip in use takes up what
     and caption(tab)[1].ends_with(" 29 minutes to go.")
   tab.click("Seed 7")
   expect listed(tab) == [] and caption(tab)[1].ends_with(" 4 minutes to go.")
+}
+
+test "Start again and Forget do nothing if they're declined" {
+  tab = open_drawer_of_three()
+  tab.click(each("Forget seed 4242", "Start again with seed 4242"))
+  if each(true, false) { tab.click("Keep it") } else { tab.press("escape") }
+  expect listed(tab) == ["Seed 4242", "Seed 7", "In use", "Seed 1"]
+  expect courses_kept(tab, 4242) == in_mountains and tab.address() == "/?seed=7"
+}
+
+fn agree_to(tab: BrowserTab, button: Str) {
+  tab.click(button)
+  tab.click(css(".confirm-buttons .danger"))
+}
+
+test "Start again and Forget send a seed back to the bus stop, and touch no other trip" {
+  tab = open_drawer_of_three()
+  finished = kept_of(tab, 1)
+  expect tab.count("Forget seed 7") == 0
+  agree_to(tab, "Start again with seed 4242")
+  expect tab.address() == "/?seed=4242" and not is_on(tab, "Pause")
+  expect caption(tab)[0] == "A loop of hem has caught on the shelter."
+
+  tab.press("d")
+  expect listed(tab) == ["Seed 7", "Seed 1"] and label_of(tab, 7)[2] == "29 minutes to go"
+  agree_to(tab, "Forget seed 7")
+  expect listed(tab) == ["Seed 1"] and kept_of(tab, 1) == finished
+
+  // The button that had the focus has gone, which mustn't let keys through to the ride.
+  for key in ["h", "b", "k", "escape"] { tab.press(key) }
+  expect listed(tab) == [] and tab.count(css("[aria-pressed=true]")) == 0
+  tab.visit("/?seed=7")
+  expect caption(tab)[0] == "A loop of hem has caught on the shelter."
+}
+
+test "going Back to a trip while asked whether to forget it keeps it" {
+  tab = open_drawer_of_three()
+  tab.click("Seed 4242")
+  tab.press("d")
+  tab.click("Forget seed 7")
+  tab.back()
+  expect tab.count(css("dialog")) == 0 and courses_kept(tab, 7) == 250.0
+}
+
+test "the trip in use can be started again, and none of its old land comes back" {
+  set_time_limit(5m)
+  tab = open_ride(1)
+  tab.click("Hurry")
+  wait(15s)
+  tab.press("d")
+  agree_to(tab, "Start again with seed 1")
+  wait(3s)
+  expect caption(tab)[0] == "A loop of hem has caught on the shelter." and kept_of(tab, 1) is none
+  ride_for(tab, 9s)
+  expect is_paper(tab, 40, 308) and not is_paper(tab, 390, 308)
+  tab.press("k")
+  expect courses_kept(tab, 1) == courses_after(24)
 }

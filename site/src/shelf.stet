@@ -32,3 +32,6 @@ pub fn offer(seed: Seed, made: Progress, driven: Moment) -> Bool {
 }
 
 fn write(trip: Kept) -> Bool { Storage.set(area, kept.key_of(trip.seed), trip.record()) }
+
+// A browser that won't remove a key has none to remove.
+pub fn discard(seed: Seed) { _ = Storage.set(area, kept.key_of(seed), none) }
