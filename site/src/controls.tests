@@ -1,7 +1,7 @@
 // These use the page by its keyboard, and see that the bar under the picture fits.
-import test_tabs { BoundingBox, BrowserTab, TestColor, css, open_tab, wait }
+import test_tabs { BrowserTab, TestColor, css, open_tab, wait }
 import ./country { Country }
-import ./looking { caption, is_on, move_to, open_ride, press_at, ride_for, shows }
+import ./looking { caption, is_inside, is_on, move_to, open_ride, press_at, ride_for, shows }
 import ./wool { Wool }
 
 with test_tabs
@@ -92,11 +92,6 @@ test "a long caption stays on the screen of a phone that's on its side" {
   tab.resize(667, 375)
   next = tab.bounding_box(css(".next"))
   expect next.y + next.height <= 375.0
-}
-
-fn is_inside(inner: BoundingBox, outer: BoundingBox) -> Bool {
-  outer.x <= inner.x <= outer.x + outer.width - inner.width
-    and outer.y <= inner.y <= outer.y + outer.height - inner.height
 }
 
 test "at any width, the caption fits in its room, and that and the buttons fit in the bar" {

@@ -1,6 +1,7 @@
 // The drawer of kept trips, seen from above with its front toward the viewer.
 import storage
 import widgets/dialog
+import widgets/list_keys
 import widgets/shortcuts
 import ./controls
 import ./dye
@@ -67,15 +68,30 @@ action forget(seed: Seed) {
     is_destructive: true,
   )
   if not is_sure { return }
+  row = row_of(seed)
   shelf.discard(seed)
   refresh()
+  if row is some(was) and not @trips.is_empty() { focus_row(min(was, @trips.size - 1)) }
+}
+
+fn row_of(seed: Seed?) -> Size? { @trips.find_where(trip => trip.seed == seed) }
+
+// Only the rows near the view are drawn, so one has to be brought there first.
+fn focus_row(row: Int) {
+  Window.reveal_row("trips", "{@trips[row].seed}")
+  Window.focus("trip-{@trips[row].seed}")
 }
 
 pub view Drawer() {
   var keys = shortcuts.Listener()
+  var focused: Seed? = none
 
   fn press_key(event: KeyEvent) {
     if @keys.press(event, controls.commands) == :open_drawer and not event.repeat { close() }
+    move = list_keys.move_for(event.key, :column) else return
+    row = list_keys.item_after(move, row_of(@focused), @trips.size, :stop, _ => true) else return
+    event.prevent_default()
+    focus_row(row)
   }
 
   <dialog.Dialog
@@ -96,17 +112,19 @@ pub view Drawer() {
       </div>
     } else {
       <ul id="trips" class="lining" tabindex="-1">
-        for trip in @trips key trip.seed row_height 170 { <Trip trip={trip}/> }
+        for trip in @trips key trip.seed row_height 170 {
+          <Trip trip={trip} on.focusin={@focused = trip.seed}/>
+        }
       </ul>
     }
   </dialog.Dialog>
 }
 
-view Trip(trip: Kept) {
+view Trip(trip: Kept, ...li) {
   live sewn = Label(trip)
   live is_in_use = trip.seed == ride.trip.seed
 
-  <li class="trip" aria-current={if @is_in_use { "true" }}>
+  <li class="trip" aria-current={if @is_in_use { "true" }} ...>
     <Knitwear seed={trip.seed} courses={world.courses_in(trip.progress.courses)}/>
     <div class="tape">
       <div class="name">

@@ -1,5 +1,5 @@
-import test_tabs { BrowserTab, css, open_tab, wait }
-import ./looking { caption, is_on, is_paper, open_ride, ride_for }
+import test_tabs { BoundingBox, BrowserTab, css, open_tab, wait }
+import ./looking { caption, is_inside, is_on, is_paper, open_ride, ride_for }
 import ./shelving { courses_after, courses_kept, kept_of, stock }
 
 with test_tabs
@@ -140,4 +140,69 @@ test "the trip in use can be started again, and none of its old land comes back"
   expect is_paper(tab, 40, 308) and not is_paper(tab, 390, 308)
   tab.press("k")
   expect courses_kept(tab, 1) == courses_after(24)
+}
+
+// The first is seed 999800, and the last is 999999.
+fn open_drawer_of_200() -> BrowserTab {
+  tab = open_tab("/?seed=9")
+  tab.resize(390, 800)
+  for k in 0..200 { stock(tab, 999_800 + k, F64(k * 28 + 100), minute: -k) }
+  tab.visit("/?seed=999800")
+  tab.press("d")
+  tab
+}
+
+test "a phone's drawer scrolls to the last of 200 trips, and an impossible one costs no other" {
+  set_time_limit(10m)
+  tab = open_drawer_of_200()
+  expect listed(tab)[0] == "Seed 999800" and tab.count(css(".trip")) < 20
+  for _ in 0..2 { tab.scroll_by(css("#trips"), 0.0, 100_000.0) }
+  tab.click("Seed 999999")
+  expect tab.address() == "/?seed=999999" and caption(tab)[0].contains("the sea")
+
+  record = tab.stored(:unsent, "trip/999800") else panic("it isn't kept")
+  tab.store(:unsent, "trip/999800", record.replace(`"courses":100`, `"courses":9999`))
+  tab.visit("/?seed=999800")
+  expect caption(tab)[0] == "A loop of hem has caught on the shelter."
+  tab.press("d")
+  expect listed(tab)[0] == "Seed 999801"
+  expect tab.attribute(css(".trip:has(#trip-999801)"), "aria-setsize") == "199"
+}
+
+test "the keyboard alone reaches any trip, and forgets, chooses or starts it again" {
+  set_time_limit(10m)
+  tab = open_drawer_of_200()
+  for (key, seed) in [
+    ("tab", 999_800), ("down", 999_801), ("end", 999_999), ("home", 999_800), ("end", 999_999),
+    ("up", 999_998),
+  ] {
+    tab.press(key)
+    (name, lining) = (tab.bounding_box("Seed {seed}"), tab.bounding_box(css("#trips")))
+    expect tab.is_focused("Seed {seed}") and is_inside(name, lining)
+  }
+
+  for key in ["tab", "tab", "enter", "tab", "enter"] { tab.press(key) }
+  expect kept_of(tab, 999_998) is none and tab.is_focused("Seed 999999")
+  tab.press("enter")
+  expect tab.address() == "/?seed=999999" and tab.is_visible("Paused")
+
+  for key in ["d", "down", "tab", "enter", "tab", "enter"] { tab.press(key) }
+  expect tab.address() == "/?seed=999800" and kept_of(tab, 999_800) is none
+}
+
+test "the drawer and its question fit a narrow window, and a low one" {
+  set_time_limit(5m)
+  tab = open_drawer_of_three()
+  stock(tab, 999_999, 3000.0, minute: 4)
+  for (width, height) in [(321, 568), (667, 320), (1280, 800)] {
+    tab.resize(width, height)
+    wait(1s)
+    screen = BoundingBox { x: 0.0, y: 0.0, width: F64(width), height: F64(height) }
+    expect is_inside(tab.bounding_box(css(".drawer")), screen)
+      and is_inside(tab.bounding_box("Close"), screen)
+    expect not tab.overflows_horizontally(css(".front, #trips, .trip .tape"))
+    tab.click("Start again with seed 999999")
+    expect is_inside(tab.bounding_box(css(".confirm")), screen)
+    tab.click("Keep it")
+  }
 }

@@ -1,5 +1,5 @@
 // Helpers for tests that open the page with a GPU, and look at its picture.
-import test_tabs { BrowserTab, css, open_blank_tab, wait }
+import test_tabs { BoundingBox, BrowserTab, css, open_blank_tab, wait }
 import ./wool { Wool }
 
 // At this size each of the land's stitches is four pixels high, and the needles are 408 across.
@@ -79,4 +79,9 @@ pub fn is_on(tab: BrowserTab, button: Str) -> Bool {
 pub fn is_paper(tab: BrowserTab, x: Int, y: Int) -> Bool {
   seen = tab.color_at(css("canvas"), F64(x), F64(y))
   seen.r > 205 and seen.g > 205 and 195 < seen.b < seen.g
+}
+
+pub fn is_inside(inner: BoundingBox, outer: BoundingBox) -> Bool {
+  outer.x <= inner.x <= outer.x + outer.width - inner.width
+    and outer.y <= inner.y <= outer.y + outer.height - inner.height
 }
