@@ -114,7 +114,7 @@ view Page(edit seed: Text? = none) at "/" {
     if @has_gpu == false { <p class="alert">"This page needs WebGPU."</p> }
     <div class="notes" role="status">
       if keeping.is_refused {
-        <p class="tape unkept">"This trip isn't being kept, as the browser won't store it."</p>
+        <p class="tape unkept">"This trip isn't being kept."</p>
       }
       if ride.trip.is_paused {
         <p class="tape paused">

@@ -5,7 +5,7 @@ import ./shelving { courses_kept, expect_paused_at, hurry_to_mountains, kept_of,
 
 with test_tabs
 
-const not_kept = "This trip isn't being kept, as the browser won't store it."
+const not_kept = "This trip isn't being kept."
 
 test "a paused trip waits, and comes back from a reload at the very same place" {
   set_time_limit(10m)
