@@ -41,8 +41,6 @@ fn choose(seed: Seed) {
 action start_again(seed: Seed) {
   skip if running
 
-  claim before shelf.discard(gone) { gone == seed }
-
   is_sure = await dialog.confirm(
     "Start seed {seed} again?",
     detail: "Its land is discarded, and the sweater goes back to the bus stop.",
@@ -57,8 +55,6 @@ action start_again(seed: Seed) {
 
 action forget(seed: Seed) {
   skip if running
-
-  claim before shelf.discard(gone) { gone == seed }
 
   is_sure = await dialog.confirm(
     "Forget seed {seed}?",

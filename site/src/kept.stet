@@ -14,6 +14,10 @@ Kept is Json { is_saved = true }
 
 pub fn key_of(seed: Seed) -> Text { "{key_prefix}{seed}" }
 
+pub proof fn keys_differ(one: Seed, other: Seed) {
+  claim one == other or key_of(one) != key_of(other)
+}
+
 pub fn Kept.record(self) -> Text { json.encode(self).pad_end(record_size) }
 
 // Gives none for a record that's unreadable, impossible or under another seed's key.

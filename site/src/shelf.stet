@@ -23,8 +23,13 @@ pub fn offer(seed: Seed, made: Progress, driven: Moment) -> Bool {
   claim before write(trip) {
     trip.seed == seed
       and last find(seed) returned stored
-      and (if stored is some(was) { trip.progress.reaches(was.progress) })
+      and (if stored is some(was) {
+        trip.progress.courses >= was.progress.courses
+          and (trip.progress.is_finished or not was.progress.is_finished)
+      })
   }
+
+  claim before Storage.set(_, key, record) { key == kept.key_of(seed) and record is not none }
 
   found = find(seed)
   merged = kept.merge(found, seed, made, driven)
@@ -34,4 +39,8 @@ pub fn offer(seed: Seed, made: Progress, driven: Moment) -> Bool {
 fn write(trip: Kept) -> Bool { Storage.set(area, kept.key_of(trip.seed), trip.record()) }
 
 // A browser that won't remove a key has none to remove.
-pub fn discard(seed: Seed) { _ = Storage.set(area, kept.key_of(seed), none) }
+pub fn discard(seed: Seed) {
+  claim before Storage.set(_, key, _) { key == kept.key_of(seed) }
+
+  _ = Storage.set(area, kept.key_of(seed), none)
+}

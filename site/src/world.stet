@@ -18,6 +18,7 @@ import ./strand { Strand }
 import ./sweater { Sweater, row_stitches }
 import ./swing { swing, within_one }
 import ./twang { Twang }
+import ./yarn
 
 const trip_minutes = 30
 const courses_per_second = F64(trip_courses) / F64(trip_minutes * 60)
@@ -130,6 +131,27 @@ pub proof fn breaks_leave_no_mark(one: World, other: World) {
 
   claim one.design == other.design and one.land.yarn == other.land.yarn
   claim one.land.courses == other.land.courses
+
+  same_distance_same_count(
+    one.distance, other.distance, one.land.courses.size, other.land.courses.size,
+  )
+  yarn.same_knitting_same_yarn(one.land.yarn, other.land.yarn)
+  prove every x, line in one.land.courses { line == other.land.courses[x] } by {
+    course.same_picture_same_course(line, other.land.courses[x], one.scenery.picture(x, line.wool))
+  }
+}
+
+proof fn same_distance_same_count(
+  distance: F64,
+  other_distance: F64,
+  count: Int,
+  other_count: Int,
+) {
+  require distance == other_distance
+    and 0 <= count <= trip_courses
+    and 0 <= other_count <= trip_courses
+  require F64(count) == distance.ceil() and F64(other_count) == other_distance.ceil()
+  claim count == other_count
 }
 
 // A step that goes back in time, or isn't a number, does nothing.
