@@ -44,9 +44,3 @@ pub fn Course.new(wool: Wool, take picture: List<Stitch>) -> Course {
   picture[height - selvedge..].fill(knit(wool.color))
   Course { wool, stitches: picture }
 }
-
-// Its wool and its picture settle every stitch of a course.
-pub proof fn same_picture_same_course(one: Course, other: Course, picture: [Stitch]) {
-  require one.wool == other.wool and one.shows(picture) and other.shows(picture)
-  claim one == other
-}

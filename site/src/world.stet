@@ -18,7 +18,6 @@ import ./strand { Strand }
 import ./sweater { Sweater, row_stitches }
 import ./swing { swing, within_one }
 import ./twang { Twang }
-import ./yarn
 
 const trip_minutes = 30
 const courses_per_second = F64(trip_courses) / F64(trip_minutes * 60)
@@ -135,10 +134,6 @@ pub proof fn breaks_leave_no_mark(one: World, other: World) {
   same_distance_same_count(
     one.distance, other.distance, one.land.courses.size, other.land.courses.size,
   )
-  yarn.same_knitting_same_yarn(one.land.yarn, other.land.yarn)
-  prove every x, line in one.land.courses { line == other.land.courses[x] } by {
-    course.same_picture_same_course(line, other.land.courses[x], one.scenery.picture(x, line.wool))
-  }
 }
 
 proof fn same_distance_same_count(

@@ -39,9 +39,3 @@ pub fn Yarn.pull(edit self) {
   @strand.push(@worn.remove(0))
   @knitted.push(@strand.remove(0))
 }
-
-// How much has been knitted settles where the rest is.
-pub proof fn same_knitting_same_yarn(one: Yarn, other: Yarn) {
-  require one.whole == other.whole and one.knitted.size == other.knitted.size
-  claim one == other
-}
