@@ -54,7 +54,8 @@ test "the keys reach each far corner that the wheel and a drag do" {
   wanted = diagonal(dragged)
   dragged.close()
 
-  keyed = open_ride()
+  // The same browser would take up the first tab's trip.
+  keyed = open_ride(browser: "other")
   wait(25s)
   for _ in 0..2 { keyed.press("=") }
   for _ in 0..40 {

@@ -7,8 +7,8 @@ const canvas_width = 640
 const canvas_height = 320
 
 // Seed 1's stripes begin with peat ribbing, a slate zigzag and a pine sawtooth.
-pub fn open_ride(seed: Int = 1, has_touch: Bool = false) -> BrowserTab {
-  tab = open_blank_tab()
+pub fn open_ride(seed: Int = 1, has_touch: Bool = false, browser: Str = "tab") -> BrowserTab {
+  tab = open_blank_tab(browser: browser)
   if has_touch { tab.add_touch_screen() }
   tab.add_gpu()
   tab.set_gpu_drawing(false)
