@@ -12,7 +12,12 @@ A sweater snags on a bus shelter. As the bus drives off across a sheet of chart 
 | See the whole trip as one blanket | Press Blanket or B, or zoom out. Tap a place on it to go there |
 | Look back, or closer | Drag the land, and scroll or pinch. Or use the arrow keys, + and - |
 | Change the sweater | Press New sweater, or put a number in the address, as in `/?seed=12` |
+| Send a friend to where the bus is | Pause, and press Copy link |
 | Take up, start again or forget a trip | Press Drawer, or D. Tab, the up and down arrows, Home and End move about in it, and Escape or D closes it |
+
+## A question for the owner
+
+**What should a link do in a browser that has already gone further with its seed?** A link's trip is meant to be kept at the link's place, but what's kept must never get shorter. So for now the link shows its place and puts the trip first in the drawer, while the drawer and a reload still have the further trip.
 
 ## Its rules
 
@@ -37,7 +42,7 @@ The other rules are:
 
 - **The browser keeps one trip for each seed,** from its first course on, and as many as it has room for. A trip that's paused or left comes back at exactly the same place. Otherwise at most two seconds are lost.
 - **Opening a kept seed takes its trip up,** paused, with Hurry off and the view at the bus. That includes choosing the trip in use from the drawer. An interrupted ending starts again from the gull's landing, and a finished trip opens on its blanket.
-- **The drawer lists the kept trips,** most recently driven first. Playing the ending counts as driving, but opening a trip or looking at a finished one doesn't. A trip whose ending was interrupted has 0 minutes to go. The trip in use waits while the drawer is open, and the ride's keys do nothing.
+- **The drawer lists the kept trips,** most recently driven first. Playing the ending counts as driving, and so does opening a link to a place. Opening a trip in any other way, or looking at a finished one, doesn't. A trip that's at the sea says "At the sea" until its ending is over. The trip in use waits while the drawer is open, and the ride's keys do nothing.
 - **Start again and Forget both ask first,** and take the trip out of the drawer. One that's started again comes back with its first course. The trip in use can't be forgotten.
 - **No tab moves another's bus.** Where two ride one seed, the further trip is kept, a finished one is furthest, and driving either makes it the most recent.
 - **Start again and Forget don't reach into other tabs.** One that has that trip open still has its own copy, and puts it back in the drawer if it drives on, but not otherwise.
@@ -48,6 +53,20 @@ The trips are in the browser's local storage, one record of JSON to a seed, whic
 - There's room for some 20,000. At 2,000 the ride was still smooth, but at 20,000 it stuttered once a second.
 - Browsers have no lock on that storage. If two tabs save one seed in the same instant, the further one may be set back by its last second. It mends that a second later, unless it has left the trip by then.
 - After a crash, the last saves come back a moment after the page opens, and the trip is then taken up from them. A bare address has chosen its seed by then, so it may open the trip before, if the latest was begun in the last minute.
+
+### Links
+
+These must always hold:
+
+- A trip that's opened by a link has exactly the land, strand and sweater of one that was driven as far.
+- Copying a link changes no trip, and opening one changes no other seed's.
+
+The other rules are:
+
+- **Copy link, on the Paused label, copies the page's whole address with the place,** as in `/?seed=4242&at=3000`, and says so. `at` is the number of courses knitted, counting one that's partly showing. Before the first course the link has only the seed. If the browser won't copy, the link is shown to copy by hand, until the bus rides on or another trip opens.
+- **A link opens its trip with that many courses,** paused, with Hurry off and the view at the bus. It's kept at once and is first in the drawer, and from then on is a trip like any other. The address is corrected to hold only the seed, which adds no step to the history.
+- **`at` is a whole number from 1 to 5,760.** A larger one, however long, means 5,760, which is the sea, where Ride on plays the ending. Any other `at` is ignored, and so is one with no usable seed, but the address is still corrected.
+- **A link never shortens a kept trip, or undoes its ending.** The page shows the link's place, and is then like a tab that's behind another: the further trip stays kept until this one overtakes it.
 
 ### Proved
 
