@@ -16,6 +16,8 @@ pub fn Label.new(trip: Kept) -> Label {
     village: route.villages.last_where(village => village.start < knitted)?.name,
     to_go: if trip.progress.is_finished {
       "Finished"
+    } else if minutes == 0 {
+      "At the sea"
     } else {
       "{minutes.with_noun("minute", "minutes")} to go"
     },

@@ -15,7 +15,7 @@ test "all trip long, the label has the caption's country and minutes, and the la
       expect " {words.next}".ends_with(" {sewn.to_go}.")
     } else {
       expect sewn.country == :sea
-      expect sewn.to_go == (if trip.is_over() { "Finished" } else { "0 minutes to go" })
+      expect sewn.to_go == (if trip.is_over() { "Finished" } else { "At the sea" })
     }
   }
 
