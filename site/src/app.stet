@@ -2,6 +2,7 @@
 import browser
 import gpu
 import graphics
+import router
 import widgets/dialog
 import widgets/shortcuts
 import ./blanket { Blanket }
@@ -9,6 +10,7 @@ import ./controls { Controls }
 import ./drawer { Drawer }
 import ./keeping
 import ./kept
+import ./links
 import ./picture
 import ./ride
 import ./seeds { Seed, seed_count }
@@ -84,9 +86,18 @@ view Page(edit seed: Text? = none) at "/" {
 
     drawer.close()
 
-    // Correcting the address starts this task again.
-    chosen = seeds.parse(@seed else "") else default_seed()
-    if @seed == "{chosen}" { ride.begin(chosen) } else { @seed = "{chosen}" }
+    (named, at) = (seeds.parse(@seed else ""), router.query("at"))
+    chosen = named else default_seed()
+
+    // Correcting the seed starts this task again. A place waits for that, unless it had no seed.
+    if @seed == "{chosen}" {
+      ride.begin(chosen, links.parse_place(at else ""))
+      if at is not none { router.replace("/?seed={chosen}") }
+    } else if named is none and at is not none {
+      router.replace("/?seed={chosen}")
+    } else {
+      @seed = "{chosen}"
+    }
   }
 
   fn press_key(event: KeyEvent) {

@@ -1,15 +1,11 @@
 import test_tabs { BoundingBox, BrowserTab, css, open_tab, wait }
 import ./looking { caption, is_inside, is_on, is_paper, open_ride, ride_for }
-import ./shelving { courses_after, courses_kept, kept_of, stock }
+import ./shelving { courses_after, courses_kept, kept_of, label_of, listed, stock }
 
 with test_tabs
 
 // This is where seed 4242 is after ten seconds, and a hundred more in a hurry.
 const in_mountains = 3228.9
-
-fn listed(tab: BrowserTab) -> List<Text> { tab.texts(css(".name button, .pin")) }
-
-fn label_of(tab: BrowserTab, seed: Seed) -> List<Text> { tab.texts(css("#label-{seed} p")) }
 
 test "the drawer lists the trips from the latest, and the one in use waits until it's closed" {
   set_time_limit(5m)

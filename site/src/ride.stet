@@ -6,6 +6,8 @@ import extra/gestures
 import ./camera { Camera }
 import ./keeping
 import ./kept
+import ./links { Place }
+import ./progress { Progress }
 import ./seeds { Seed }
 import ./sound
 import ./world { World }
@@ -44,12 +46,17 @@ pub fn go_to(seed: Seed) { router.step("/?seed={seed}") }
 // This stands in until the page has read its seed.
 fn before_boarding() -> World { World(0) }
 
-// Takes up the seed's kept trip, or else starts at the bus stop.
-pub fn begin(seed: Seed) {
-  @trip = if keeping.change_to(seed) is some(made) {
-    World.taken_up(seed, made)
+// Opens the seed at a link's place, or where its kept trip has got to, or else at the bus stop.
+pub fn begin(seed: Seed, place: Place?) {
+  found = keeping.change_to(seed)
+  if place is some(courses) {
+    // It counts as driving there, so a further trip that's kept isn't shortened.
+    linked = Progress { courses: F64(courses) }
+    @trip = World.taken_up(seed, linked)
+    keeping.note(seed, linked)
+    keeping.keep()
   } else {
-    World(seed)
+    @trip = if found is some(made) { World.taken_up(seed, made) } else { World(seed) }
   }
 
   @eye = if @trip.is_over() { Camera.on_blanket() } else { Camera() }

@@ -1,5 +1,5 @@
 // Helpers for tests that read and write the browser's kept trips.
-import test_tabs { BrowserTab, wait }
+import test_tabs { BrowserTab, css, wait }
 import ./kept { Kept }
 import ./looking { is_on }
 import ./progress { Progress }
@@ -26,6 +26,11 @@ pub fn kept_of(tab: BrowserTab, seed: Seed) -> Kept? {
 pub fn courses_kept(tab: BrowserTab, seed: Seed) -> F64 {
   (kept_of(tab, seed) else panic("seed {seed} isn't kept")).progress.courses
 }
+
+// The seeds in the open drawer, with "In use" after the one that is.
+pub fn listed(tab: BrowserTab) -> List<Text> { tab.texts(css(".name button, .pin")) }
+
+pub fn label_of(tab: BrowserTab, seed: Seed) -> List<Text> { tab.texts(css("#label-{seed} p")) }
 
 // Seed 4242 is in the mountains after this.
 pub fn hurry_to_mountains(tab: BrowserTab) {

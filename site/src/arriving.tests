@@ -1,0 +1,169 @@
+// These open links that name a place.
+import test_tabs { BrowserTab, css, open_tab, wait }
+import ./looking { caption, is_on, open_ride }
+import ./shelving {
+  courses_after, courses_kept, expect_paused_at, kept_of, label_of, listed, stock,
+}
+
+with test_tabs
+
+const at_bobbin_green = "The slate zigzag unrolls as mountains, at Bobbin Green."
+const at_bus_stop = "A loop of hem has caught on the shelter."
+
+fn expect_caption(tab: BrowserTab, now: Str, minutes: Int) {
+  expect caption(tab)[0] == now and caption(tab)[1].ends_with(" {minutes} minutes to go.")
+}
+
+test "a link opens its trip at that place, where it's kept at once and a reload takes it up" {
+  set_time_limit(5m)
+  tab = open_ride(9)
+  tab.visit("/?seed=4242&at=3000")
+  expect courses_kept(tab, 4242) == 3000.0
+  if each(true, false) { tab.reload() }
+  expect_caption(tab, at_bobbin_green, 15)
+  tab.press("d")
+  expect listed(tab) == ["Seed 4242", "In use"]
+  expect label_of(tab, 4242) == ["mountains", "Reached Bobbin Green", "15 minutes to go"]
+  tab.press("d")
+  expect_paused_at(tab, 4242, 3000.0)
+  expect tab.browser_messages() == []
+}
+
+test "a link's place is exact to the course, even if its seed has to be corrected" {
+  set_time_limit(3m)
+  (link, now) = each(
+    ("/?seed=7&at=288", "The peat ribbing unrolls as ploughed fields."),
+    ("/?seed=1000007&at=289", "The frost band with white dots unrolls as a long snowfall."),
+    (
+      "/?at=289&from=mail&seed=07#top",
+      "The frost band with white dots unrolls as a long snowfall.",
+    ),
+  )
+  tab = open_tab("/?seed=5")
+  tab.visit(link)
+  expect tab.address() == "/?seed=7" and tab.is_visible("Paused")
+  expect_caption(tab, now, 29)
+  tab.back()
+  expect tab.address() == "/?seed=5"
+}
+
+test "a link moves its seed's trip on and to the front, and Back finds the other as it was left" {
+  set_time_limit(5m)
+  tab = open_ride(7)
+  wait(20s)
+  tab.click("Pause")
+  tab.visit("/?seed=4242")
+  wait(20s)
+  tab.click("Pause")
+  left = kept_of(tab, 4242)
+
+  tab.visit("/?seed=7&at=2500")
+  expect_caption(tab, "The thistle zigzag unrolls as mountains, at Woolpit.", 17)
+  tab.press("d")
+  expect listed(tab) == ["Seed 7", "In use", "Seed 4242"]
+  expect label_of(tab, 7)[1] == "Reached Woolpit"
+  expect label_of(tab, 4242)[1..] == ["Reached Much Ravelling", "30 minutes to go"]
+  tab.back()
+  expect kept_of(tab, 4242) == left
+  expect_paused_at(tab, 4242, courses_after(40))
+}
+
+test "a place past the sea is the sea, where Ride on plays the ending" {
+  set_time_limit(5m)
+  tab = open_ride(9)
+  tab.visit("/?seed=4242&at=99999999999999999999999")
+  wait(10s)
+  expect courses_kept(tab, 4242) == 5760.0 and tab.is_visible("Paused")
+  tab.press("d")
+  expect label_of(tab, 4242) == ["the sea", "Reached Castoff", "At the sea"]
+  tab.press("d")
+  tab.click("Ride on")
+  wait(4s)
+  expect caption(tab)[0].starts_with("Castoff, the end of the line.")
+  wait(6s)
+  expect caption(tab)[0] == "Something is tugging at that collar."
+  wait(17s)
+  tab.press("d")
+  expect label_of(tab, 4242)[2] == "Finished"
+}
+
+test "any other place is ignored, and leaves the address" {
+  set_time_limit(3m)
+  link = "/?seed=4242&at{each("=0", "=-5", "=2.5", "=wool", "=", "")}"
+  tab = open_tab(link)
+  expect tab.address() == "/?seed=4242" and caption(tab)[0] == at_bus_stop
+  expect not is_on(tab, "Pause") and kept_of(tab, 4242) is none
+
+  stock(tab, 4242, 3000.0)
+  before = kept_of(tab, 4242)
+  tab.visit(link)
+  expect caption(tab)[0] == at_bobbin_green and kept_of(tab, 4242) == before
+}
+
+test "a place with no usable seed is ignored, by a new trip and by a kept one" {
+  set_time_limit(3m)
+  link = each("/?at=3000", "/?seed=wool&at=3000", "/?seed=&at=3000")
+  tab = open_tab(link)
+  expect tab.address() == "/?seed=359800" and caption(tab)[0] == at_bus_stop
+  expect not is_on(tab, "Pause") and kept_of(tab, 359_800) is none
+
+  stock(tab, 7, 288.0)
+  tab.visit(link)
+  expect tab.address() == "/?seed=7" and courses_kept(tab, 7) == 288.0
+  expect_caption(tab, "The peat ribbing unrolls as ploughed fields.", 29)
+  tab.back()
+  expect tab.address() == "/?seed=359800"
+}
+
+test "a link shows its place, but never shortens a further trip or undoes an ending" {
+  set_time_limit(5m)
+  (courses, is_finished) = each((5000.0, false), (5760.0, true))
+  tab = open_ride(9)
+  stock(tab, 4242, courses, is_finished: is_finished)
+  stock(tab, 7, 100.0, minute: 100_000_000)
+  further = kept_of(tab, 4242)?.progress
+
+  tab.visit("/?seed={each(4242, 1_004_242)}&at=3000")
+  wait(2s)
+  expect_caption(tab, at_bobbin_green, 15)
+  tab.press("d")
+  expect listed(tab) == ["Seed 4242", "In use", "Seed 7"]
+  tab.press("d")
+  tab.click("Ride on")
+  wait(3s)
+  tab.reload()
+  expect kept_of(tab, 4242)?.progress == further and is_on(tab, "Blanket") == is_finished
+  expect caption(tab)[0] != at_bobbin_green
+}
+
+test "a link doesn't move another tab's bus, and that tab doesn't set the link's trip back" {
+  set_time_limit(5m)
+  driving = open_ride(4242)
+  wait(10s)
+  linked = open_tab("/?seed=4242&at=3000")
+  wait(5s)
+  expect caption(driving)[0].contains("ploughed fields") and not is_on(driving, "Pause")
+  expect caption(linked)[0] == at_bobbin_green and courses_kept(linked, 4242) == 3000.0
+}
+
+test "a link opens even if the browser won't keep its trip, which is kept once it will" {
+  set_time_limit(3m)
+  tab = open_tab("/?seed=9")
+  tab.set_storage_full(true)
+  tab.visit("/?seed={each(4242, 1_004_242)}&at=3000")
+  wait(2s)
+  expect caption(tab)[0] == at_bobbin_green and tab.is_visible("This trip isn't being kept.")
+  tab.set_storage_full(false)
+  wait(2s)
+  expect courses_kept(tab, 4242) == 3000.0 and not tab.is_visible("This trip isn't being kept.")
+}
+
+test "a link's place is used once, so starting its trip again goes to the bus stop" {
+  set_time_limit(3m)
+  tab = open_tab("/?seed=4242&at=3000")
+  tab.press("d")
+  tab.click("Start again with seed 4242")
+  tab.click(css(".confirm-buttons .danger"))
+  wait(2s)
+  expect caption(tab)[0] == at_bus_stop and kept_of(tab, 4242) is none
+}

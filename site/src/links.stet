@@ -1,0 +1,23 @@
+// How a link names a place on a trip, as in "/?seed=4242&at=3000".
+import ./land { trip_courses }
+
+// The number of courses that have been knitted there.
+pub type Place = Int where 1 <= it <= trip_courses
+
+// A number that's past the sea means the sea, even if it's too long for an Int.
+pub fn parse_place(text: Str) -> Place? {
+  spec number = parsed_int(text) else 0
+  claim (result is none) == (number < 1)
+  claim if result is some(place) { place == min(number, trip_courses) }
+
+  digits = text.bytes[Int(text.starts_with("+"))..]
+  if not digits.all(digit => digit.is_digit()) { return none }
+  var courses = 0
+  for k, digit in digits {
+    invariant courses == min(value_of_digits(digits[..k], 10), trip_courses)
+
+    courses = min(courses * 10 + Int(digit - '0'), trip_courses)
+  }
+
+  Place.of(courses)
+}
