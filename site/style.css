@@ -47,9 +47,19 @@ h1.faded { opacity: 0; }
 /* These lie on the foot of the picture, and let the pointer through to it. */
 .notes { grid-area: 1 / 1; place-self: end start; display: grid; gap: 0.4rem; justify-items: start; margin: 0.7rem; pointer-events: none; }
 .unkept { padding: 0.55rem 0.8rem; font-size: 0.8rem; font-style: italic; }
-.paused { display: flex; gap: 1rem; align-items: center; padding: 0.7rem 0.8rem 0.7rem 1.1rem; rotate: -1.5deg; }
-.paused span { font-size: 1.5rem; font-style: italic; color: #b8362e; }
-.paused button { pointer-events: auto; }
+.paused { display: flex; gap: 0.5rem; align-items: center; padding: 0.7rem 0.8rem 0.7rem 1.1rem; rotate: -1.5deg; }
+.paused span { margin-right: 0.3rem; font-size: 1.5rem; font-style: italic; color: #b8362e; }
+.paused button { pointer-events: auto; white-space: nowrap; }
+.uncopied { max-width: 24rem; padding: 0.7rem 0.8rem; font-size: 0.8rem; font-weight: normal; font-style: italic; pointer-events: auto; }
+.uncopied textarea { min-height: 0; resize: none; word-break: break-all; }
+
+/* A toast is another cloth label, just above the notes if the browser can put it there. */
+.toasts { --toasts-inset: 0.7rem auto auto 0.7rem; width: auto; }
+@supports (anchor-name: --notes) {
+  .notes { anchor-name: --notes; }
+  .toasts { --toasts-inset: auto auto calc(anchor(--notes top) + 0.5rem) 0.7rem; }
+}
+.toast { border: 0; border-radius: 3px; outline: 1.5px dashed #c9372f; outline-offset: -5px; font-family: Georgia, serif; color: #3a2e28; background: #fffaf0; }
 
 dialog.confirm { outline: 2px dashed #c9372f; outline-offset: -8px; border-radius: 4px; font-family: Georgia, serif; background: #fffaf0; }
 dialog.confirm h2 { font-family: inherit; }

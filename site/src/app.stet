@@ -5,17 +5,22 @@ import graphics
 import router
 import widgets/dialog
 import widgets/shortcuts
+import widgets/toasts
 import ./blanket { Blanket }
 import ./controls { Controls }
+import ./copier { BrowserCopier, Copier }
 import ./drawer { Drawer }
 import ./keeping
 import ./kept
 import ./links
+import ./paused { Paused }
 import ./picture
 import ./ride
 import ./seeds { Seed, seed_count }
 import ./shelf
 import ./world
+
+with Copier = BrowserCopier {}
 
 // A World keeps its land, and only these two functions make another World.
 claim never uses world.World.new except [ride.before_boarding, ride.begin]
@@ -128,10 +133,8 @@ view Page(edit seed: Text? = none) at "/" {
         <p class="tape unkept">"This trip isn't being kept."</p>
       }
       if ride.trip.is_paused {
-        <p class="tape paused">
-          <span>"Paused"</span>
-          <button class="primary" on.click={ride.toggle_pause()}>"Ride on"</button>
-        </p>
+        // What it says of a link mustn't outlast the place.
+        <Paused key={links.address_of(ride.trip)}/>
       }
     </div>
     if ride.eye.has_strayed() {
@@ -140,5 +143,6 @@ view Page(edit seed: Text? = none) at "/" {
     <Controls on.new_sweater={ride.go_to(another_seed(ride.trip.seed))}/>
     if drawer.is_open { <Drawer/> }
     <dialog.ConfirmDialog/>
+    <toasts.ToastList/>
   </main>
 }

@@ -1,8 +1,15 @@
 // How a link names a place on a trip, as in "/?seed=4242&at=3000".
 import ./land { trip_courses }
+import ./world { World }
 
 // The number of courses that have been knitted there.
 pub type Place = Int where 1 <= it <= trip_courses
+
+// The link to where a trip is, without the site's name.
+pub fn address_of(trip: World) -> Text {
+  place = Place.of(trip.land.courses.size) else return "/?seed={trip.seed}"
+  "/?seed={trip.seed}&at={place}"
+}
 
 // A number that's past the sea means the sea, even if it's too long for an Int.
 pub fn parse_place(text: Str) -> Place? {
