@@ -7,7 +7,7 @@ import ./shelf
 data Driven { seed: Seed, progress: Progress, cast_on: Moment? = none }
 
 // `driven` is what the kept trip said then, if there was one.
-data Opening { seed: Seed, at: Moment, driven: Moment? }
+data Opening { seed: Seed, at: Moment, driven: Moment?, is_by_link: Bool = false }
 
 // Where this tab has driven the trip in use to, if it has driven it at all.
 var own: Driven? = none
@@ -42,6 +42,13 @@ pub fn change_to(seed: Seed) -> Progress? {
   found?.progress
 }
 
+// Opening a link counts as driving to its place, so a further trip that's kept isn't shortened.
+pub fn follow_link(seed: Seed, place: Progress) {
+  if edit @opened is some(opening) { opening.is_by_link = true }
+  note(seed, place)
+  keep()
+}
+
 pub fn note(seed: Seed, made: Progress) {
   if @own is none and shelf.trips().first() is some(top) { @latest = top.driven }
   @own = Driven { seed, progress: made }
@@ -51,7 +58,7 @@ pub fn keep() {
   trip = @own else return
   if trip.cast_on is none {
     @latest = max(Clock.now(), @latest + 1ms)
-  } else if shelf.find(trip.seed)?.cast_on != trip.cast_on {
+  } else if shelf.find(trip.seed)?.cast_on != trip.cast_on and not is_link_overwritten() {
     // It has been forgotten or started again, and only driving on brings it back.
     return
   }
@@ -60,13 +67,17 @@ pub fn keep() {
   @own = Driven { ..trip, cast_on: shelf.find(trip.seed)?.cast_on }
 }
 
+pub fn has_late_save() -> Bool { @own is none and is_save_late() }
+
+// A link's place is kept at once, so a late save is put back over it.
+fn is_link_overwritten() -> Bool { @opened?.is_by_link == true and is_save_late() }
+
 // After a crash, the browser's last saves come back a moment after the page has opened. Unlike
 // another tab's, they're dated before that.
-pub fn has_late_save() -> Bool {
+fn is_save_late() -> Bool {
   opening = @opened else return false
   found = shelf.find(opening.seed) else return false
-  @own is none
-    and opening.at.is_within_last(10s, Clock.now())
+  opening.at.is_within_last(10s, Clock.now())
     and opening.driven != found.driven
     and found.driven < opening.at
 }

@@ -50,11 +50,9 @@ fn before_boarding() -> World { World(0) }
 pub fn begin(seed: Seed, place: Place?) {
   found = keeping.change_to(seed)
   if place is some(courses) {
-    // It counts as driving there, so a further trip that's kept isn't shortened.
     linked = Progress { courses: F64(courses) }
     @trip = World.taken_up(seed, linked)
-    keeping.note(seed, linked)
-    keeping.keep()
+    keeping.follow_link(seed, linked)
   } else {
     @trip = if found is some(made) { World.taken_up(seed, made) } else { World(seed) }
   }
