@@ -106,6 +106,13 @@ test "a second sweater's land is all its own, when it's knitted in a hurry and a
   _ = expect_stretch(page, end - 20, end)
 }
 
+test "a link shows the land at its place within two seconds" {
+  set_time_limit(10m)
+  var page = Shadowed(9)
+  page.follow_link(4242, 3000)
+  _ = expect_stretch(page, 2974, 2994)
+}
+
 // From far away a pixel blends a few stitches, so its color is somewhere among theirs.
 fn is_among(seen: TestColor, stitches: [Stitch]) -> Bool {
   [(seen.r, 16), (seen.g, 8), (seen.b, 0)].all(((level, shift)) => {

@@ -70,6 +70,13 @@ fn unseen_pieces(page: Shadowed) -> List<Int> {
 // its pixels with the seat and the owner.
 fn unseen_outside_cabin(page: Shadowed) -> List<Int> { unseen_pieces(page).filter(k => k < 80) }
 
+test "the strand is unbroken on a trip that a link has opened" {
+  set_time_limit(10m)
+  var page = open_large(9)
+  page.follow_link(4242, 3000)
+  expect unseen_pieces(page) == []
+}
+
 test "the strand is unbroken while the owner boards, in two wools, and in mid-pluck" {
   set_time_limit(10m)
   var page = open_large(3)

@@ -44,6 +44,8 @@ pub fn change_to(seed: Seed) -> Progress? {
 
 // Opening a link counts as driving to its place, so a further trip that's kept isn't shortened.
 pub fn follow_link(seed: Seed, place: Progress) {
+  claim before shelf.offer(offered, made, _) { offered == seed and made == place }
+
   if edit @opened is some(opening) { opening.is_by_link = true }
   note(seed, place)
   keep()

@@ -1,5 +1,6 @@
 // How a link names a place on a trip, as in "/?seed=4242&at=3000".
 import ./land { trip_courses }
+import ./seeds { Seed }
 import ./world { World }
 
 // The number of courses that have been knitted there.
@@ -7,6 +8,10 @@ pub type Place = Int where 1 <= it <= trip_courses
 
 // The link to where a trip is, without the site's name.
 pub fn address_of(trip: World) -> Text {
+  spec courses = trip.land.courses.size
+  claim if courses == 0 { result == "/?seed={trip.seed}" }
+  claim if courses > 0 { result == "/?seed={trip.seed}&at={courses}" }
+
   place = Place.of(trip.land.courses.size) else return "/?seed={trip.seed}"
   "/?seed={trip.seed}&at={place}"
 }
@@ -27,4 +32,9 @@ pub fn parse_place(text: Str) -> Place? {
   }
 
   Place.of(courses)
+}
+
+// A friend's page reads the numbers that were written, and so has the sender's seed and courses.
+pub proof fn reads_back(seed: Seed, place: Place) {
+  claim seeds.parse("{seed}") == seed and parse_place("{place}") == place
 }

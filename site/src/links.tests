@@ -1,3 +1,5 @@
+import ./progress { Progress }
+
 test parse_place {
   "1"                          => 1
   "5759"                       => 5759
@@ -17,4 +19,16 @@ test parse_place {
   "wool"                       => none
   "+"                          => none
   ""                           => none
+}
+
+test "all trip long, a link leads to the land, strand and sweater that were driven to" {
+  set_time_limit(3m)
+  var driven = World(4242)
+  expect address_of(driven) == "/?seed=4242"
+  while driven.stopped_for is none {
+    driven.step(97.3)
+    place = parse_place(address_of(driven).cut_last('=').1 else "") else panic("it has no place")
+    linked = World.taken_up(4242, Progress { courses: F64(place) })
+    expect linked.land == driven.land and linked.design == driven.design
+  }
 }

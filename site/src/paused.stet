@@ -6,6 +6,11 @@ import ./links
 import ./ride
 
 pub view Paused() {
+  // Copying a link stores nothing, and neither opens a trip nor drives one.
+  claim never uses Storage.set except [ride.toggle_pause]
+  claim never uses ride.begin
+  claim never uses ride.step
+
   // The link, once the browser has refused to copy it.
   var uncopied: Text? = none
 

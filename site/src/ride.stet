@@ -46,18 +46,24 @@ pub fn go_to(seed: Seed) { router.step("/?seed={seed}") }
 // This stands in until the page has read its seed.
 fn before_boarding() -> World { World(0) }
 
-// Opens the seed at a link's place, or where its kept trip has got to, or else at the bus stop.
 pub fn begin(seed: Seed, place: Place?) {
-  found = keeping.change_to(seed)
-  if place is some(courses) {
-    linked = Progress { courses: F64(courses) }
-    @trip = World.taken_up(seed, linked)
-    keeping.follow_link(seed, linked)
-  } else {
-    @trip = if found is some(made) { World.taken_up(seed, made) } else { World(seed) }
+  @trip = trip_to_open(seed, place, keeping.change_to(seed))
+  if place is not none and @trip.progress() is some(made) { keeping.follow_link(seed, made) }
+  @eye = if @trip.is_over() { Camera.on_blanket() } else { Camera() }
+}
+
+// The trip is at a link's place, or where the kept one has got to, or else at the bus stop.
+fn trip_to_open(seed: Seed, place: Place?, found: Progress?) -> World {
+  claim result.seed == seed
+  claim if place is some(courses) {
+    result.distance == F64(courses) and result.is_paused and not result.is_hurrying
   }
 
-  @eye = if @trip.is_over() { Camera.on_blanket() } else { Camera() }
+  if place is some(courses) {
+    return World.taken_up(seed, Progress { courses: F64(courses) })
+  }
+
+  if found is some(made) { World.taken_up(seed, made) } else { World(seed) }
 }
 
 pub fn step(seconds: F64, aspect: F32) {

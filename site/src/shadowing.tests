@@ -5,6 +5,7 @@ import test_tabs { BrowserTab, TestColor, css, wait }
 import ./camera { Camera }
 import ./layout { course_width }
 import ./looking { open_ride, press_at, ride_for }
+import ./progress { Progress }
 import ./world { World }
 
 // `size` is the canvas's, in pixels.
@@ -92,6 +93,14 @@ pub fn Shadowed.reload(edit self) {
   @tab.reload()
   @eye = if @trip.is_over() { Camera.on_blanket() } else { Camera() }
   @trip = World.taken_up(@trip.seed, @trip.progress() else panic("nothing has been kept"))
+  @ride(2)
+}
+
+// It has two seconds to show the link's place.
+pub fn Shadowed.follow_link(edit self, seed: Int, courses: Int) {
+  @tab.set_gpu_drawing(false)
+  @tab.visit("/?seed={seed}&at={courses}")
+  (@trip, @eye) = (World.taken_up(seed, Progress { courses: F64(courses) }), Camera())
   @ride(2)
 }
 
