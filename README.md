@@ -52,7 +52,7 @@ The trips are in the browser's local storage, one record of JSON to a seed, whic
 
 - There's room for some 20,000. At 2,000 the ride was still smooth, but at 20,000 it stuttered once a second.
 - Browsers have no lock on that storage. If two tabs save one seed in the same instant, the further one may be set back by its last second. It mends that a second later, unless it has left the trip by then.
-- After a crash, the last saves come back a moment after the page opens, and the trip is then taken up from them. A bare address has chosen its seed by then, so it may open the trip before, if the latest was begun in the last minute.
+- After a crash, the last saves come back a moment after the page opens, and the trip is then taken up from them. A link's trip stays at its place, and the further of the two is kept. A bare address has chosen its seed by then, so it may open the trip before, if the latest was begun in the last minute.
 
 ### Links
 
@@ -84,6 +84,8 @@ The proofs are about the values that the page holds and hands to its drawing cod
 - **While paused, nothing unravels or is knitted.** No public method of `World` then changes the land, the yarn, the bus's place, or the time that boarding and the ending go by. Any trip can be paused until it's finished, and none after (world.stet). That the trip waits for the drawer is only tested.
 - **A break leaves no mark.** A trip is taken up at exactly the place that it's given, with Hurry off, and paused unless it's finished. Any two trips of one seed that have gone equally far have the same sweater, the same yarn in the strand, and the same land, stitch for stitch (world.stet). That the place is saved in time, and reads back exactly, is only tested.
 - **A save never shortens a trip.** It writes only its own seed's key, with at least the courses that it has just read there, and finished if that was. The only other change to storage removes one seed's key, from Start again or Forget, after a yes (kept.stet, shelf.stet, app.stet). That they remove the seed that they asked about is only tested, and so are reading a record, and all that involves a second tab.
+- **A link names its trip's seed and courses, and opens there.** The two numbers that it's written with read back as they were. Any whole number from 1 up is read as a place, with 5,760 for a larger one, and no other text is. The trip that's made for a place has gone exactly that far, and is paused with Hurry off, so by "A break leaves no mark" it's the same as one that was driven there (links.stet, ride.stet). Taking the numbers from the address, correcting it, and what reaches the clipboard are only tested.
+- **Copying a link stores nothing, and neither opens a trip nor moves its bus. Keeping a link's place offers just that place, for just that seed** (paused.stet, keeping.stet). That the trip stays paused as it's copied is only tested, and so is that a link's trip is kept at once, and first in the drawer.
 - **The drawer's trips are sorted from the latest, and the one for a bare address is the latest that's unfinished,** by the times in their records (kept.stet). Setting those times, and that the page shows and opens those trips, are only tested.
 - **A sweater in the drawer has its design's wools,** and a stitch counts as faded just when the owner no longer wears it (knitwear.stet). Drawing it, and the words beside it, are only tested.
 - **The strand has no gap.** Each piece starts where the last one ended, has a width, and is at a place that's a real number, however the thread is pulled and however long the page runs. The pieces have the colors of the yarn between the land and the sweater, in order (strand.stet, world.stet, cast.stet). That its ends are at the needles and at the sweater's next stitch is only tested, and so is how far its colors have slid along.
@@ -107,15 +109,16 @@ That each course's picture is the right height is checked as the page runs.
 
 What's drawn is tested by opening the page on a software GPU. The first two files here keep a World of their own in step with the page (shadowing.tests), which says what each pixel should show.
 
-- **blanket.tests** reads a pixel from each stitch of 48 courses, apart from those behind smoke or birds. It reads them again after plucking, hurrying, pulling back and losing the GPU. It also reads a second sweater's land across a seam, and some 5,000 places on the finished blanket, before and after losing the GPU, and parts of both after a reload. Those check each stitch's color. Whether it's knit, purl or bright is checked in one close-up. On an upright phone it reads the tall blanket, two villages that are tapped on it, and both blankets after a turn in mid-fold.
-- **cast.tests** follows the strand piece by piece: at the bus stop, in two wools, in mid-pluck, as the view pulls back, at the collar, past the gull, and in a tall window. In the whole blanket it follows it only as far as the bus's platform, since the rest is too thin to pick out.
+- **blanket.tests** reads a pixel from each stitch of 48 courses, apart from those behind smoke or birds. It reads them again after plucking, hurrying, pulling back and losing the GPU. It also reads a second sweater's land across a seam, and some 5,000 places on the finished blanket, before and after losing the GPU, parts of both after a reload, and the land where a link opens. Those check each stitch's color. Whether it's knit, purl or bright is checked in one close-up. On an upright phone it reads the tall blanket, two villages that are tapped on it, and both blankets after a turn in mid-fold.
+- **cast.tests** follows the strand piece by piece: at the bus stop, in two wools, in mid-pluck, as the view pulls back, at the collar, past the gull, where a link opens, and in a tall window. In the whole blanket it follows it only as far as the bus's platform, since the rest is too thin to pick out.
 - **app.tests** uses the controls, reads the captions, and looks for a village, the needles, the bus, the sweater, the hoop and the gull.
 - **keeping.tests** reloads, goes Back and Forward, and fills the storage, and **shelf.tests** drives up to three tabs at once.
+- **arriving.tests** opens links: good and bad ones, over shorter and further trips, beside another tab, with the storage full and after a crash. **paused.tests** copies them, and fits the label to small windows. A stand-in plays the browser that won't copy.
 - **drawer.tests** reads the drawer, uses it by keyboard with 200 trips, and fits it to small windows. **knitwear.tests** reads back every stitch of a sweater in it.
 - **hoop.tests** measures the hoop and the land on an upright phone.
 - **ride.tests** taps and pinches all over the picture, and **controls.tests** uses the keys, and fits the bar to windows from 321 pixels wide.
 
-These were only tried by hand, in Chromium. With 200 trips kept, a finished one was taken up in 0.5 seconds, not counting its drawing, and the drawer opened in 0.2. A trip outlasted killing the browser, and the ride worked with storage forbidden. A return from the back/forward cache was only imitated, by sending its events.
+These were only tried by hand, in Chromium. With 200 trips kept, a finished one was taken up in 0.5 seconds, not counting its drawing, a link to the sea opened in 0.7, and the drawer in 0.2. A trip outlasted killing the browser, even if a link to it was opened next, and the ride worked with storage forbidden. A return from the back/forward cache was only imitated, by sending its events.
 
 No test listens to the pluck's note. The page hasn't been run on a real touch screen or a real GPU, so its frame rate there isn't known.
 
@@ -125,11 +128,11 @@ It's all in site/src.
 
 | Part | Files |
 |-|-|
-| The rules | seeds, wool, country, sweater, yarn, course, land, progress, kept |
+| The rules | seeds, wool, country, sweater, yarn, course, land, progress, kept, links |
 | What the needles knit | scenery, which uses region, hills, sky, fields, water, motifs, villages, lettering and charts/ |
 | What moves | world, which uses strand, twang, swing, ripples and ending; and camera and fold |
 | Drawing | picture, which draws the knitting by blanket, garment and fabric, loose yarn by cord, and most of the rest as collages of felt |
-| The page | app, ride, controls, narration, sound |
+| The page | app, ride, controls, paused, copier, narration, sound |
 | Kept trips | shelf, which is the storage; keeping, which is this tab's use of it; and drawer, which uses label and knitwear |
 
-The page uses Stet's look, icons, tooltips, shortcuts, dialog, list_keys and extra/gestures. It leaves extra/zoomable, which scales markup in a frame, since here a camera has to follow the bus and draw the stitches afresh at each size. The drawer is a plain Dialog and not a Sheet, which the same upward swipe that scrolls it could push shut. It isn't an extra/data_table, since it's a list of pictures in one fixed order.
+The page uses Stet's look, icons, tooltips, shortcuts, dialog, toasts, list_keys and extra/gestures. It leaves extra/zoomable, which scales markup in a frame, since here a camera has to follow the bus and draw the stitches afresh at each size. The drawer is a plain Dialog and not a Sheet, which the same upward swipe that scrolls it could push shut. It isn't an extra/data_table, since it's a list of pictures in one fixed order. A link that wasn't copied is in a plain field, and not in a toast or extra/code_view: it has to stay beside Ride on, already selected, and a code view's own Copy button would be refused too.
