@@ -85,7 +85,7 @@ The proofs are about the values that the page holds and hands to its drawing cod
 - **A break leaves no mark.** A trip is taken up at exactly the place that it's given, with Hurry off, and paused unless it's finished. Any two trips of one seed that have gone equally far have the same sweater, the same yarn in the strand, and the same land, stitch for stitch (world.stet). That the place is saved in time, and reads back exactly, is only tested.
 - **A save never shortens a trip.** It writes only its own seed's key, with at least the courses that it has just read there, and finished if that was. The only other change to storage removes one seed's key, from Start again or Forget, after a yes (kept.stet, shelf.stet, app.stet). That they remove the seed that they asked about is only tested, and so are reading a record, and all that involves a second tab.
 - **A link names its trip's seed and courses, and opens there.** The two numbers that it's written with read back as they were. Any whole number from 1 up is read as a place, with 5,760 for a larger one, and no other text is. The trip that's made for a place has gone exactly that far, and is paused with Hurry off, so by "A break leaves no mark" it's the same as one that was driven there (links.stet, ride.stet). Taking the numbers from the address, correcting it, and what reaches the clipboard are only tested.
-- **Copying a link stores nothing, and neither opens a trip nor moves its bus. Keeping a link's place offers just that place, for just that seed** (paused.stet, keeping.stet). That the trip stays paused as it's copied is only tested, and so is that a link's trip is kept at once, and first in the drawer.
+- **Copying a link stores nothing, and doesn't resume or drive the trip. Keeping a link's place saves no other seed** (paused.stet, keeping.stet, shelf.stet). That copying leaves the rest of the page as it was is only tested, and so is that a link's trip is kept at once, and first in the drawer.
 - **The drawer's trips are sorted from the latest, and the one for a bare address is the latest that's unfinished,** by the times in their records (kept.stet). Setting those times, and that the page shows and opens those trips, are only tested.
 - **A sweater in the drawer has its design's wools,** and a stitch counts as faded just when the owner no longer wears it (knitwear.stet). Drawing it, and the words beside it, are only tested.
 - **The strand has no gap.** Each piece starts where the last one ended, has a width, and is at a place that's a real number, however the thread is pulled and however long the page runs. The pieces have the colors of the yarn between the land and the sweater, in order (strand.stet, world.stet, cast.stet). That its ends are at the needles and at the sweater's next stitch is only tested, and so is how far its colors have slid along.

@@ -4,18 +4,19 @@ import widgets/toasts
 import ./copier { Copier }
 import ./links
 import ./ride
+import ./world { World }
 
 pub view Paused() {
-  // Copying a link stores nothing, and neither opens a trip nor drives one.
-  claim never uses Storage.set except [ride.toggle_pause]
-  claim never uses ride.begin
-  claim never uses ride.step
-
   // The link, once the browser has refused to copy it.
   var uncopied: Text? = none
 
   action copy_link() {
     skip if running
+
+    // Copying a link stores nothing, and doesn't pause, resume or drive the trip.
+    claim never uses Storage.set
+    claim never uses World.toggle_pause
+    claim never uses World.step
 
     link = window.origin + links.address_of(ride.trip)
     if await Copier.write(link) is :copied {
