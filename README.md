@@ -70,28 +70,45 @@ The other rules are:
 
 ### Proved
 
-The proofs are about the values that the page holds and hands to its drawing code. None covers a shader, and none says that the code can't panic.
+The proofs are about how a trip, a link or a record is worked out. These gaps apply to all of them:
+
+- That the page uses those answers is only tested: that a button does its job, that the right trip is opened, and that it's drawn and labelled as it should be. No proof covers a shader.
+- Nothing about a second tab or a crash is proved, and REVIEWS.md has two bugs that follow a crash.
+- No proof says that the code can't panic.
+
+**The sweater and the land**
 
 - **The yarn is all one piece.** What's in the land, then the strand, then what's still worn, is always exactly the original sweater. The strand is never empty, and at least a row is always left on the owner (yarn.stet).
 - **Everything comes from one design.** A trip's yarn, its scenery and every stitch of its land follow from its seed, however it's hurried or plucked (world.stet). The owner wears just the stitches that haven't unravelled, in that design's colors (garment.stet).
 - **A sweater's stripes run from a ribbed hem to the collar,** with no gap or overlap. Each has only its country's wools, and no two countries share a background (sweater.stet, country.stet). The patterns within a stripe aren't proved. The zigzag and the dots are tested.
 - **Colors arrive in the order that they unravel.** Each course's wool is that of the matching stitch of the sweater, and its top two and bottom two stitches are that color (land.stet, course.stet).
 - **The next row tells what's coming.** A course's sky, ground, water and road are painted for the stripe that its wool came from. Ribbing, mustard, the zigzag and the dots each get their own kind of ground (world.stet, scenery.stet, fields.stet). What those paintings look like is only tested.
+- **Land once knitted stays as it was.** During a trip no course is changed or removed, the bus never backs up, and there are just as many courses as it has passed (world.stet). A button, key or gesture can begin another trip only by opening a seed (app.stet). That none swaps the trip in some other way is only tested.
+- **The strand has no gap,** however the thread is pulled and however long the page runs. Each piece of it starts where the last one ended and has a width, and the pieces have the colors of the yarn between the land and the sweater, in order (strand.stet, world.stet, cast.stet). That its ends are at the needles and at the sweater's next stitch is only tested, and so is how far its colors have slid along.
+
+**The ride**
+
 - **The caption names the right stripes.** While the bus is on its way, it names the stripe on the needles and its country, and then the next stripe and its country, if there is one (narration.stet). Its village is only tested, and so is that it names nothing after the sea.
-- **The minutes to go are the fewest that would finish the land,** at 30 for the whole way or 3 in a hurry, and are at least 1 until the bus has stopped (world.stet). That the caption shows that number is only tested.
-- **The bus stops just when it reaches the sea, and is never in a hurry there** (world.stet). That the button is disabled, and that Hurry works on the way, are only tested.
-- **Land once knitted stays as it was.** No method of `World` changes or removes a course, or backs the bus up, and there are always just as many courses as the bus has passed (world.stet). Only two functions in ride.stet make a World: `begin`, which a button, key or gesture reaches only through the task that opens the address's seed, and the one that makes a stand-in as the page opens (app.stet). That no control swaps the trip for that stand-in, or for an older copy, is only tested, and so is that the bus moves at all.
-- **While paused, nothing unravels or is knitted.** No public method of `World` then changes the land, the yarn, the bus's place, or the time that boarding and the ending go by. Any trip can be paused until it's finished, and none after (world.stet). That the trip waits for the drawer is only tested.
-- **A break leaves no mark.** A trip is taken up at exactly the place that it's given, with Hurry off, and paused unless it's finished. Any two trips of one seed that have gone equally far have the same sweater, the same yarn in the strand, and the same land, stitch for stitch (world.stet). That the place is saved in time, and reads back exactly, is only tested.
-- **A save never shortens a trip.** It writes only its own seed's key, with at least the courses that it has just read there, and finished if that was. The only other change to storage removes one seed's key, from Start again or Forget, after a yes (kept.stet, shelf.stet, app.stet). That they remove the seed that they asked about is only tested, and so are reading a record, and all that involves a second tab.
-- **A link names its trip's seed and courses, and opens there.** The two numbers that it's written with read back as they were. Any whole number from 1 up is read as a place, with 5,760 for a larger one, and no other text is. The trip that's made for a place has gone exactly that far, and is paused with Hurry off, so by "A break leaves no mark" it's the same as one that was driven there (links.stet, ride.stet). Taking the numbers from the address, correcting it, and what reaches the clipboard are only tested.
-- **Copying a link stores nothing, and doesn't resume or drive the trip. Keeping a link's place saves no other seed** (paused.stet, keeping.stet, shelf.stet). That copying leaves the rest of the page as it was is only tested, and so is that a link's trip is kept at once, and first in the drawer.
-- **The drawer's trips are sorted from the latest, and the one for a bare address is the latest that's unfinished,** by the times in their records (kept.stet). Setting those times, and that the page shows and opens those trips, are only tested.
-- **A sweater in the drawer has its design's wools,** and a stitch counts as faded just when the owner no longer wears it (knitwear.stet). Drawing it, and the words beside it, are only tested.
-- **The strand has no gap.** Each piece starts where the last one ended, has a width, and is at a place that's a real number, however the thread is pulled and however long the page runs. The pieces have the colors of the yarn between the land and the sweater, in order (strand.stet, world.stet, cast.stet). That its ends are at the needles and at the sweater's next stitch is only tested, and so is how far its colors have slid along.
-- **Every trip's seed is from 0 to 999,999,** by its type. A whole number of any length is read as its remainder, and no other text is read as a seed (seeds.stet). That the address shows the trip's seed, with no step added to the history, is only tested.
-- **A new seed is one of the million,** and is neither the one that it was asked to replace nor that of a kept trip that was found (app.stet, seeds.stet). Finding those is only tested, and so is that New sweater asks about the one in use.
-- **Only a finger, a pen or the main mouse button starts a gesture** (ride.stet). What each gesture does is only tested.
+- **The minutes to go are the fewest that would finish the land,** at 30 for the whole way or 3 in a hurry, and are at least 1 until the bus has stopped (world.stet). That the bus really moves, and at those speeds, is only tested.
+- **The bus stops just when it reaches the sea, and is never in a hurry there** (world.stet).
+- **While paused, nothing unravels or is knitted.** The bus stays where it is, and boarding and the ending wait. Any trip can be paused until it's finished, and none after (world.stet). That the trip waits for the drawer is only tested.
+- **Only a finger, a pen or the main mouse button starts a drag or a tap** (ride.stet).
+
+**Keeping**
+
+- **A break leaves no mark.** Any two trips of one seed that have gone equally far have the same sweater, the same yarn in the strand, and the same land, stitch for stitch. A trip that's taken up at a place is exactly there, with Hurry off, and paused unless it's finished (world.stet). That this is the place where you left it is only tested.
+- **A save never shortens a trip, or undoes its ending.** It changes only its own seed's record, and is at least as far on as the one that it has just read (kept.stet, shelf.stet). That saves happen at all is only tested, and so is that a record reads back as it was saved.
+- **Apart from saves, only Start again and Forget change what's kept,** and only after a yes (app.stet, shelf.stet). That they remove the trip that they asked about is only tested.
+- **The drawer's trips are sorted from the latest, and an address with no seed gets the latest that's unfinished,** by the times in their records (kept.stet). That those times are right is only tested.
+- **A sweater in the drawer has its design's wools,** and a stitch counts as faded just when the owner no longer wears it (knitwear.stet). The words beside it are only tested.
+
+**Seeds and links**
+
+- **Every trip's seed is from 0 to 999,999.** A whole number of any length is read as its remainder, and no other text is read as a seed (seeds.stet). That the address is corrected, with no step added to the history, is only tested.
+- **A new seed is neither the one that it replaces nor that of a kept trip that was found** (app.stet, seeds.stet). Finding the kept trips is only tested.
+- **A link names its trip's seed and courses,** and both numbers read back as they were written. Any whole number from 1 up is read as a place, with 5,760 for a larger one, and no other text is (links.stet). Picking the numbers out of the address, and what reaches the clipboard, are only tested.
+- **A link's trip has gone exactly that far,** and is paused with Hurry off (ride.stet). So it has the land, strand and sweater of one that was driven there. That it's kept at once, and first in the drawer, is only tested.
+- **Copying a link changes no trip, and opening one changes no other seed's.** Only part of this is proved: copying doesn't itself save, resume or drive the trip, and the save of a link's place is to its own seed (paused.stet, keeping.stet, shelf.stet). The rest of copying and of opening is only tested.
 
 That each course's picture is the right height is checked as the page runs.
 
