@@ -15,10 +15,6 @@ A sweater snags on a bus shelter. As the bus drives off across a sheet of chart 
 | Send a friend to where the bus is | Pause, and press Copy link |
 | Take up, start again or forget a trip | Press Drawer, or D. Tab, the up and down arrows, Home and End move about in it, and Escape or D closes it |
 
-## A question for the owner
-
-**What should a link do in a browser that has already gone further with its seed?** A link's trip is meant to be kept at the link's place, but what's kept must never get shorter. So for now the link shows its place and puts the trip first in the drawer, while the drawer and a reload still have the further trip.
-
 ## Its rules
 
 Each of the sweater's stitches makes six *courses*, which are the land's upright lines of stitches. A course shows its wool unchanged at the top and bottom edges. In between, much of the ground is in shades of its stripe's wool, while the sky, the road, the trees and the houses have colors of their own.
@@ -66,7 +62,7 @@ The other rules are:
 - **Copy link, on the Paused label, copies the page's whole address with the place,** as in `/?seed=4242&at=3000`, and says so. `at` is the number of courses knitted, counting one that's partly showing. Before the first course the link has only the seed. If the browser won't copy, the link is shown to copy by hand, until the bus rides on or another trip opens.
 - **A link opens its trip with that many courses,** paused, with Hurry off and the view at the bus. It's kept at once and is first in the drawer, and from then on is a trip like any other. The address is corrected to hold only the seed, which adds no step to the history.
 - **`at` is a whole number from 1 to 5,760.** A larger one, however long, means 5,760, which is the sea, where Ride on plays the ending. Any other `at` is ignored, and so is one with no usable seed, but the address is still corrected.
-- **A link never shortens a kept trip, or undoes its ending.** The page shows the link's place, and is then like a tab that's behind another: the further trip stays kept until this one overtakes it.
+- **A link never shortens a kept trip, or undoes its ending.** The page shows the link's place and puts the trip first in the drawer, and is then like a tab that's behind another: the drawer and a reload have the further trip until this one overtakes it.
 
 ### Proved
 
