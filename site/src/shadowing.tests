@@ -11,8 +11,8 @@ import ./world { World }
 // `size` is the canvas's, in pixels.
 pub data Shadowed { tab: BrowserTab, size: Vec2, trip: World, eye: Camera }
 
-pub fn Shadowed.new(seed: Int) -> Shadowed {
-  tab = open_ride(seed)
+pub fn Shadowed.new(seed: Int, has_touch: Bool = false) -> Shadowed {
+  tab = open_ride(seed, has_touch: has_touch)
   Shadowed { tab, size: canvas_size(tab), trip: World(seed), eye: Camera() }
 }
 
@@ -43,6 +43,18 @@ fn Shadowed.follow_frame(edit self, seconds: F64) {
   @trip.step(seconds)
   if @trip.is_over() and not was_over { @eye.is_pulled_back = true }
   @eye.step(@trip, @size.x / @size.y, F32(seconds))
+}
+
+// Runs one frame, and doesn't draw it.
+pub fn Shadowed.skip_frame(edit self) {
+  @tab.set_gpu_drawing(false)
+  wait(500ms)
+  @follow_frame(0.5)
+}
+
+pub fn Shadowed.toggle_pause(edit self) {
+  @tab.press("k")
+  @trip.toggle_pause()
 }
 
 pub fn Shadowed.toggle_hurry(edit self) {

@@ -1,0 +1,92 @@
+// These see what the Paused label lies over.
+import shading { Vec2, vec2 }
+import test_tabs { BoundingBox, css }
+import ./course { road_bottom }
+import ./hoop { Hoop }
+import ./layout { course_width }
+import ./looking { caption, is_inside, is_on }
+import ./shadowing { Shadowed }
+
+with test_tabs
+
+// Whether the label comes within `reach` of a rectangle of the world.
+fn is_covered(
+  page: Shadowed,
+  label: BoundingBox,
+  top_left: Vec2,
+  bottom_right: Vec2,
+  reach: F32 = 0,
+) -> Bool {
+  from = page.eye.place_at(vec2(F32(label.x), F32(label.y)) / page.size)
+  to = page.eye.place_at(vec2(F32(label.x + label.width), F32(label.y + label.height)) / page.size)
+  (top_left - to).max(from - bottom_right).max(Vec2.zero()).length() <= reach
+}
+
+// The parts of the picture that are under an element, of those that have to show.
+fn hidden_by(page: Shadowed, target: Str) -> List<Text> {
+  (label, trip, lens) = (page.tab.bounding_box(target), page.trip, Hoop(page.trip, page.eye))
+  var hidden = List<Text>()
+  if is_covered(page, label, trip.bus_at() - vec2(0.5, 29.5), trip.bus_at() + vec2(41.5, 0.5)) {
+    hidden.push("bus")
+  }
+
+  if trip.thread().points().any(point => is_covered(page, label, point, point, reach: 0.5)) {
+    hidden.push("thread")
+  }
+
+  if lens.radius > 0
+      and is_covered(page, label, lens.center, lens.center, reach: lens.radius + 1.4) {
+    hidden.push("hoop")
+  }
+
+  // The village in the caption is 76 courses long, and its name is in the seven rows below the
+  // road.
+  name_from = vec2(trip.edge() - 76 * course_width, F32(road_bottom))
+  if is_covered(page, label, name_from, vec2(trip.edge(), F32(road_bottom + 7))) {
+    hidden.push("name")
+  }
+
+  hidden
+}
+
+fn expect_buttons_in_reach(page: Shadowed) {
+  for button in ["Ride on", "Copy link"] {
+    box = page.tab.bounding_box(button)
+    expect is_inside(box, page.tab.bounding_box(css("canvas")))
+    expect box.height >= 44.0 and box.width >= 76.0
+  }
+}
+
+test "a link to a village shows its name, the bus, the thread and the hoop" {
+  set_time_limit(10m)
+  var page = Shadowed(9, has_touch: true)
+  for (width, height) in [(321, 568), (321, 640), (390, 800), (568, 321), (1280, 760)] {
+    page.resize(width, height)
+    page.follow_link(4242, 3000)
+    expect caption(page.tab)[0].ends_with("at Bobbin Green.")
+    expect hidden_by(page, css(".paused")) == []
+    expect_buttons_in_reach(page)
+
+    page.tab.set_gpu_drawing(false)
+    page.tab.set_clipboard("")
+    page.tab.tap("Copy link")
+    expect page.tab.copied() == "https://page.test/?seed=4242&at=3000"
+    page.tab.tap("Ride on")
+    expect not is_on(page.tab, "Pause")
+  }
+}
+
+test "a link to the first courses shows the bus on a small phone, and a pause shifts nothing" {
+  set_time_limit(5m)
+  var page = Shadowed(9, has_touch: true)
+  page.resize(321, 568)
+  page.follow_link(23, 3)
+  expect hidden_by(page, css(".paused")) == []
+
+  picture = page.tab.bounding_box(css("canvas"))
+  for _ in 0..2 {
+    page.toggle_pause()
+    page.skip_frame()
+    expect page.tab.bounding_box(css("canvas")) == picture
+  }
+}
