@@ -1,4 +1,5 @@
 // These see what the Paused label lies over.
+import random { Rng }
 import shading { Vec2, vec2 }
 import test_tabs { BoundingBox, css }
 import ./course { road_bottom }
@@ -41,10 +42,9 @@ fn hidden_by(page: Shadowed, target: Str) -> List<Text> {
 
   // The village in the caption is 76 courses long, and its name is in the seven rows below the
   // road.
-  name_from = vec2(trip.edge() - 76 * course_width, F32(road_bottom))
-  if is_covered(page, label, name_from, vec2(trip.edge(), F32(road_bottom + 7))) {
-    hidden.push("name")
-  }
+  name_from = vec2(max(trip.edge() - 76 * course_width, 0), F32(road_bottom))
+  name_to = vec2(trip.edge(), F32(road_bottom + 7))
+  if trip.edge() > 0 and is_covered(page, label, name_from, name_to) { hidden.push("name") }
 
   hidden
 }
@@ -89,4 +89,31 @@ test "a link to the first courses shows the bus on a small phone, and a pause sh
     page.skip_frame()
     expect page.tab.bounding_box(css("canvas")) == picture
   }
+}
+
+// The view widens, the hoop opens and the needles climb to their highest in these first seconds.
+test "the label hides nothing in any window, whenever the bus is paused" {
+  set_time_limit(10m)
+  var page = Shadowed(7, has_touch: true), rng = random.new(26)
+  if each(false, true) { page.toggle_hurry() }
+  for _ in 0..32 {
+    page.skip_frame()
+    page.toggle_pause()
+    for (width, height) in hard_windows + List.filled_by(4, _ => any_window(edit rng)) {
+      page.resize(width, height)
+      page.skip_frame()
+      expect hidden_by(page, css(".paused")).map(part => "the {part} at {width} by {height}") == []
+      expect is_inside(page.tab.bounding_box(css(".paused")), page.tab.bounding_box(css("canvas")))
+    }
+
+    page.toggle_pause()
+  }
+}
+
+// The smallest each way up, the two sides of where the hoop moves, and the least room by the bus.
+const hard_windows: List<(Int, Int)> = [(321, 568), (568, 321), (344, 568), (347, 568), (568, 410)]
+
+fn any_window(edit rng: Rng) -> (Int, Int) {
+  (short, long) = (321 + rng.below(25).pow(2), 568 + rng.below(30).pow(2))
+  if rng.below(2) == 0 { (short, long) } else { (long, short) }
 }
