@@ -25,6 +25,7 @@ Each of the sweater's stitches makes six *courses*, which are the land's upright
 - **A picture that's over a quarter taller than it's wide,** as on an upright phone, has a blanket of twelve strips in place of six. The extra seams may cut through a village. On the ride it has a large hoop on the paper above the land, which comes along when you look back, and shrinks to its place over the bus in the blanket. Turning the phone changes the layout at once, even in mid-fold, and the trip carries on.
 - **The bus waits while its tab is hidden,** so that nobody misses the view.
 - **Pause halts the bus and the needles at once,** along with boarding, the ending, the smoke and the birds. Plucking, looking about, the blanket and Hurry's setting still work. The bus rides on from a standstill. A trip is *finished* once its ending is over, and can't then be paused.
+- **With the view at the bus, the Paused label covers no part of the bus, the thread, the hoop or the knitted name of the village in the caption,** in windows from 321 by 568, either way up. It lies across the sky of a tall picture, and in the top left corner of any other, where it takes the title's place if the window is narrow. The other notes hang below it. While the view is away from the bus, they all lie at the picture's foot. Pausing never shifts the picture. A link that's shown to copy by hand may cover things, and a thread can be dragged under the label.
 
 ### Keeping
 
@@ -127,6 +128,7 @@ What's drawn is tested by opening the page on a software GPU. The first two file
 - **app.tests** uses the controls, reads the captions, and looks for a village, the needles, the bus, the sweater, the hoop and the gull.
 - **keeping.tests** reloads, goes Back and Forward, and fills the storage, and **shelf.tests** drives up to three tabs at once.
 - **arriving.tests** opens links: good and bad ones, over shorter and further trips, beside another tab, with the storage full and after a crash. **paused.tests** copies them, and fits the label to small windows. A stand-in plays the browser that won't copy.
+- **covering.tests** compares the Paused label's box with where a World of its own has the bus, the thread, the hoop and the name: at a village, and through a trip's opening in windows of many sizes.
 - **drawer.tests** reads the drawer, uses it by keyboard with 200 trips, and fits it to small windows. **knitwear.tests** reads back every stitch of a sweater in it.
 - **hoop.tests** measures the hoop and the land on an upright phone.
 - **ride.tests** taps and pinches all over the picture, and **controls.tests** uses the keys, and fits the bar to windows from 321 pixels wide.

@@ -30,6 +30,11 @@ h1 {
 
 h1.faded { opacity: 0; }
 
+/* There's no room for it beside the Paused label. */
+@media (max-width: 700px) {
+  main:has(.in_corner) h1 { opacity: 0; }
+}
+
 .return { position: absolute; top: 1rem; right: 1rem; }
 .alert { position: absolute; inset: 1rem 1rem auto; }
 
@@ -44,20 +49,24 @@ h1.faded { opacity: 0; }
   box-shadow: 0 1px 5px #40301c80;
 }
 
-/* These lie on the foot of the picture, and let the pointer through to it. */
-.notes { grid-area: 1 / 1; place-self: end start; display: grid; gap: 0.4rem; justify-items: start; margin: 0.7rem; pointer-events: none; }
+/* These lie on the picture, and let the pointer through to it. Away from its foot, the others hang below the Paused label. */
+.notes { grid-area: 1 / 1; place-self: end start; display: flex; flex-direction: column; gap: 0.4rem; align-items: start; margin: 0.7rem; pointer-events: none; }
+.notes:not(.at_foot) { align-self: start; flex-direction: column-reverse; margin-top: 0.5rem; }
+.notes.on_sky { position: relative; top: calc(var(--band-end) * 100% - 4.4rem); }
 .unkept { padding: 0.55rem 0.8rem; font-size: 0.8rem; font-style: italic; }
-.paused { display: flex; gap: 0.5rem; align-items: center; padding: 0.7rem 0.8rem 0.7rem 1.1rem; rotate: -1.5deg; }
+.on_sky .unkept:not(:has(+ .uncopied)) { max-width: 45vw; } /* The thread begins halfway across. */
+.paused { display: flex; gap: 0.5rem; align-items: center; height: 3.9rem; padding: 0 0.7rem 0 1rem; rotate: -1deg; }
 .paused span { margin-right: 0.3rem; font-size: 1.5rem; font-style: italic; color: #b8362e; }
 .paused button { pointer-events: auto; white-space: nowrap; }
 .uncopied { max-width: 24rem; padding: 0.7rem 0.8rem; font-size: 0.8rem; font-weight: normal; font-style: italic; pointer-events: auto; }
 .uncopied textarea { min-height: 0; resize: none; word-break: break-all; }
 
-/* A toast is another cloth label, just above the notes if the browser can put it there. */
-.toasts { --toasts-inset: 0.7rem auto auto 0.7rem; width: auto; }
+/* A toast is another cloth label, next to the notes if the browser can put it there. */
+.toasts { --toasts-inset: 5rem auto auto 0.7rem; width: auto; }
 @supports (anchor-name: --notes) {
   .notes { anchor-name: --notes; }
   .toasts { --toasts-inset: auto auto calc(anchor(--notes top) + 0.5rem) 0.7rem; }
+  body:has(.in_corner, .on_sky) .toasts { --toasts-inset: calc(anchor(--notes bottom) + 0.5rem) auto auto 0.7rem; }
 }
 .toast { border: 0; border-radius: 3px; outline: 1.5px dashed #c9372f; outline-offset: -5px; font-family: Georgia, serif; color: #3a2e28; background: #fffaf0; }
 

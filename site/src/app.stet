@@ -65,6 +65,15 @@ task play {
   }
 }
 
+// With the view at the bus, the Paused label keeps off it, the thread, the hoop and the village's
+// name. It takes the other notes along.
+type NotesPlace = at_foot | in_corner | on_sky
+
+fn notes_place() -> NotesPlace {
+  if not ride.trip.is_paused or @has_gpu == false or not ride.eye.is_at_bus() { return :at_foot }
+  if ride.eye.laid_out.shape == :tall { :on_sky } else { :in_corner }
+}
+
 fn another_seed(current: Seed?) -> Seed {
   claim 0 <= result < seed_count and current != result
   claim last shelf.trips() returned trips and every trip in trips { trip.seed != result }
@@ -128,7 +137,11 @@ view Page(edit seed: Text? = none) at "/" {
       on.wheel.prevent={ride.turn_wheel(event)}
     ></canvas>
     if @has_gpu == false { <p class="alert">"This page needs WebGPU."</p> }
-    <div class="notes" role="status">
+    <div
+      class="notes {notes_place().name}"
+      style.--band-end={ride.eye.clear_band_end()}
+      role="status"
+    >
       if keeping.is_refused {
         <p class="tape unkept">"This trip isn't being kept."</p>
       }

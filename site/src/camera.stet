@@ -12,6 +12,9 @@ const town_limit: F32 = -70
 // A tall picture keeps up to this much of its paper above the land, for the hoop.
 const most_headroom: F32 = 92
 
+// The thread never rests this high up the land.
+const above_thread: F32 = 22.5
+
 // It takes this much zooming in to leave the blanket, since fingers tremble.
 const firm_zoom: F32 = 1.2
 
@@ -91,6 +94,10 @@ pub fn Camera.headroom(self) -> Camera2d? {
   around(vec2(center_of(@home).x + looked_back, -2 - side / 2), vec2(side, side))
 }
 
+// A band of a tall picture that's below the hoop and above the thread ends this far down the usual
+// view, from 0 to 1.
+pub fn Camera.clear_band_end(self) -> F32 { (above_thread - @home.top_left.y) / @home.size.y }
+
 fn center_of(seen: Camera2d) -> Vec2 { seen.top_left + seen.size / 2 }
 
 fn around(center: Vec2, size: Vec2) -> Camera2d { Camera2d { top_left: center - size / 2, size } }
@@ -149,6 +156,8 @@ pub fn Camera.return_to_bus(edit self) {
 pub fn Camera.has_strayed(self) -> Bool {
   not @is_returning and not @is_pulled_back and (@zoom > 1.05 or @is_left_behind())
 }
+
+pub fn Camera.is_at_bus(self) -> Bool { not @is_pulled_back and not @has_strayed() }
 
 // How far a zoomed view can move and still be inside the usual one.
 fn Camera.leeway(self) -> Vec2 { @home.size * (1 - 1 / @zoom) / 2 }

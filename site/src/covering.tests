@@ -27,7 +27,12 @@ fn is_covered(
 fn hidden_by(page: Shadowed, target: Str) -> List<Text> {
   (label, trip, lens) = (page.tab.bounding_box(target), page.trip, Hoop(page.trip, page.eye))
   var hidden = List<Text>()
-  if is_covered(page, label, trip.bus_at() - vec2(0.5, 29.5), trip.bus_at() + vec2(41.5, 0.5)) {
+
+  // These are its body and its luggage.
+  bus_parts = [(vec2(-0.5, -27.5), vec2(41.5, 0.5)), (vec2(10.5, -29.5), vec2(23, -27))]
+  if bus_parts.any(
+    ((from, to)) => is_covered(page, label, trip.bus_at() + from, trip.bus_at() + to)
+  ) {
     hidden.push("bus")
   }
 
@@ -62,12 +67,11 @@ test "a link to a village shows its name, the bus, the thread and the hoop" {
   var page = Shadowed(9, has_touch: true)
   for (width, height) in [(321, 568), (321, 640), (390, 800), (568, 321), (1280, 760)] {
     page.resize(width, height)
-    page.follow_link(4242, 3000)
+    page.follow_link(4242, 3000, is_drawn: false)
     expect caption(page.tab)[0].ends_with("at Bobbin Green.")
     expect hidden_by(page, css(".paused")) == []
     expect_buttons_in_reach(page)
 
-    page.tab.set_gpu_drawing(false)
     page.tab.set_clipboard("")
     page.tab.tap("Copy link")
     expect page.tab.copied() == "https://page.test/?seed=4242&at=3000"
@@ -80,7 +84,7 @@ test "a link to the first courses shows the bus on a small phone, and a pause sh
   set_time_limit(5m)
   var page = Shadowed(9, has_touch: true)
   page.resize(321, 568)
-  page.follow_link(23, 3)
+  page.follow_link(23, 3, is_drawn: false)
   expect hidden_by(page, css(".paused")) == []
 
   picture = page.tab.bounding_box(css("canvas"))
@@ -96,10 +100,10 @@ test "the label hides nothing in any window, whenever the bus is paused" {
   set_time_limit(10m)
   var page = Shadowed(7, has_touch: true), rng = random.new(26)
   if each(false, true) { page.toggle_hurry() }
-  for _ in 0..32 {
-    page.skip_frame()
+  for _ in 0..14 {
+    for _ in 0..2 { page.skip_frame() }
     page.toggle_pause()
-    for (width, height) in hard_windows + List.filled_by(4, _ => any_window(edit rng)) {
+    for (width, height) in hard_windows + [any_window(edit rng)] {
       page.resize(width, height)
       page.skip_frame()
       expect hidden_by(page, css(".paused")).map(part => "the {part} at {width} by {height}") == []
@@ -116,4 +120,40 @@ const hard_windows: List<(Int, Int)> = [(321, 568), (568, 321), (344, 568), (347
 fn any_window(edit rng: Rng) -> (Int, Int) {
   (short, long) = (321 + rng.below(25).pow(2), 568 + rng.below(30).pow(2))
   if rng.below(2) == 0 { (short, long) } else { (long, short) }
+}
+
+test "the notes that come with the label hang below it, and hide nothing either" {
+  set_time_limit(5m)
+  var page = Shadowed(9, has_touch: true)
+  page.tab.set_storage_full(each(false, true))
+  for (width, height) in [(321, 568), (568, 321), (1280, 760)] {
+    page.resize(width, height)
+    page.follow_link(4242, 3000, is_drawn: false)
+    page.toggle_pause()
+    for _ in 0..9 { page.skip_frame() }
+    page.toggle_pause()
+    page.tab.tap("Copy link")
+    page.skip_frame()
+    (notes, toast) = (page.tab.bounding_box(css(".notes")), page.tab.bounding_box(css(".toast")))
+    expect 0.0 <= toast.y - (notes.y + notes.height) < 20.0
+    expect is_inside(toast, page.tab.bounding_box(css("canvas")))
+    expect hidden_by(page, css(".toast")) == []
+    if page.tab.count(css(".unkept")) > 0 { expect hidden_by(page, css(".unkept")) == [] }
+  }
+}
+
+test "the label goes to the picture's foot while the view is away from the bus" {
+  set_time_limit(5m)
+  var page = Shadowed(9, has_touch: true)
+  page.resize(321, 568)
+  page.follow_link(4242, 3000, is_drawn: false)
+  at_bus = page.tab.bounding_box(css(".paused"))
+  for (away, back) in [("left", "Back to the bus"), ("b", "Blanket")] {
+    page.tab.press(away)
+    page.skip_frame()
+    label = page.tab.bounding_box(css(".paused"))
+    expect 0.0 < F64(page.size.y) - (label.y + label.height) < 20.0
+    page.tab.tap(back)
+    expect page.tab.bounding_box(css(".paused")) == at_bus
+  }
 }

@@ -95,12 +95,15 @@ test "a link that's shown doesn't stay for another paused trip" with Copier = Re
 test "the label, the link and the other notes fit a narrow window, and a low one"
     with Copier = Refuser {} {
   set_time_limit(5m)
-  tab = open_tab("/?seed=9")
+
+  // The label is at the picture's foot if there's no GPU.
+  tab = if each(true, false) { open_ride(9, has_touch: true) } else { open_tab("/?seed=9") }
   tab.set_storage_full(true)
   tab.visit("/?seed=999999&at=3000")
   tab.click("Copy link")
   for (width, height) in [(321, 640), (321, 568), (667, 320), (1280, 800)] {
     tab.resize(width, height)
+    wait(500ms)
     (picture, label) = (tab.bounding_box(css("canvas")), tab.bounding_box(css(".paused")))
     for note in [".unkept", ".uncopied", ".paused"] {
       expect is_inside(tab.bounding_box(css(note)), picture)
