@@ -1,6 +1,6 @@
 import test_tabs { BoundingBox, BrowserTab, css, open_tab, wait }
 import ./looking { caption, is_inside, is_on, is_paper, open_ride, ride_for }
-import ./shelving { courses_after, courses_kept, kept_of, label_of, listed, stock }
+import ./shelving { agree_to, courses_after, courses_kept, kept_of, label_of, listed, stock }
 
 with test_tabs
 
@@ -87,11 +87,6 @@ test "Start again and Forget do nothing if they're declined" {
   if each(true, false) { tab.click("Keep it") } else { tab.press("escape") }
   expect listed(tab) == ["Seed 4242", "Seed 7", "In use", "Seed 1"]
   expect courses_kept(tab, 4242) == in_mountains and tab.address() == "/?seed=7"
-}
-
-fn agree_to(tab: BrowserTab, button: Str) {
-  tab.click(button)
-  tab.click(css(".confirm-buttons .danger"))
 }
 
 test "Start again and Forget send a seed back to the bus stop, and touch no other trip" {

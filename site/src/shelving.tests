@@ -59,3 +59,8 @@ pub fn expect_paused_at(tab: BrowserTab, seed: Seed, courses: F64) {
   tab.click("Pause")
   expect courses_kept(tab, seed) == distance_after(World.taken_up(seed, Progress { courses }), 6)
 }
+
+pub fn agree_to(tab: BrowserTab, button: Str) {
+  tab.click(button)
+  tab.click(css(".confirm-buttons .danger"))
+}
