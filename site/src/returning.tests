@@ -58,3 +58,42 @@ test "Back doesn't undo Forget" {
   expect caption(first)[0] == "A loop of hem has caught on the shelter."
   expect kept_of(first, 4253) is none and not is_on(first, "Pause")
 }
+
+type Left = driving | paused | unkept
+type Meanwhile = nothing | forgotten | begun_again | taken_further
+
+// The caption, and if the trip is paused, the link that says how many courses it has.
+fn what_shows(tab: BrowserTab) -> List<Text> {
+  if not is_on(tab, "Pause") { return caption(tab) }
+  tab.click("Copy link")
+  caption(tab) + [tab.copied() else panic("nothing was copied")]
+}
+
+test "Back gives what a fresh load would, however the page was left and whatever came after" {
+  set_time_limit(10m)
+  (left, meanwhile) = (each(Left.all), each(Meanwhile.all))
+  first = open_ride(9)
+  first.visit("/?seed=4253&at=3000")
+  first.set_storage_full(left == :unkept)
+  for key in ["h", "k"] { first.press(key) }
+  wait(2s)
+  if left == :paused { first.press("k") }
+  leave(first)
+
+  later = open_tab("/?seed=7")
+  if meanwhile is :forgotten | :begun_again {
+    later.press("d")
+    agree_to(later, "Forget seed 4253")
+  }
+
+  first.set_storage_full(false)
+  if meanwhile == :begun_again { later.visit("/?seed=4253&at=14") }
+  if meanwhile == :taken_further { later.visit("/?seed=4253&at=4000") }
+  later.visit("/?seed=4253")
+  (fresh, stored) = (what_shows(later), kept_of(later, 4253))
+  later.close()
+
+  come_back(first)
+  wait(3s)
+  expect what_shows(first) == fresh and kept_of(first, 4253) == stored
+}
