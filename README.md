@@ -41,6 +41,7 @@ The other rules are:
 - **Opening a kept seed takes its trip up,** paused, with Hurry off and the view at the bus. That includes choosing the trip in use from the drawer. An interrupted ending starts again from the gull's landing, and a finished trip opens on its blanket.
 - **The drawer lists the kept trips,** most recently driven first. Playing the ending counts as driving, and so does opening a link to a place. Opening a trip in any other way, or looking at a finished one, doesn't. A trip that's at the sea says "At the sea" until its ending is over. The trip in use waits while the drawer is open, and the ride's keys do nothing.
 - **Start again and Forget both ask first,** and take the trip out of the drawer. One that's started again comes back with its first course. The trip in use can't be forgotten.
+- **Back and Forward give what a fresh load would,** even if the browser restores the page as it was left. So land that the browser wouldn't keep is gone then too.
 - **No tab moves another's bus.** Where two ride one seed, the further trip is kept, a finished one is furthest, and driving either makes it the most recent.
 - **Start again and Forget don't reach into other tabs.** One that has that trip open still has its own copy, and puts it back in the drawer if it drives on, but not otherwise.
 - **If the browser won't keep a trip,** the ride goes on, and a note on the picture says so until it will. A kept trip that's unreadable or impossible is ignored, and is replaced when its seed is next driven.
@@ -126,14 +127,14 @@ What's drawn is tested by opening the page on a software GPU. The first two file
 - **blanket.tests** reads a pixel from each stitch of 48 courses, apart from those behind smoke or birds. It reads them again after plucking, hurrying, pulling back and losing the GPU. It also reads a second sweater's land across a seam, and some 5,000 places on the finished blanket, before and after losing the GPU, parts of both after a reload, and the land where a link opens. Those check each stitch's color. Whether it's knit, purl or bright is checked in one close-up. On an upright phone it reads the tall blanket, two villages that are tapped on it, and both blankets after a turn in mid-fold.
 - **cast.tests** follows the strand piece by piece: at the bus stop, in two wools, in mid-pluck, as the view pulls back, at the collar, past the gull, where a link opens, and in a tall window. In the whole blanket it follows it only as far as the bus's platform, since the rest is too thin to pick out.
 - **app.tests** uses the controls, reads the captions, and looks for a village, the needles, the bus, the sweater, the hoop and the gull.
-- **keeping.tests** reloads, goes Back and Forward, and fills the storage, and **shelf.tests** drives up to three tabs at once.
+- **keeping.tests** reloads, goes Back and Forward, and fills the storage, and **shelf.tests** drives up to three tabs at once. **returning.tests** imitates a return from the back/forward cache, by sending its events, and compares that with a fresh load.
 - **arriving.tests** opens links: good and bad ones, over shorter and further trips, beside another tab, with the storage full and after a crash. **paused.tests** copies them, and fits the label to small windows. A stand-in plays the browser that won't copy.
 - **covering.tests** compares the Paused label's box with where a World of its own has the bus, the thread, the hoop and the name: at a village, and through a trip's opening in windows of many sizes.
 - **drawer.tests** reads the drawer, uses it by keyboard with 200 trips, and fits it to small windows. **knitwear.tests** reads back every stitch of a sweater in it.
 - **hoop.tests** measures the hoop and the land on an upright phone.
 - **ride.tests** taps and pinches all over the picture, and **controls.tests** uses the keys, and fits the bar to windows from 321 pixels wide.
 
-These were only tried by hand, in Chromium. With 200 trips kept, a finished one was taken up in 0.5 seconds, not counting its drawing, a link to the sea opened in 0.7, and the drawer in 0.2. A trip outlasted killing the browser, even if a link to it was opened next, and the ride worked with storage forbidden. A return from the back/forward cache was only imitated, by sending its events.
+These were only tried by hand, in Chromium. With 200 trips kept, a finished one was taken up in 0.5 seconds, not counting its drawing, a link to the sea opened in 0.7, and the drawer in 0.2. A trip outlasted killing the browser, even if a link to it was opened next, and the ride worked with storage forbidden.
 
 No test listens to the pluck's note. The page hasn't been run on a real touch screen or a real GPU, so its frame rate there isn't known.
 

@@ -11,6 +11,8 @@ data Opening { seed: Seed, at: Moment, driven: Moment?, is_by_link: Bool = false
 
 // Where this tab has driven the trip in use to, if it has driven it at all.
 var own: Driven? = none
+
+// This is none once the page has been left.
 var opened: Opening? = none
 pub var is_refused = false
 
@@ -28,16 +30,23 @@ task keep_every_second {
 
 task keep_when_hidden {
   loop {
-    await Window.wait_for(["visibilitychange", "pagehide"])
+    await Window.wait_for(["visibilitychange"])
     keep()
   }
 }
 
-// Keeps the trip in use for the last time, and gives what's kept of the one that takes its place.
-pub fn change_to(seed: Seed) -> Progress? {
+// Keeps the trip in use for the last time. The page may still get a frame, now or as it comes back,
+// but nobody is driving then.
+pub fn leave() {
   keep()
+  (@own, @opened) = (none, none)
+}
+
+// Leaves the trip in use, and gives what's kept of the one that takes its place.
+pub fn change_to(seed: Seed) -> Progress? {
+  leave()
   found = shelf.find(seed)
-  (@own, @is_refused) = (none, false)
+  @is_refused = false
   @opened = Opening { seed, at: Clock.now(), driven: found?.driven }
   found?.progress
 }
@@ -52,6 +61,7 @@ pub fn follow_link(seed: Seed, place: Progress) {
 }
 
 pub fn note(seed: Seed, made: Progress) {
+  if @opened is none { return }
   if @own is none and shelf.trips().first() is some(top) { @latest = top.driven }
   @own = Driven { seed, progress: made }
 }

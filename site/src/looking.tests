@@ -7,14 +7,14 @@ const canvas_width = 640
 const canvas_height = 320
 
 // Seed 1's stripes begin with peat ribbing, a slate zigzag and a pine sawtooth.
-pub fn open_ride(seed: Int = 1, has_touch: Bool = false, browser: Str = "tab") -> BrowserTab {
+pub fn open_ride(seed: Int = 1, has_touch: Bool = false, browser: Str = "tab", at: Int? = none) -> BrowserTab {
   tab = open_blank_tab(browser: browser)
   if has_touch { tab.add_touch_screen() }
   tab.add_gpu()
   tab.set_gpu_drawing(false)
   tab.set_frame_rate(2)
   tab.resize(canvas_width, 600)
-  tab.visit("/?seed={seed}")
+  tab.visit(if at is some(place) { "/?seed={seed}&at={place}" } else { "/?seed={seed}" })
   bar_height = 600 - tab.bounding_box(css("canvas")).height.to_int_clamped()
   tab.resize(canvas_width, canvas_height + bar_height)
   tab

@@ -1,8 +1,8 @@
 // These go Back to a page that the browser restores just as it was left. A test's browser always
 // loads a page afresh, so they send that page the events, and another tab plays the pages after it.
-import test_tabs { BrowserTab, css, open_tab, wait }
+import test_tabs { BrowserTab, css, wait }
 import ./looking { caption, is_on, open_ride }
-import ./shelving { agree_to, courses_after, courses_kept, expect_paused_at, kept_of }
+import ./shelving { agree_to, courses_after, courses_kept, expect_paused_at, kept_of, stock }
 
 with test_tabs
 
@@ -21,8 +21,7 @@ fn come_back(tab: BrowserTab) {
 }
 
 fn leave_4253_driving() -> BrowserTab {
-  first = open_ride(9)
-  first.visit("/?seed=4253&at=3000")
+  first = open_ride(4253, at: 3000)
   first.click("Ride on")
   wait(2s)
   leave(first)
@@ -48,7 +47,7 @@ test "Back doesn't undo Start again" {
 test "Back doesn't undo Forget" {
   set_time_limit(5m)
   first = leave_4253_driving()
-  later = open_tab("/?seed=7&at=500")
+  later = open_ride(7)
   later.press("d")
   agree_to(later, "Forget seed 4253")
   later.close()
@@ -72,24 +71,22 @@ fn what_shows(tab: BrowserTab) -> List<Text> {
 test "Back gives what a fresh load would, however the page was left and whatever came after" {
   set_time_limit(10m)
   (left, meanwhile) = (each(Left.all), each(Meanwhile.all))
-  first = open_ride(9)
-  first.visit("/?seed=4253&at=3000")
+  first = open_ride(4253, at: 3000)
   first.set_storage_full(left == :unkept)
   for key in ["h", "k"] { first.press(key) }
   wait(2s)
   if left == :paused { first.press("k") }
   leave(first)
 
-  later = open_tab("/?seed=7")
-  if meanwhile is :forgotten | :begun_again {
-    later.press("d")
-    agree_to(later, "Forget seed 4253")
+  first.set_storage_full(false)
+  match meanwhile {
+    :nothing => {}
+    :forgotten => first.store(:unsent, "trip/4253", none, is_heard: false)
+    :begun_again => stock(first, 4253, 14.0)
+    :taken_further => stock(first, 4253, 4000.0)
   }
 
-  first.set_storage_full(false)
-  if meanwhile == :begun_again { later.visit("/?seed=4253&at=14") }
-  if meanwhile == :taken_further { later.visit("/?seed=4253&at=4000") }
-  later.visit("/?seed=4253")
+  later = open_ride(4253)
   (fresh, stored) = (what_shows(later), kept_of(later, 4253))
   later.close()
 

@@ -29,8 +29,9 @@ live outside_saves =
 task reopen_on_return {
   loop {
     await Window.wait_for(["pagehide"])
+    keeping.leave()
     await Window.wait_for(["pageshow"])
-    reopen_if_kept()
+    reopen()
   }
 }
 
