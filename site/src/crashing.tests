@@ -1,8 +1,8 @@
 // These play a crash as Chromium has it. The next page finds the storage as it was a while before,
 // and a moment later Stet puts back each trip's key that had changed since, over whatever it holds.
 import test_tabs { BrowserTab, TabStorageArea, open_tab, wait }
-import ./looking { caption }
-import ./shelving { agree_to, courses_kept, kept_of }
+import ./looking { caption, open_ride }
+import ./shelving { agree_to, courses_kept, kept_of, listed, what_shows }
 
 with test_tabs
 
@@ -18,21 +18,32 @@ fn texts_in(tab: BrowserTab, area: TabStorageArea) -> Map<Text, Text> {
   Map.of(tab.stored_keys(area), key => (key, tab.stored(area, key) else panic("a key has no text")))
 }
 
-// `disk` is what had reached the disk by the crash.
-fn crash_and_open(before: BrowserTab, disk: Disk, address: Str) -> BrowserTab {
-  copied = texts_in(before, :unsent)
-  before.close()
+// `disk` is what had reached the disk by the crash, and `copied` is Stet's copy of the trips.
+data Crash { disk: Disk, copied: Map<Text, Text> }
+
+fn Crash.new(tab: BrowserTab, disk: Disk) -> Crash {
   wait(5s)
+  Crash { disk, copied: texts_in(tab, :unsent) }
+}
+
+fn Crash.open(self, address: Str) -> BrowserTab {
   tab = open_tab("/?seed=9", browser: "restarted")
-  for key, text in disk.local { tab.store(:local, key, text) }
-  for key, text in disk.unsent { tab.store(:unsent, key, text) }
+  @open_stale(tab, address)
+  @put_back(tab)
+  tab
+}
+
+fn Crash.open_stale(self, tab: BrowserTab, address: Str) {
+  for key, text in @disk.local { tab.store(:local, key, text) }
+  for key, text in @disk.unsent { tab.store(:unsent, key, text) }
   tab.visit(address)
   wait(200ms)
-  for key in disk.unsent.keys() + copied.keys() {
-    if disk.unsent.get(key) != copied.get(key) { tab.store(:unsent, key, copied.get(key)) }
-  }
+}
 
-  tab
+fn Crash.put_back(self, tab: BrowserTab) {
+  for key in Set.of(@disk.unsent.keys() + @copied.keys()) {
+    if @disk.unsent.get(key) != @copied.get(key) { tab.store(:unsent, key, @copied.get(key)) }
+  }
 }
 
 // Seeds 7 and 4242 are on the disk, and the drawer is open.
@@ -51,8 +62,57 @@ test "a crash doesn't undo Start again or Forget" {
   set_time_limit(3m)
   (before, disk) = keep_two()
   agree_to(before, each("Start again with seed 4242", "Forget seed 4242"))
-  tab = crash_and_open(before, disk, "/?seed=4242")
+  tab = Crash(before, disk).open("/?seed=4242")
   expect caption(tab)[0] == at_bus_stop and not tab.is_visible("Paused")
   wait(20s)
   expect kept_of(tab, 4242) is none and courses_kept(tab, 7) == 1000.0
+}
+
+test "riding on before the discard comes back doesn't keep the old trip, however slow that is" {
+  set_time_limit(5m)
+  (before, disk) = keep_two()
+  agree_to(before, "Forget seed 4242")
+  (crash, tab) = (Crash(before, disk), open_ride(9, browser: "restarted"))
+  crash.open_stale(tab, "/?seed=4242")
+  tab.click("Ride on")
+  wait(15s)
+  crash.put_back(tab)
+  wait(3s)
+  expect caption(tab)[0] == at_bus_stop and kept_of(tab, 4242) is none
+}
+
+// What's done in the last minute. None stands for forgetting 4242, and the rest are links.
+const last_minutes: List<List<Text?>> = [
+  ["/?seed=4242&at=5500"],
+  [none],
+  [none, "/?seed=4242&at=100"],
+  [none, "/?seed=4242&at=5500"],
+  ["/?seed=4242&at=5500", none, "/?seed=7&at=2000"],
+  ["/?seed=7&at=2000", "/?seed=8&at=10"],
+]
+
+// What the page shows, how far 4242 is kept, and the drawer.
+fn outcome(tab: BrowserTab) -> (List<Text>, F64?, List<Text>) {
+  wait(3s)
+  shown = what_shows(tab)
+  tab.press("d")
+  (shown, kept_of(tab, 4242)?.progress.courses, listed(tab))
+}
+
+test "an address opens after a crash just as it would have without one" {
+  set_time_limit(5m)
+  (tab, disk) = keep_two()
+  for deed in each(last_minutes) {
+    wait(1s)
+    tab.visit(deed else "/?seed=7")
+    if deed is none {
+      tab.press("d")
+      agree_to(tab, "Forget seed 4242")
+    }
+  }
+
+  address = "/?seed=4242"
+  crash = Crash(tab, disk)
+  tab.visit(address)
+  expect outcome(crash.open(address)) == outcome(tab)
 }

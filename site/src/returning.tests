@@ -2,7 +2,7 @@
 // loads a page afresh, so they send that page the events, and another tab plays the pages after it.
 import test_tabs { BrowserTab, css, wait }
 import ./looking { caption, is_on, open_ride }
-import ./shelving { agree_to, courses_after, courses_kept, expect_paused_at, kept_of, stock }
+import ./shelving { agree_to, courses_after, courses_kept, expect_paused_at, kept_of, stock, what_shows }
 
 with test_tabs
 
@@ -60,13 +60,6 @@ test "Back doesn't undo Forget" {
 
 type Left = driving | paused | unkept
 type Meanwhile = nothing | forgotten | begun_again | taken_further
-
-// The caption, and if the trip is paused, the link that says how many courses it has.
-fn what_shows(tab: BrowserTab) -> List<Text> {
-  if not is_on(tab, "Pause") { return caption(tab) }
-  tab.click("Copy link")
-  caption(tab) + [tab.copied() else panic("nothing was copied")]
-}
 
 test "Back gives what a fresh load would, however the page was left and whatever came after" {
   set_time_limit(10m)

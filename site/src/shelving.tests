@@ -1,7 +1,7 @@
 // Helpers for tests that read and write the browser's kept trips.
 import test_tabs { BrowserTab, css, wait }
 import ./kept { Kept }
-import ./looking { is_on }
+import ./looking { caption, is_on }
 import ./progress { Progress }
 import ./seeds { Seed }
 import ./world { World }
@@ -63,4 +63,11 @@ pub fn expect_paused_at(tab: BrowserTab, seed: Seed, courses: F64) {
 pub fn agree_to(tab: BrowserTab, button: Str) {
   tab.click(button)
   tab.click(css(".confirm-buttons .danger"))
+}
+
+// The caption, and if the trip is paused, the part of its link that says how many courses it has.
+pub fn what_shows(tab: BrowserTab) -> List<Text> {
+  if not is_on(tab, "Pause") { return caption(tab) }
+  tab.click("Copy link")
+  caption(tab) + [tab.copied()?.cut('?').1 else panic("no link was copied")]
 }
