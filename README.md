@@ -32,6 +32,7 @@ Each of the sweater's stitches makes six *courses*, which are the land's upright
 These must always hold:
 
 - What's kept of a trip never gets shorter, and never goes, except by Start again or Forget on that trip.
+- A trip that has been started again or forgotten comes back only if someone drives on in another tab that still has it open.
 - A trip that's taken up has exactly the land, strand and sweater of one that was driven there without a break.
 - While paused, nothing unravels or is knitted.
 
@@ -46,11 +47,12 @@ The other rules are:
 - **Start again and Forget don't reach into other tabs.** One that has that trip open still has its own copy, and puts it back in the drawer if it drives on, but not otherwise.
 - **If the browser won't keep a trip,** the ride goes on, and a note on the picture says so until it will. A kept trip that's unreadable or impossible is ignored, and is replaced when its seed is next driven.
 
-The trips are in the browser's local storage, one record of JSON to a seed, which Stet copies to IndexedDB so that they outlast a crash. That sets three limits:
+The trips are in the browser's local storage, one record of JSON to a seed, which Stet copies to IndexedDB so that they outlast a crash. Beside them is a note that only a running tab changes, which tells another tab's discard from one that comes back after a crash. That sets four limits:
 
 - There's room for some 20,000. At 2,000 the ride was still smooth, but at 20,000 it stuttered once a second.
 - Browsers have no lock on that storage. If two tabs save one seed in the same instant, the further one may be set back by its last second. It mends that a second later, unless it has left the trip by then.
-- After a crash, the last saves come back a moment after the page opens, and the trip is then taken up from them. A link's trip stays at its place, and the further of the two is kept. A bare address has chosen its seed by then, so it may open the trip before, if the latest was begun in the last minute.
+- A Start again or Forget in the last two seconds before a crash may be lost.
+- After a crash, the last saves and discards come back a moment after the page opens, and the trip is then opened again, so its old place may show for that moment. A link's trip stays at its place, and the further of the two is kept. A bare address has chosen its seed by then, so it may open the trip before, if the latest was begun in the last minute.
 
 ### Links
 

@@ -26,8 +26,8 @@ with Copier = BrowserCopier {}
 claim never uses world.World.new except [ride.before_boarding, ride.begin]
 
 // What's kept changes only by an offer, which never shortens it, or once someone has agreed to
-// start a trip again or forget it.
-claim never uses Storage.set except [shelf.offer, shelf.discard]
+// start a trip again or forget it. The shelf's notes are in another area.
+claim never uses Storage.set except [shelf.offer, shelf.discard, shelf.join_era]
 claim never uses shelf.discard except [drawer.start_again, drawer.forget]
 claim before shelf.discard(_) { dialog.confirm returned true }
 

@@ -1,4 +1,5 @@
 // Takes this tab's trip off the shelf, and puts it back as it goes.
+import ./kept { Kept }
 import ./progress { Progress }
 import ./seeds { Seed }
 import ./shelf
@@ -6,8 +7,8 @@ import ./shelf
 // `cast_on` tells which kept trip this has been offered to. It's none after each step of the bus.
 data Driven { seed: Seed, progress: Progress, cast_on: Moment? = none }
 
-// `driven` is what the kept trip said then, if there was one.
-data Opening { seed: Seed, at: Moment, driven: Moment?, is_by_link: Bool = false }
+// `found` is what was kept of the trip then.
+data Opening { seed: Seed, at: Moment, era: Text?, found: Kept?, is_by_link: Bool = false }
 
 // Where this tab has driven the trip in use to, if it has driven it at all.
 var own: Driven? = none
@@ -45,9 +46,9 @@ pub fn leave() {
 // Leaves the trip in use, and gives what's kept of the one that takes its place.
 pub fn change_to(seed: Seed) -> Progress? {
   leave()
-  found = shelf.find(seed)
+  (era, found) = (shelf.join_era(), shelf.find(seed))
   @is_refused = false
-  @opened = Opening { seed, at: Clock.now(), driven: found?.driven }
+  @opened = Opening { seed, at: Clock.now(), era, found }
   found?.progress
 }
 
@@ -68,6 +69,7 @@ pub fn note(seed: Seed, made: Progress) {
 
 pub fn keep() {
   trip = @own else return
+  if is_discard_late() { return }
   if trip.cast_on is none {
     @latest = max(Clock.now(), @latest + 1ms)
   } else if shelf.find(trip.seed)?.cast_on != trip.cast_on and not is_link_overwritten() {
@@ -79,7 +81,19 @@ pub fn keep() {
   @own = Driven { ..trip, cast_on: shelf.find(trip.seed)?.cast_on }
 }
 
-pub fn has_late_save() -> Bool { @own is none and is_save_late() }
+// Whether the trip in use was taken from a shelf that a crash had set back.
+pub fn is_outdated() -> Bool { (@own is none and is_save_late()) or is_discard_late() }
+
+// Whether the trip that was taken up has since gone or got shorter, though no tab has discarded it.
+fn is_discard_late() -> Bool {
+  opening = @opened else return false
+  taken_up = opening.found else return false
+  not opening.is_by_link
+    and is_same_era()
+    and shelf.find(opening.seed)?.progress.reaches(taken_up.progress) != true
+}
+
+fn is_same_era() -> Bool { @opened?.era is some(era) and shelf.era() == era }
 
 // A link's place is kept at once, so a late save is put back over it.
 fn is_link_overwritten() -> Bool { @opened?.is_by_link == true and is_save_late() }
@@ -90,6 +104,6 @@ fn is_save_late() -> Bool {
   opening = @opened else return false
   found = shelf.find(opening.seed) else return false
   opening.at.is_within_last(10s, Clock.now())
-    and opening.driven != found.driven
+    and opening.found?.driven != found.driven
     and found.driven < opening.at
 }
