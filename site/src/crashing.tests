@@ -2,7 +2,7 @@
 // and a moment later Stet puts back each trip's key that had changed since, over whatever it holds.
 import test_tabs { BrowserTab, TabStorageArea, open_tab, wait }
 import ./looking { caption, open_ride }
-import ./shelving { agree_to, courses_kept, kept_of, listed, what_shows }
+import ./shelving { agree_to, courses_kept, kept_of, label_of, listed, what_shows }
 
 with test_tabs
 
@@ -115,4 +115,17 @@ test "an address opens after a crash just as it would have without one" {
   crash = Crash(tab, disk)
   tab.visit(address)
   expect outcome(crash.open(address)) == outcome(tab)
+}
+
+test "after a crash, a link to a trip that had just been forgotten is kept at its place" {
+  set_time_limit(3m)
+  (before, disk) = keep_two()
+  agree_to(before, "Forget seed 4242")
+  tab = Crash(before, disk).open("/?seed=4242&at=3000")
+  wait(15s)
+  tab.press("d")
+  expect listed(tab) == ["Seed 4242", "In use", "Seed 7"]
+  expect label_of(tab, 4242)[1..] == ["Reached Bobbin Green", "15 minutes to go"]
+  tab.reload()
+  expect what_shows(tab).last() == "seed=4242&at=3000"
 }
