@@ -111,7 +111,7 @@ test "an address opens after a crash just as it would have without one" {
     }
   }
 
-  address = "/?seed=4242"
+  address = each("/?seed=4242", "/?seed=4242&at=3000")
   crash = Crash(tab, disk)
   tab.visit(address)
   expect outcome(crash.open(address)) == outcome(tab)
@@ -128,4 +128,19 @@ test "after a crash, a link to a trip that had just been forgotten is kept at it
   expect label_of(tab, 4242)[1..] == ["Reached Bobbin Green", "15 minutes to go"]
   tab.reload()
   expect what_shows(tab).last() == "seed=4242&at=3000"
+}
+
+test "a link's trip is kept however slowly the discard comes back, or the page says that it isn't" {
+  set_time_limit(3m)
+  (before, disk) = keep_two()
+  agree_to(before, "Forget seed 4242")
+  (crash, tab) = (Crash(before, disk), open_tab("/?seed=9", browser: "restarted"))
+  crash.open_stale(tab, "/?seed=4242&at=3000")
+  wait(15s)
+  crash.put_back(tab)
+  is_full = each(false, true)
+  tab.set_storage_full(is_full)
+  wait(2s)
+  expect kept_of(tab, 4242)?.progress.courses == 3000.0
+    or (is_full and tab.is_visible("This trip isn't being kept."))
 }
