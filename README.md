@@ -52,13 +52,14 @@ The trips are in the browser's local storage, one record of JSON to a seed, whic
 - There's room for some 20,000. At 2,000 the ride was still smooth, but at 20,000 it stuttered once a second.
 - Browsers have no lock on that storage. If two tabs save one seed in the same instant, the further one may be set back by its last second. It mends that a second later, unless it has left the trip by then.
 - A Start again or Forget in the last two seconds before a crash may be lost.
-- After a crash, the last saves and discards come back a moment after the page opens, and the trip is then opened again, so its old place may show for that moment. A link's trip stays at its place, and the further of the two is kept. A bare address has chosen its seed by then, so it may open the trip before, if the latest was begun in the last minute.
+- After a crash, the last saves and discards come back a moment after the page opens, and the trip is then opened again, so its old place may show for that moment. A link's trip stays at its place, and is kept there unless a further one comes back. A bare address has chosen its seed by then, so it may open the trip before, if the latest was begun in the last minute.
 
 ### Links
 
 These must always hold:
 
 - A trip that's opened by a link has exactly the land, strand and sweater of one that was driven as far.
+- A link's trip is kept, at least as far as its place, or the page says that it isn't.
 - Copying a link changes no trip, and opening one changes no other seed's.
 
 The other rules are:
@@ -73,7 +74,7 @@ The other rules are:
 The proofs are about how a trip, a link or a record is worked out. These gaps apply to all of them:
 
 - That the page uses those answers is only tested: that a button does its job, that the right trip is opened, and that it's drawn and labelled as it should be. No proof covers a shader.
-- Nothing about a second tab or a crash is proved, and REVIEWS.md has two bugs that follow a crash.
+- Nothing about a second tab, a crash or Back is proved.
 - No proof says that the code can't panic.
 
 **The sweater and the land**
@@ -129,7 +130,7 @@ What's drawn is tested by opening the page on a software GPU. The first two file
 - **blanket.tests** reads a pixel from each stitch of 48 courses, apart from those behind smoke or birds. It reads them again after plucking, hurrying, pulling back and losing the GPU. It also reads a second sweater's land across a seam, and some 5,000 places on the finished blanket, before and after losing the GPU, parts of both after a reload, and the land where a link opens. Those check each stitch's color. Whether it's knit, purl or bright is checked in one close-up. On an upright phone it reads the tall blanket, two villages that are tapped on it, and both blankets after a turn in mid-fold.
 - **cast.tests** follows the strand piece by piece: at the bus stop, in two wools, in mid-pluck, as the view pulls back, at the collar, past the gull, where a link opens, and in a tall window. In the whole blanket it follows it only as far as the bus's platform, since the rest is too thin to pick out.
 - **app.tests** uses the controls, reads the captions, and looks for a village, the needles, the bus, the sweater, the hoop and the gull.
-- **keeping.tests** reloads, goes Back and Forward, and fills the storage, and **shelf.tests** drives up to three tabs at once. **returning.tests** imitates a return from the back/forward cache, by sending its events, and compares that with a fresh load.
+- **keeping.tests** reloads, goes Back and Forward, and fills the storage, and **shelf.tests** drives up to three tabs at once. **returning.tests** imitates a return from the back/forward cache, by sending its events, and compares that with a fresh load. **crashing.tests** imitates a crash, by setting the storage back and then putting it right, and compares what opens with what would have.
 - **arriving.tests** opens links: good and bad ones, over shorter and further trips, beside another tab, with the storage full and after a crash. **paused.tests** copies them, and fits the label to small windows. A stand-in plays the browser that won't copy.
 - **covering.tests** compares the Paused label's box with where a World of its own has the bus, the thread, the hoop and the name: at a village, and through a trip's opening in windows of many sizes.
 - **drawer.tests** reads the drawer, uses it by keyboard with 200 trips, and fits it to small windows. **knitwear.tests** reads back every stitch of a sweater in it.

@@ -2,7 +2,7 @@
 import test_tabs { BrowserTab, css, open_tab, wait }
 import ./looking { caption, is_on, open_ride }
 import ./shelving {
-  courses_after, courses_kept, expect_paused_at, kept_of, label_of, listed, stock,
+  agree_to, courses_after, courses_kept, expect_paused_at, kept_of, label_of, listed, stock,
 }
 
 with test_tabs
@@ -187,8 +187,11 @@ test "a link's trip that another tab has just forgotten or started again doesn't
   set_time_limit(3m)
   tab = open_tab("/?seed=4242&at=3000")
   wait(2s)
-  tab.store(:unsent, "trip/4242", none)
-  if each(true, false) { open_tab("/?seed=4242&at=1").close() }
+  other = open_tab("/?seed=7")
+  other.press("d")
+  agree_to(other, "Forget seed 4242")
+  if each(true, false) { other.visit("/?seed=4242&at=1") }
+  other.close()
   left = kept_of(tab, 4242)
   wait(3s)
   expect kept_of(tab, 4242) == left and left?.progress.courses != 3000.0

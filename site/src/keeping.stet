@@ -95,8 +95,8 @@ fn is_discard_late() -> Bool {
 
 fn is_same_era() -> Bool { @opened?.era is some(era) and shelf.era() == era }
 
-// A link's place is kept at once, so a late save is put back over it.
-fn is_link_overwritten() -> Bool { @opened?.is_by_link == true and is_save_late() }
+// A link's place is kept at once, so after a crash a late save or discard is put back over it.
+fn is_link_overwritten() -> Bool { @opened?.is_by_link == true and is_same_era() }
 
 // After a crash, the browser's last saves come back a moment after the page has opened. Unlike
 // another tab's, they're dated before that.

@@ -1,7 +1,9 @@
 // These have several tabs share the browser's kept trips.
 import test_tabs { BrowserTab, open_tab, wait }
 import ./looking { caption, open_ride }
-import ./shelving { courses_after, courses_kept, expect_paused_at, kept_of, stock }
+import ./shelving {
+  agree_to, courses_after, courses_kept, expect_paused_at, kept_of, listed, stock,
+}
 
 with test_tabs
 
@@ -77,6 +79,23 @@ test "a trip that another tab has forgotten or started again comes back only by 
   tab.click("Ride on")
   wait(2s)
   expect courses_kept(tab, 7) > courses_after(17)
+}
+
+test "a trip that another tab forgets as soon as it's opened stays paused, and out of the drawer" {
+  set_time_limit(5m)
+  first = open_ride(4242, at: 3000)
+  if each(true, false) { first.reload() }
+  second = open_ride(7)
+  wait(2s)
+  second.press("d")
+  agree_to(second, "Forget seed 4242")
+  wait(15s)
+  expect caption(first)[0].ends_with("at Bobbin Green.") and first.is_visible("Paused")
+  expect listed(second) == []
+
+  first.click("Ride on")
+  wait(2s)
+  expect listed(second) == ["Seed 4242"] and courses_kept(second, 4242) > 3000.0
 }
 
 test "leaving a trip that another tab has forgotten doesn't bring it back" {
