@@ -2,7 +2,7 @@
 // and a moment later Stet puts back each trip's key that had changed since, over whatever it holds.
 import test_tabs { BrowserTab, TabStorageArea, open_tab, wait }
 import ./looking { caption, open_ride }
-import ./shelving { agree_to, courses_kept, kept_of, label_of, listed, what_shows }
+import ./shelving { agree_to, courses_kept, kept_of, label_of, listed, put_clock_back, what_shows }
 
 with test_tabs
 
@@ -47,9 +47,10 @@ fn Crash.put_back(self, tab: BrowserTab) {
 }
 
 // Seeds 7 and 4242 are on the disk, and the drawer is open.
-fn keep_two() -> (BrowserTab, Disk) {
-  tab = open_tab("/?seed=7&at=1000")
-  for address in ["/?seed=4242&at=5000", "/?seed=7"] {
+fn keep_two(is_clock_put_back: Bool = false) -> (BrowserTab, Disk) {
+  tab = open_tab("/?seed=9")
+  if is_clock_put_back { put_clock_back(tab) }
+  for address in ["/?seed=7&at=1000", "/?seed=4242&at=5000", "/?seed=7"] {
     wait(1s)
     tab.visit(address)
   }
@@ -101,7 +102,7 @@ fn outcome(tab: BrowserTab) -> (List<Text>, F64?, List<Text>) {
 
 test "an address opens after a crash just as it would have without one" {
   set_time_limit(5m)
-  (tab, disk) = keep_two()
+  (tab, disk) = keep_two(is_clock_put_back: each(false, true))
   for deed in each(last_minutes) {
     wait(1s)
     tab.visit(deed else "/?seed=7")

@@ -1,12 +1,10 @@
 // These drive in several windows by turns, and read the drawer's order.
+import random
 import test_tabs { BrowserTab, wait }
 import ./looking { open_ride }
-import ./shelving { listed, stock }
+import ./shelving { listed, put_clock_back, stock }
 
 with test_tabs
-
-// Seed 9 was driven by a clock that was weeks fast, and has since been put back.
-fn put_clock_back(tab: BrowserTab) { stock(tab, 9, 1000.0, minute: 100_000) }
 
 fn ride(tab: BrowserTab, time: Duration) {
   tab.press("k")
@@ -35,4 +33,42 @@ test "after the clock is put back, the trip that either window drove last is fir
 
   ride(second, 2s)
   expect order_in(second) == ["Seed 4242", "Seed 7", "Seed 9"]
+}
+
+test "whichever windows ride, and for however long, the drawer has the latest first" {
+  set_time_limit(10m)
+  first = open_ride(9)
+  stock(first, 9, 1000.0)
+  if each(false, true) { put_clock_back(first) }
+  first.visit("/?seed=1&at=100")
+  var windows: List<(Int, BrowserTab)> = [(1, first)], rng = random.new(26)
+  for seed in [2, 3] {
+    wait(1s)
+    windows.push((seed, open_ride(seed, at: 100)))
+  }
+
+  var order: List<Int> = [3, 2, 1, 9]
+  for _ in 0..15 {
+    (seed, tab) = windows[rng.below(3)]
+    ride(tab, 500ms * rng.between(1, 12))
+    order = [seed] + order.filter(other => other != seed)
+    wait(500ms * rng.between(1, 4))
+    expect order_in(windows[rng.below(3)].1) == order.map(other => "Seed {other}")
+  }
+}
+
+test "trips that had to wait for room are in the order that they were driven" {
+  set_time_limit(5m)
+  windows = [(1, open_ride(9)), (2, open_ride(9))]
+  for (seed, tab) in windows {
+    tab.set_storage_full(true)
+    tab.visit("/?seed={seed}&at=100")
+  }
+
+  turns = if each(true, false) { windows.reversed() } else { windows[..].list() }
+  for (_, tab) in turns { ride(tab, 2s) }
+  wait(3s)
+  for (_, tab) in windows { tab.set_storage_full(false) }
+  wait(3s)
+  expect order_in(windows[0].1) == turns.reversed().map(((seed, _)) => "Seed {seed}")
 }

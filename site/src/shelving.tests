@@ -19,6 +19,9 @@ pub fn stock(
   tab.store(:unsent, kept.key_of(seed), trip.record())
 }
 
+// Seed 9 was driven by a clock that was weeks fast, and has since been put back.
+pub fn put_clock_back(tab: BrowserTab) { stock(tab, 9, 1000.0, minute: 100_000) }
+
 pub fn kept_of(tab: BrowserTab, seed: Seed) -> Kept? {
   kept.parse(kept.key_of(seed), try tab.stored(:unsent, kept.key_of(seed)))
 }
