@@ -33,6 +33,7 @@ These must always hold:
 
 - What's kept of a trip never gets shorter, and never goes, except by Start again or Forget on that trip.
 - A trip that has been started again or forgotten comes back only if someone drives on in another tab that still has it open.
+- The trip that was driven last is first in the drawer, whatever the clock has done.
 - A trip that's taken up has exactly the land, strand and sweater of one that was driven there without a break.
 - While paused, nothing unravels or is knitted.
 
@@ -47,7 +48,7 @@ The other rules are:
 - **Start again and Forget don't reach into other tabs.** One that has that trip open still has its own copy, and puts it back in the drawer if it drives on, but not otherwise.
 - **If the browser won't keep a trip,** the ride goes on, and a note on the picture says so until it will. A kept trip that's unreadable or impossible is ignored, and is replaced when its seed is next driven.
 
-The trips are in the browser's local storage, one record of JSON to a seed, which Stet copies to IndexedDB so that they outlast a crash. Beside them is a note that only a running tab changes, which tells another tab's discard from one that comes back after a crash. That sets four limits:
+The trips are in the browser's local storage, one record of JSON to a seed, which Stet copies to IndexedDB so that they outlast a crash. Beside them are two notes that only a running tab changes. One has the date of the last drive, which the next has to follow, and the other tells another tab's discard from one that comes back after a crash. There are four limits:
 
 - There's room for some 20,000. At 2,000 the ride was still smooth, but at 20,000 it stuttered once a second.
 - Browsers have no lock on that storage. If two tabs save one seed in the same instant, the further one may be set back by its last second. It mends that a second later, unless it has left the trip by then.
@@ -130,7 +131,7 @@ What's drawn is tested by opening the page on a software GPU. The first two file
 - **blanket.tests** reads a pixel from each stitch of 48 courses, apart from those behind smoke or birds. It reads them again after plucking, hurrying, pulling back and losing the GPU. It also reads a second sweater's land across a seam, and some 5,000 places on the finished blanket, before and after losing the GPU, parts of both after a reload, and the land where a link opens. Those check each stitch's color. Whether it's knit, purl or bright is checked in one close-up. On an upright phone it reads the tall blanket, two villages that are tapped on it, and both blankets after a turn in mid-fold.
 - **cast.tests** follows the strand piece by piece: at the bus stop, in two wools, in mid-pluck, as the view pulls back, at the collar, past the gull, where a link opens, and in a tall window. In the whole blanket it follows it only as far as the bus's platform, since the rest is too thin to pick out.
 - **app.tests** uses the controls, reads the captions, and looks for a village, the needles, the bus, the sweater, the hoop and the gull.
-- **keeping.tests** reloads, goes Back and Forward, and fills the storage, and **shelf.tests** drives up to three tabs at once. **returning.tests** imitates a return from the back/forward cache, by sending its events, and compares that with a fresh load. **crashing.tests** imitates a crash, by setting the storage back and then putting it right, and compares what opens with what would have.
+- **keeping.tests** reloads, goes Back and Forward, and fills the storage, and **shelf.tests** drives up to three tabs at once. **returning.tests** imitates a return from the back/forward cache, by sending its events, and compares that with a fresh load. **crashing.tests** imitates a crash, by setting the storage back and then putting it right, and compares what opens with what would have. **ordering.tests** rides in three windows by turns, with the clock right and put back, and reads the drawer's order.
 - **arriving.tests** opens links: good and bad ones, over shorter and further trips, beside another tab, with the storage full and after a crash. **paused.tests** copies them, and fits the label to small windows. A stand-in plays the browser that won't copy.
 - **covering.tests** compares the Paused label's box with where a World of its own has the bus, the thread, the hoop and the name: at a village, and through a trip's opening in windows of many sizes.
 - **drawer.tests** reads the drawer, uses it by keyboard with 200 trips, and fits it to small windows. **knitwear.tests** reads back every stitch of a sweater in it.

@@ -27,7 +27,7 @@ claim never uses world.World.new except [ride.before_boarding, ride.begin]
 
 // What's kept changes only by an offer, which never shortens it, or once someone has agreed to
 // start a trip again or forget it. The shelf's notes are in another area.
-claim never uses Storage.set except [shelf.offer, shelf.discard, shelf.join_era]
+claim never uses Storage.set except [shelf.offer, shelf.discard, shelf.join_era, shelf.date_drive]
 claim never uses shelf.discard except [drawer.start_again, drawer.forget]
 claim before shelf.discard(_) { dialog.confirm returned true }
 

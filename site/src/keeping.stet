@@ -4,8 +4,8 @@ import ./progress { Progress }
 import ./seeds { Seed }
 import ./shelf
 
-// `cast_on` tells which kept trip this has been offered to. It's none after each step of the bus.
-data Driven { seed: Seed, progress: Progress, cast_on: Moment? = none }
+// `cast_on` tells which kept trip this has been offered to. Each step of the bus clears both that and `is_dated`.
+data Driven { seed: Seed, progress: Progress, is_dated: Bool = false, cast_on: Moment? = none }
 
 // `found` is what was kept of the trip then.
 data Opening { seed: Seed, at: Moment, era: Text?, found: Kept?, is_by_link: Bool = false }
@@ -13,11 +13,11 @@ data Opening { seed: Seed, at: Moment, era: Text?, found: Kept?, is_by_link: Boo
 // Where this tab has driven the trip in use to, if it has driven it at all.
 var own: Driven? = none
 
-// This is none once the page has been left.
+// This is none from when a trip is left until the next is opened.
 var opened: Opening? = none
 pub var is_refused = false
 
-// The latest that any trip is known to have been driven. The clock may since have been put back.
+// The date of this tab's drive, or until it has one, the latest on the shelf.
 var latest = Moment.epoch()
 
 // This goes on in a pause. The browser may have room by then, or a tab that saved at the same
@@ -69,20 +69,35 @@ pub fn note(seed: Seed, made: Progress) {
 
 pub fn keep() {
   trip = @own else return
-  if is_discard_late() { return }
-  if trip.cast_on is none {
-    @latest = max(Clock.now(), @latest + 1ms)
-  } else if shelf.find(trip.seed)?.cast_on != trip.cast_on and not is_link_overwritten() {
-    // It has been forgotten or started again, and only driving on brings it back.
-    return
-  }
 
+  // Once it has been forgotten or started again, only driving on brings it back.
+  is_replaced = trip.cast_on is not none and shelf.find(trip.seed)?.cast_on != trip.cast_on
+  if is_replaced and not is_link_overwritten() { return }
+
+  if not trip.is_dated { @latest = shelf.date_drive(@latest) }
   @is_refused = not shelf.offer(trip.seed, trip.progress, @latest)
-  @own = Driven { ..trip, cast_on: shelf.find(trip.seed)?.cast_on }
+  @own = Driven { ..trip, is_dated: true, cast_on: shelf.find(trip.seed)?.cast_on }
 }
 
-// Whether the trip in use was taken from a shelf that a crash had set back.
-pub fn is_outdated() -> Bool { (@own is none and is_save_late()) or is_discard_late() }
+// Follows a change to the shelf that this tab didn't make. Gives true if the trip in use has to be
+// opened again, since it came from a shelf that a crash had set back.
+pub fn catch_up() -> Bool {
+  is_outdated = (@own is none and is_save_late()) or is_discard_late()
+  if is_outdated { (@own, @opened) = (none, none) } else { stay_latest() }
+  is_outdated
+}
+
+// With the clock put back, a late save may be dated after this tab's drive, though no tab has
+// driven since.
+fn stay_latest() {
+  trip = @own else return
+  if not is_just_opened() or shelf.last_date() != @latest { return }
+  rival = shelf.trips().first_where(other => other.seed != trip.seed) else return
+  if rival.driven >= @latest {
+    (@latest, @own) = (rival.driven, Driven { ..trip, is_dated: false })
+    keep()
+  }
+}
 
 // Whether the trip that was taken up has since gone or got shorter, though no tab has discarded it.
 fn is_discard_late() -> Bool {
@@ -99,11 +114,13 @@ fn is_same_era() -> Bool { @opened?.era is some(era) and shelf.era() == era }
 fn is_link_overwritten() -> Bool { @opened?.is_by_link == true and is_same_era() }
 
 // After a crash, the browser's last saves come back a moment after the page has opened. Unlike
-// another tab's, they're dated before that.
+// another tab's, they're dated before that, or else after any date that a running tab has given.
 fn is_save_late() -> Bool {
   opening = @opened else return false
   found = shelf.find(opening.seed) else return false
-  opening.at.is_within_last(10s, Clock.now())
+  is_just_opened()
     and opening.found?.driven != found.driven
-    and found.driven < opening.at
+    and (found.driven < opening.at or (shelf.last_date() is some(date) and found.driven > date))
 }
+
+fn is_just_opened() -> Bool { @opened?.at.is_within_last(10s, Clock.now()) == true }

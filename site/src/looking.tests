@@ -7,7 +7,12 @@ const canvas_width = 640
 const canvas_height = 320
 
 // Seed 1's stripes begin with peat ribbing, a slate zigzag and a pine sawtooth.
-pub fn open_ride(seed: Int = 1, has_touch: Bool = false, browser: Str = "tab", at: Int? = none) -> BrowserTab {
+pub fn open_ride(
+  seed: Int = 1,
+  has_touch: Bool = false,
+  browser: Str = "tab",
+  at: Int? = none,
+) -> BrowserTab {
   tab = open_blank_tab(browser: browser)
   if has_touch { tab.add_touch_screen() }
   tab.add_gpu()

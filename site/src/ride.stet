@@ -23,7 +23,7 @@ var pointers = gestures.Pointers.new()
 pub var reopenings = 0
 
 live outside_saves =
-  storage.watch(kept.key_prefix, on.outside_change: if keeping.is_outdated() { reopen() })
+  storage.watch(kept.key_prefix, on.outside_change: if keeping.catch_up() { reopen() })
 
 // Back and Forward may bring the page back just as it was, without loading it.
 task reopen_on_return {

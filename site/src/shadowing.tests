@@ -113,7 +113,11 @@ pub fn Shadowed.follow_link(edit self, seed: Int, courses: Int, is_drawn: Bool =
   @tab.set_gpu_drawing(false)
   @tab.visit("/?seed={seed}&at={courses}")
   (@trip, @eye) = (World.taken_up(seed, Progress { courses: F64(courses) }), Camera())
-  if is_drawn { @ride(2) } else { for _ in 0..4 { @skip_frame() } }
+  if is_drawn {
+    @ride(2)
+  } else {
+    for _ in 0..4 { @skip_frame() }
+  }
 }
 
 // The bus waits until the page has found another GPU.

@@ -11,6 +11,7 @@ const area = StorageArea.unsent
 // Nothing is put back in this one after a crash, so whatever changes here is a running tab's doing.
 const notes = StorageArea.local
 const era_key = "era"
+const date_key = "driven"
 
 pub fn find(seed: Seed) -> Kept? { read_key(kept.key_of(seed)) }
 
@@ -41,6 +42,27 @@ pub fn offer(seed: Seed, made: Progress, driven: Moment) -> Bool {
 }
 
 fn write(trip: Kept) -> Bool { Storage.set(area, kept.key_of(trip.seed), trip.record()) }
+
+// The date that a running tab last gave to a drive.
+pub fn last_date() -> Moment? {
+  Moment.checked_from_micros(try Storage.get(notes, date_key)?.to_int())
+}
+
+// No date comes after the last one that there is, in some 18,000 years.
+spec fn is_after(date: Moment, other: Moment) -> Bool { date > other or date.micros() == 1 << 59 }
+
+// Dates a drive. That's now, unless the clock has been put back behind an earlier one of any tab's.
+pub fn date_drive(after: Moment) -> Moment {
+  claim is_after(result, after)
+  claim last last_date() returned noted and (if noted is some(date) { is_after(result, date) })
+  claim before Storage.set(changed, _, _) { changed != area }
+
+  // Reading every trip is slow, but the browser may have no room for the note.
+  latest = last_date() else trips().first()?.driven else after
+  date = max(Clock.now(), max(latest, after) + 1ms)
+  _ = Storage.set(notes, date_key, "{date.micros()}")
+  date
+}
 
 // An era lasts until a trip is next discarded. So if a trip goes and the era doesn't, it was
 // discarded before a crash, and the browser has only now caught up.
