@@ -57,12 +57,15 @@ pub fn follow_link(seed: Seed, place: Progress) {
   claim before shelf.offer(offered, made, _) { offered == seed and made == place }
 
   if edit @opened is some(opening) { opening.is_by_link = true }
-  note(seed, place)
+  drive_to(seed, place)
   keep()
 }
 
 pub fn note(seed: Seed, made: Progress) {
-  if @opened is none { return }
+  if @opened is not none { drive_to(seed, made) }
+}
+
+fn drive_to(seed: Seed, made: Progress) {
   if @own is none and shelf.trips().first() is some(top) { @latest = top.driven }
   @own = Driven { seed, progress: made }
 }
