@@ -50,10 +50,10 @@ The other rules are:
 
 The trips are in the browser's local storage, one record of JSON to a seed, which Stet copies to IndexedDB so that they outlast a crash. Beside them are two notes that only a running tab changes. One has the date of the last drive, which the next has to follow, and the other tells another tab's discard from one that comes back after a crash. There are four limits:
 
-- There's room for some 20,000. At 2,000 the ride was still smooth, but at 20,000 it stuttered once a second.
+- There's room for some 20,000. At 2,000 the ride was still smooth, but at 20,000 it stuttered once a second. With no room even for the notes it stutters more, and a discard that comes back after a crash is taken for another tab's.
 - Browsers have no lock on that storage. If two tabs save one seed in the same instant, the further one may be set back by its last second. It mends that a second later, unless it has left the trip by then.
 - A Start again or Forget in the last two seconds before a crash may be lost.
-- After a crash, the last saves and discards come back a moment after the page opens, and the trip is then opened again, so its old place may show for that moment. A link's trip stays at its place, and is kept there unless a further one comes back. A bare address has chosen its seed by then, so it may open the trip before, if the latest was begun in the last minute.
+- After a crash, the last saves and discards come back a moment after the page opens, and the trip is then opened again, so its old place may show for that moment. A link's trip stays at its place, and is kept there unless a further one comes back. A bare address has chosen its seed by then, so it may open the trip before, if the latest was begun in the last minute, or the bus stop of one that was forgotten then.
 
 ### Links
 
@@ -101,7 +101,7 @@ The proofs are about how a trip, a link or a record is worked out. These gaps ap
 - **A break leaves no mark.** Any two trips of one seed that have gone equally far have the same sweater, the same yarn in the strand, and the same land, stitch for stitch. A trip that's taken up at a place is exactly there, with Hurry off, and paused unless it's finished (world.stet). That this is the place where you left it is only tested.
 - **A save never shortens a trip, or undoes its ending.** It changes only its own seed's record, and is at least as far on as the one that it has just read (kept.stet, shelf.stet). That saves happen at all is only tested, and so is that a record reads back as it was saved.
 - **Apart from saves, only Start again and Forget change what's kept,** and only after a yes (app.stet, shelf.stet). That they remove the trip that they asked about is only tested.
-- **The drawer's trips are sorted from the latest, and an address with no seed gets the latest that's unfinished,** by the times in their records (kept.stet). That those times are right is only tested.
+- **The drawer's trips are sorted from the latest, and an address with no seed gets the latest that's unfinished,** by the times in their records (kept.stet). A drive's date is later than the last one that any tab has noted, whatever the clock says (shelf.stet). That each drive is dated, noted and saved is only tested.
 - **A sweater in the drawer has its design's wools,** and a stitch counts as faded just when the owner no longer wears it (knitwear.stet). The words beside it are only tested.
 
 **Seeds and links**
@@ -138,7 +138,9 @@ What's drawn is tested by opening the page on a software GPU. The first two file
 - **hoop.tests** measures the hoop and the land on an upright phone.
 - **ride.tests** taps and pinches all over the picture, and **controls.tests** uses the keys, and fits the bar to windows from 321 pixels wide.
 
-These were only tried by hand, in Chromium. With 200 trips kept, a finished one was taken up in 0.5 seconds, not counting its drawing, a link to the sea opened in 0.7, and the drawer in 0.2. A trip outlasted killing the browser, even if a link to it was opened next, and the ride worked with storage forbidden.
+slow/real_browser.py kills a real Chromium after a discard, shifts its clock and goes Back. It takes some four minutes, so the gate leaves it out.
+
+These were only tried by hand, in Chromium. With 200 trips kept, a finished one was taken up in 0.5 seconds, not counting its drawing, a link to the sea opened in 0.7, and the drawer in 0.2. A trip outlasted killing the browser, even if a link to it was opened next, and the ride worked with storage forbidden. A driving page that really was restored from the back/forward cache didn't bring its forgotten trip back.
 
 No test listens to the pluck's note. The page hasn't been run on a real touch screen or a real GPU, so its frame rate there isn't known.
 
