@@ -4,7 +4,8 @@ import ./progress { Progress }
 import ./seeds { Seed }
 import ./shelf
 
-// `cast_on` tells which kept trip this has been offered to. Each step of the bus clears both that and `is_dated`.
+// `cast_on` tells which kept trip this has been offered to. Each step of the bus clears both that
+// and `is_dated`.
 data Driven { seed: Seed, progress: Progress, is_dated: Bool = false, cast_on: Moment? = none }
 
 // `found` is what was kept of the trip then.

@@ -150,12 +150,13 @@ test "an address with no usable seed opens the unfinished trip that was driven l
   expect tab.address() == "/?seed=1"
 }
 
-// A test's random numbers give 359800 on its first page, and 600600 on its second.
+// A test's random numbers give 429747 on its first page, once that has named its era, and 600600 on
+// its second.
 test "neither a bare address nor New sweater picks a kept seed" {
   tab = open_tab("/?seed=9")
-  for seed in [359_800, 359_801, 600_600] { stock(tab, seed, 5760.0, is_finished: true) }
+  for seed in [429_747, 429_748, 600_600] { stock(tab, seed, 5760.0, is_finished: true) }
   tab.click("New sweater")
-  expect tab.address() == "/?seed=359802"
+  expect tab.address() == "/?seed=429749"
   tab.visit("/")
   expect tab.address() == "/?seed=600601"
 }
