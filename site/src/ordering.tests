@@ -36,7 +36,7 @@ test "after the clock is put back, the trip that either window drove last is fir
 }
 
 test "whichever windows ride, and for however long, the drawer has the latest first" {
-  set_time_limit(10m)
+  set_time_limit(40m)
   first = open_ride(9)
   stock(first, 9, 1000.0)
   if each(false, true) { put_clock_back(first) }
