@@ -1,5 +1,6 @@
 #!/usr/bin/env python3
 """Kills a real Chromium, shifts its clock and goes Back, which the Stet tests can only imitate.
+It also watches the title fade, which they can't see.
 
     stet build && slow/real_browser.py site/tmp/site
 """
@@ -208,6 +209,21 @@ def back_after_start_again(browser):
     expect(window.place(), place)
 
 
+def title_fades(browser):
+    """It fades as the bus leaves, and for a pause only if it's in the Paused label's way."""
+    for seed, (width, height, while_paused) in enumerate(
+            [(568, 321, "0"), (390, 800, "1"), (1280, 760, "1")]):
+        window = Window(browser, f"/?seed={seed}")
+        window.call("Emulation.setDeviceMetricsOverride",
+                    width=width, height=height, deviceScaleFactor=1, mobile=False)
+        for buttons, seconds, opacity in [
+                (["Pause"], 2, while_paused), (["Ride on"], 1, "1"), ([], 7, "0")]:
+            window.click(*buttons)
+            sleep(seconds)
+            expect(window.run("getComputedStyle(document.querySelector('h1')).opacity"), opacity)
+        browser.call("Target.closeTarget", **window.target)
+
+
 class Site(http.server.SimpleHTTPRequestHandler):
     def log_message(self, *_):
         pass
@@ -219,7 +235,7 @@ origin = f"http://127.0.0.1:{server.server_port}"
 threading.Thread(target=server.serve_forever, daemon=True).start()
 failures = 0
 for case in (crash_after_start_again, crash_after_forget, link_after_crash, crash_after_new_ride,
-             clock_put_back, forget_in_another_window, back_after_start_again):
+             clock_put_back, forget_in_another_window, back_after_start_again, title_fades):
     with tempfile.TemporaryDirectory(ignore_cleanup_errors=True) as profile:
         browser = Browser(profile)
         try:

@@ -1,8 +1,9 @@
 import test_tabs { css, open_tab, wait }
 import ./looking {
-  caption, find_down, move_to, open_ride, press_at, ride_for, shows, wools_along_top,
+  caption, find_down, is_on, move_to, open_ride, press_at, ride_for, shows, wools_along_top,
 }
 import ./seeds { Seed }
+import ./shelving { courses_kept }
 import ./wool { Wool }
 
 with test_tabs
@@ -267,4 +268,38 @@ test "a plain sky still shows its stitches, and smoke rises over the dark fields
     .sorted()
   expect sky[0] > 150 and sky[15] - sky[0] > 15
   expect tab.color_at(css("canvas"), 95.0, 208.0).b > 180
+}
+
+test "the ending's captions come in order, and the view pulls back after the last" {
+  set_time_limit(3m)
+  tab = open_ride(4242, at: 5760)
+  tab.click("Ride on")
+  for (time, now) in [
+    (7s, "It looks like a very long worm."),
+    (7s, "There was more of this sweater this morning."),
+    (4s, "Oh. There it is."),
+    (4s, "It never fitted so well."),
+  ] {
+    wait(time)
+    expect caption(tab).filter(line => line != "") == [now] and not is_on(tab, "Blanket")
+  }
+
+  wait(5s)
+  expect is_on(tab, "Blanket")
+  expect caption(tab)[1]
+    == "437,760 stitches, 13 villages and one thread. Tap the blanket to visit a place."
+}
+
+test "the bus waits while its tab is hidden, and isn't paused when it's shown" {
+  set_time_limit(5m)
+  tab = open_ride(4242, at: 3000)
+  tab.click("Ride on")
+  wait(3s)
+  tab.hide()
+  wait(10m)
+  tab.show()
+  expect not is_on(tab, "Pause")
+  wait(500ms)
+  tab.click("Pause")
+  expect 3005.0 < courses_kept(tab, 4242) < 3015.0
 }

@@ -196,3 +196,27 @@ test "a link's trip that another tab has just forgotten or started again doesn't
   wait(3s)
   expect kept_of(tab, 4242) == left and left?.progress.courses != 3000.0
 }
+
+test "the caption names a village only while it's on the needles, and the drawer from then on" {
+  set_time_limit(3m)
+  (passing, beyond) = ("ploughed fields, at Much Ravelling.", "ploughed fields.")
+  reached: List<Text> = ["ploughed fields", "Reached Much Ravelling", "30 minutes to go"]
+  tab = open_tab("/?seed=4242&at=20")
+  expect caption(tab)[0].ends_with(beyond)
+  tab.press("d")
+  expect label_of(tab, 4242) == ["ploughed fields", "30 minutes to go"]
+  for (place, now) in [(21, passing), (96, passing), (97, beyond)] {
+    tab.visit("/?seed=4242&at={place}")
+    expect caption(tab)[0].ends_with(now)
+    tab.press("d")
+    expect label_of(tab, 4242) == reached
+  }
+}
+
+test "the drawer's last minute begins at 5,568 courses" {
+  set_time_limit(3m)
+  (place, to_go) = each((5567, "2 minutes to go"), (5568, "1 minute to go"))
+  tab = open_tab("/?seed=4242&at={place}")
+  tab.press("d")
+  expect label_of(tab, 4242).last() == to_go
+}

@@ -182,3 +182,13 @@ test "K halts the boarding, the picture says so, and Ride on or a new sweater en
   wait(5s)
   expect caption(tab)[0].contains("ploughed fields")
 }
+
+test "Mute lasts through a new sweater, but not a reload" {
+  tab = open_tab("/")
+  tab.click("Mute")
+  expect is_on(tab, "Mute")
+  tab.click("New sweater")
+  expect is_on(tab, "Mute")
+  tab.reload()
+  expect not is_on(tab, "Mute")
+}

@@ -197,3 +197,15 @@ test "the drawer and its question fit a narrow window, and a low one" {
     tab.click("Keep it")
   }
 }
+
+test "forgetting the only trip leaves the drawer open, where the ride's keys still do nothing" {
+  set_time_limit(3m)
+  tab = open_tab("/?seed=7&at=100")
+  tab.visit("/?seed=12")
+  tab.click("Pause")
+  tab.click("Drawer")
+  agree_to(tab, "Forget seed 7")
+  expect tab.has_text(css("dialog"), "Nothing here yet.")
+  for key in ["h", "escape"] { tab.press(key) }
+  expect tab.count(css("dialog")) == 0 and not is_on(tab, "Hurry") and is_on(tab, "Pause")
+}

@@ -1,7 +1,9 @@
 // These put trips down and take them up again, and see what the browser has kept.
 import test_tabs { BrowserTab, TestColor, css, open_tab, wait }
 import ./looking { caption, is_on, open_ride, ride_for }
-import ./shelving { courses_kept, expect_paused_at, hurry_to_mountains, kept_of, stock }
+import ./shelving {
+  courses_kept, expect_paused_at, hurry_to_mountains, kept_of, label_of, listed, stock,
+}
 
 with test_tabs
 
@@ -168,4 +170,46 @@ test "the trip that was driven last is the latest, even if the clock has been pu
   wait(8s)
   tab.visit("/")
   expect tab.address() == "/?seed=7"
+}
+
+test "choosing the trip in use doesn't set it back while the browser is refusing it" {
+  set_time_limit(3m)
+  tab = open_ride(4242, at: 3000)
+  tab.set_storage_full(true)
+  for button in ["Ride on", "Hurry"] { tab.click(button) }
+  wait(20s)
+  tab.click("Drawer")
+  expect label_of(tab, 4242)[1..] == ["Reached Bobbin Green", "15 minutes to go"]
+  tab.click("Seed 4242")
+  wait(1s)
+  expect listed(tab) == [] and caption(tab)[0].contains("the lakes")
+  expect is_on(tab, "Hurry") and not is_on(tab, "Pause") and tab.is_visible(not_kept)
+}
+
+// People's browsers hold these very texts, so their form must never change.
+test "what's in the browser's storage is read and written in the form that it always has had" {
+  set_time_limit(3m)
+  record_of_7 = `{"seed":7,"progress":{"courses":1000,"is_finished":false},"cast_on":"2027-04-01T09:00:00.000252Z","driven":"2027-04-01T09:00:00.000252Z"}`
+  record_of_4242 = `{"seed":4242,"progress":{"courses":3000,"is_finished":false},"cast_on":"2027-04-01T09:00:01.000252Z","driven":"2027-04-01T09:00:01.000252Z"}`
+  era = "6a3bb0b6-8104-4b93-a81b-70cc762ab8d1"
+  tab = open_tab("/?seed=9")
+  tab.store(:unsent, "trip/7", record_of_7.pad_end(176))
+  tab.store(:unsent, "trip/4242", record_of_4242.pad_end(176))
+  tab.store(:local, "era", era)
+  tab.store(:local, "driven", "1806570001000252")
+
+  tab.visit("/")
+  expect tab.address() == "/?seed=4242" and tab.is_visible("Paused")
+  expect caption(tab)[0].ends_with("at Bobbin Green.")
+  tab.press("d")
+  expect listed(tab) == ["Seed 4242", "In use", "Seed 7"]
+  expect label_of(tab, 4242).last() == "15 minutes to go"
+  expect label_of(tab, 7).last() == "25 minutes to go"
+
+  // The page's clock is behind those dates, so this drive is dated a millisecond after the last.
+  tab.visit("/?seed=7&at=1000")
+  expect tab.stored(:unsent, "trip/7")
+    == record_of_7.replace(`00.000252Z"}`, `01.001252Z"}`).pad_end(176)
+  expect tab.stored_keys(:local).sorted() == ["driven", "era"] and tab.stored(:local, "era") == era
+  expect tab.stored(:local, "driven") == "1806570001001252"
 }
