@@ -10,14 +10,14 @@ import ./blanket { Blanket }
 import ./controls { Controls }
 import ./copier { BrowserCopier, Copier }
 import ./drawer { Drawer }
-import ./keeping
-import ./kept
+import ./autosave
+import ./records
 import ./links
 import ./paused { Paused }
 import ./picture
 import ./ride
 import ./seeds { Seed, seed_count }
-import ./shelf
+import ./trip_store
 import ./world
 
 with Copier = BrowserCopier {}
@@ -26,10 +26,16 @@ with Copier = BrowserCopier {}
 claim never uses world.World.new except [ride.before_boarding, ride.begin]
 
 // What's kept changes only by an offer, which never shortens it, or once someone has agreed to
-// start a trip again or forget it. The shelf's notes are in another area.
-claim never uses Storage.set except [shelf.offer, shelf.discard, shelf.join_era, shelf.date_drive]
-claim never uses shelf.discard except [drawer.start_again, drawer.forget]
-claim before shelf.discard(_) { dialog.confirm returned true }
+// start a trip again or forget it. The store's markers are in another area.
+claim never uses Storage.set except [
+  trip_store.offer,
+  trip_store.discard,
+  trip_store.join_era,
+  trip_store.date_drive,
+]
+
+claim never uses trip_store.discard except [drawer.start_again, drawer.forget]
+claim before trip_store.discard(_) { dialog.confirm returned true }
 
 // A hidden tab gets no frames, and the bus waits for it.
 const longest_step_seconds = 0.5
@@ -76,16 +82,16 @@ fn notes_place() -> NotesPlace {
 
 fn another_seed(current: Seed?) -> Seed {
   claim 0 <= result < seed_count and current != result
-  claim last shelf.trips() returned trips and every trip in trips { trip.seed != result }
+  claim last trip_store.trips() returned trips and every trip in trips { trip.seed != result }
 
-  var taken = Set.of(shelf.trips().map(trip => trip.seed))
+  var taken = Set.of(trip_store.trips().map(trip => trip.seed))
   if current is some(seed) { _ = taken.add(seed) }
   seeds.first_free(Random.below(seed_count), taken) else panic("no browser has room for every seed")
 }
 
 // The seed for an address that has none.
 fn default_seed() -> Seed {
-  kept.latest_unfinished(shelf.trips())?.seed else another_seed(none)
+  records.latest_unfinished(trip_store.trips())?.seed else another_seed(none)
 }
 
 // The seed is kept in the address, so that a sweater can be shared.
@@ -142,7 +148,7 @@ view Page(edit seed: Text? = none) at "/" {
       style.--band-end={ride.eye.clear_band_end()}
       role="status"
     >
-      if keeping.is_refused {
+      if autosave.is_refused {
         <p class="tape unkept">"This trip isn't being kept."</p>
       }
       if ride.trip.is_paused {

@@ -3,7 +3,7 @@ import ./looking {
   caption, find_down, is_on, move_to, open_ride, press_at, ride_for, shows, wools_along_top,
 }
 import ./seeds { Seed }
-import ./shelving { courses_kept }
+import ./stocking { courses_kept }
 import ./wool { Wool }
 
 with test_tabs

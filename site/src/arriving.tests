@@ -1,7 +1,7 @@
 // These open links that name a place.
 import test_tabs { BrowserTab, css, open_tab, wait }
 import ./looking { caption, is_on, open_ride }
-import ./shelving {
+import ./stocking {
   agree_to, courses_after, courses_kept, expect_paused_at, kept_of, label_of, listed, stock,
 }
 

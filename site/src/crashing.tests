@@ -2,7 +2,7 @@
 // and a moment later Stet puts back each trip's key that had changed since, over whatever it holds.
 import test_tabs { BrowserTab, TabStorageArea, open_tab, wait }
 import ./looking { caption, open_ride }
-import ./shelving { agree_to, courses_kept, kept_of, label_of, listed, put_clock_back, what_shows }
+import ./stocking { agree_to, courses_kept, kept_of, label_of, listed, put_clock_back, what_shows }
 
 with test_tabs
 

@@ -5,13 +5,13 @@ import widgets/list_keys
 import widgets/shortcuts
 import ./controls
 import ./dye
-import ./keeping
-import ./kept { Kept }
+import ./autosave
+import ./records { Kept }
 import ./knitwear
 import ./label { Label }
 import ./ride
 import ./seeds { Seed }
-import ./shelf
+import ./trip_store
 import ./sweater { Sweater }
 import ./world
 
@@ -19,7 +19,7 @@ pub var is_open = false
 var trips: List<Kept> = []
 
 live other_tabs =
-  storage.watch(kept.key_prefix, on.outside_change: if @is_open { @trips = shelf.trips() })
+  storage.watch(records.key_prefix, on.outside_change: if @is_open { @trips = trip_store.trips() })
 
 pub fn open() {
   refresh()
@@ -27,8 +27,8 @@ pub fn open() {
 }
 
 fn refresh() {
-  keeping.keep()
-  @trips = shelf.trips()
+  autosave.keep()
+  @trips = trip_store.trips()
 }
 
 pub fn close() { @is_open = false }
@@ -49,7 +49,7 @@ action start_again(seed: Seed) {
     is_destructive: true,
   )
   if not is_sure { return }
-  shelf.discard(seed)
+  trip_store.discard(seed)
   if seed == ride.trip.seed { ride.reopen() } else { ride.go_to(seed) }
 }
 
@@ -65,7 +65,7 @@ action forget(seed: Seed) {
   )
   if not is_sure { return }
   row = row_of(seed)
-  shelf.discard(seed)
+  trip_store.discard(seed)
   refresh()
   if row is some(was) and not @trips.is_empty() { focus_row(min(was, @trips.size - 1)) }
 }

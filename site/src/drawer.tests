@@ -1,6 +1,6 @@
 import test_tabs { BoundingBox, BrowserTab, css, open_tab, wait }
 import ./looking { caption, is_inside, is_on, is_paper, open_ride, ride_for }
-import ./shelving { agree_to, courses_after, courses_kept, kept_of, label_of, listed, stock }
+import ./stocking { agree_to, courses_after, courses_kept, kept_of, label_of, listed, stock }
 
 with test_tabs
 

@@ -1,5 +1,5 @@
 import test_tabs { css, open_tab }
-import ./shelving { stock }
+import ./stocking { stock }
 
 test "the drawer shows each stitch of seed 4242 once, and it's faded from the hem into the zigzag"
     with test_tabs {

@@ -1,6 +1,6 @@
 // The words that are sewn beside a sweater in the drawer.
 import ./country { Country }
-import ./kept { Kept }
+import ./records { Kept }
 import ./scenery { Scenery }
 import ./sweater { Sweater }
 import ./world

@@ -7,7 +7,8 @@ test "all trip long, the label has the caption's country and minutes, and the la
   while not trip.is_over() {
     trip.step(if trip.distance < 30.0 { 0.1 } else { 5.0 })
     made = trip.progress() else continue
-    (sewn, words) = (Label(kept.merge(none, 4242, made, Moment.epoch())), narration.caption(trip))
+    (sewn, words) =
+      (Label(records.merge(none, 4242, made, Moment.epoch())), narration.caption(trip))
     if words.now.cut_text(", at ").1 is some(name) { village = name.replace(".", "") }
     expect sewn.village == village
     if trip.stopped_for is none {

@@ -2,7 +2,7 @@
 import random
 import test_tabs { BrowserTab, wait }
 import ./looking { open_ride }
-import ./shelving { listed, put_clock_back, stock }
+import ./stocking { listed, put_clock_back, stock }
 
 with test_tabs
 

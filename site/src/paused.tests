@@ -1,7 +1,7 @@
 // These copy links from the label on a paused trip.
 import test_tabs { css, open_tab, wait }
 import ./looking { caption, is_inside, is_on, open_ride }
-import ./shelving { courses_after, courses_kept, expect_paused_at, kept_of, listed, stock }
+import ./stocking { courses_after, courses_kept, expect_paused_at, kept_of, listed, stock }
 
 with test_tabs
 

@@ -2,7 +2,7 @@
 // loads a page afresh, so they send that page the events, and another tab plays the pages after it.
 import test_tabs { BrowserTab, css, wait }
 import ./looking { caption, is_on, open_ride }
-import ./shelving {
+import ./stocking {
   agree_to, courses_after, courses_kept, expect_paused_at, kept_of, stock, what_shows,
 }
 

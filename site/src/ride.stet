@@ -4,8 +4,8 @@ import shading { Vec2, vec2 }
 import storage
 import extra/gestures
 import ./camera { Camera }
-import ./keeping
-import ./kept
+import ./autosave
+import ./records
 import ./links { Place }
 import ./progress { Progress }
 import ./seeds { Seed }
@@ -23,13 +23,13 @@ var pointers = gestures.Pointers.new()
 pub var reopenings = 0
 
 live outside_saves =
-  storage.watch(kept.key_prefix, on.outside_change: if keeping.catch_up() { reopen() })
+  storage.watch(records.key_prefix, on.outside_change: if autosave.catch_up() { reopen() })
 
 // Back and Forward may bring the page back just as it was, without loading it.
 task reopen_on_return {
   loop {
     await Window.wait_for(["pagehide"])
-    keeping.leave()
+    autosave.leave()
     await Window.wait_for(["pageshow"])
     reopen()
   }
@@ -39,7 +39,7 @@ pub fn reopen() { @reopenings += 1 }
 
 // Opening a trip that the browser is refusing would lose its newest land.
 pub fn reopen_if_kept() {
-  if not keeping.is_refused { reopen() }
+  if not autosave.is_refused { reopen() }
 }
 
 pub fn go_to(seed: Seed) { router.step("/?seed={seed}") }
@@ -48,8 +48,8 @@ pub fn go_to(seed: Seed) { router.step("/?seed={seed}") }
 fn before_boarding() -> World { World(0) }
 
 pub fn begin(seed: Seed, place: Place?) {
-  @trip = trip_to_open(seed, place, keeping.change_to(seed))
-  if place is not none and @trip.progress() is some(made) { keeping.follow_link(seed, made) }
+  @trip = trip_to_open(seed, place, autosave.change_to(seed))
+  if place is not none and @trip.progress() is some(made) { autosave.follow_link(seed, made) }
   @eye = if @trip.is_over() { Camera.on_blanket() } else { Camera() }
 }
 
@@ -73,7 +73,7 @@ pub fn step(seconds: F64, aspect: F32) {
   (was_over, time_before) = (@trip.is_over(), @trip.time)
   @trip.step(seconds)
   if not was_over and @trip.time > time_before and @trip.progress() is some(made) {
-    keeping.note(@trip.seed, made)
+    autosave.note(@trip.seed, made)
   }
 
   if @trip.is_over() and not was_over { @eye.is_pulled_back = true }
@@ -90,7 +90,7 @@ pub fn toggle_hurry() { @trip.toggle_hurry() }
 
 pub fn toggle_pause() {
   @trip.toggle_pause()
-  keeping.keep()
+  autosave.keep()
 }
 
 pub fn pluck() {

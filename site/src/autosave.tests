@@ -1,7 +1,7 @@
 // These put trips down and take them up again, and see what the browser has kept.
 import test_tabs { BrowserTab, TestColor, css, open_tab, wait }
 import ./looking { caption, is_on, open_ride, ride_for }
-import ./shelving {
+import ./stocking {
   courses_kept, expect_paused_at, hurry_to_mountains, kept_of, label_of, listed, stock,
 }
 
@@ -68,7 +68,7 @@ test "a reload in a hurry loses at most two seconds, and Back and Forward lose n
   wait(10.5s)
   tab.back()
   tab.forward()
-  expect_paused_at(tab, other, shelving.courses_after(21))
+  expect_paused_at(tab, other, stocking.courses_after(21))
 
   tab.back()
   expect_paused_at(tab, 4242, courses_kept(tab, 4242))

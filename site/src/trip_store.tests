@@ -1,7 +1,7 @@
 // These have several tabs share the browser's kept trips.
 import test_tabs { BrowserTab, open_tab, wait }
 import ./looking { caption, open_ride }
-import ./shelving {
+import ./stocking {
   agree_to, courses_after, courses_kept, expect_paused_at, kept_of, listed, stock,
 }
 

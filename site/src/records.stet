@@ -1,4 +1,4 @@
-// What's kept of a trip, and how it's written down.
+// The record of a kept trip: what it holds, how it's written down, and which of two comes first.
 import json { Json }
 import ./progress { Progress }
 import ./seeds { Seed }

@@ -1,6 +1,6 @@
 // Helpers for tests that read and write the browser's kept trips.
 import test_tabs { BrowserTab, css, wait }
-import ./kept { Kept }
+import ./records { Kept }
 import ./looking { caption, is_on }
 import ./progress { Progress }
 import ./seeds { Seed }
@@ -16,14 +16,14 @@ pub fn stock(
 ) {
   driven = Moment.from_seconds(1_800_000_000 + minute * 60)
   trip = Kept { seed, progress: Progress { courses, is_finished }, cast_on: driven, driven }
-  tab.store(:unsent, kept.key_of(seed), trip.record())
+  tab.store(:unsent, records.key_of(seed), trip.record())
 }
 
 // Seed 9 was driven by a clock that was weeks fast, and has since been put back.
 pub fn put_clock_back(tab: BrowserTab) { stock(tab, 9, 1000.0, minute: 100_000) }
 
 pub fn kept_of(tab: BrowserTab, seed: Seed) -> Kept? {
-  kept.parse(kept.key_of(seed), try tab.stored(:unsent, kept.key_of(seed)))
+  records.parse(records.key_of(seed), try tab.stored(:unsent, records.key_of(seed)))
 }
 
 pub fn courses_kept(tab: BrowserTab, seed: Seed) -> F64 {

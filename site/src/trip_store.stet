@@ -1,26 +1,27 @@
 // The trips in the browser's storage, which all its tabs share. Each has a key of its own, so
 // nothing that's done to one can cost another.
 import page { StorageArea }
-import ./kept { Kept }
+import ./records { Kept }
 import ./progress { Progress }
 import ./seeds { Seed }
 
 // This is the area that outlasts a crash.
 const area = StorageArea.unsent
 
-// Nothing is put back in this one after a crash, so whatever changes here is a running tab's doing.
-const notes = StorageArea.local
+// Two markers are kept beside the trips: the era, and the date of the last drive. Nothing is put
+// back in their area after a crash, so whatever changes there is a running tab's doing.
+const markers = StorageArea.local
 const era_key = "era"
 const date_key = "driven"
 
-pub fn find(seed: Seed) -> Kept? { read_key(kept.key_of(seed)) }
+pub fn find(seed: Seed) -> Kept? { read_key(records.key_of(seed)) }
 
 // The most recently driven is first.
 pub fn trips() -> List<Kept> {
-  kept.latest_first(Storage.keys(area).filter_map(key => read_key(key)))
+  records.latest_first(Storage.keys(area).filter_map(key => read_key(key)))
 }
 
-fn read_key(key: Str) -> Kept? { kept.parse(key, try Storage.get(area, key)) }
+fn read_key(key: Str) -> Kept? { records.parse(key, try Storage.get(area, key)) }
 
 // Keeps a trip, unless a further one is kept. Gives false if the browser refuses.
 pub fn offer(seed: Seed, made: Progress, driven: Moment) -> Bool {
@@ -34,18 +35,18 @@ pub fn offer(seed: Seed, made: Progress, driven: Moment) -> Bool {
       })
   }
 
-  claim before Storage.set(_, key, record) { key == kept.key_of(seed) and record is not none }
+  claim before Storage.set(_, key, record) { key == records.key_of(seed) and record is not none }
 
   found = find(seed)
-  merged = kept.merge(found, seed, made, driven)
+  merged = records.merge(found, seed, made, driven)
   found == merged or write(merged)
 }
 
-fn write(trip: Kept) -> Bool { Storage.set(area, kept.key_of(trip.seed), trip.record()) }
+fn write(trip: Kept) -> Bool { Storage.set(area, records.key_of(trip.seed), trip.record()) }
 
 // The date that a running tab last gave to a drive.
 pub fn last_date() -> Moment? {
-  Moment.checked_from_micros(try Storage.get(notes, date_key)?.to_int())
+  Moment.checked_from_micros(try Storage.get(markers, date_key)?.to_int())
 }
 
 // No date comes after the last one that there is, in some 18,000 years.
@@ -57,30 +58,30 @@ pub fn date_drive(after: Moment) -> Moment {
   claim last last_date() returned noted and (if noted is some(date) { is_after(result, date) })
   claim before Storage.set(changed, _, _) { changed != area }
 
-  // Reading every trip is slow, but the browser may have no room for the note.
+  // Reading every trip is slow, but the browser may have no room for the marker.
   latest = last_date() else trips().first()?.driven else after
   date = max(Clock.now(), max(latest, after) + 1ms)
-  _ = Storage.set(notes, date_key, "{date.micros()}")
+  _ = Storage.set(markers, date_key, "{date.micros()}")
   date
 }
 
 // An era lasts until a trip is next discarded. So if a trip goes and the era doesn't, it was
 // discarded before a crash, and the browser has only now caught up.
-pub fn era() -> Text? { Storage.get(notes, era_key) }
+pub fn era() -> Text? { Storage.get(markers, era_key) }
 
 // Gives the era, and begins one if need be. There's none if the browser refuses.
 pub fn join_era() -> Text? {
   claim before Storage.set(changed, _, _) { changed != area }
 
-  if era() is none { _ = Storage.set(notes, era_key, page.uuid()) }
+  if era() is none { _ = Storage.set(markers, era_key, page.uuid()) }
   era()
 }
 
 // A browser that won't remove a key has none to remove.
 pub fn discard(seed: Seed) {
-  claim before Storage.set(changed, key, _) { changed != area or key == kept.key_of(seed) }
+  claim before Storage.set(changed, key, _) { changed != area or key == records.key_of(seed) }
 
   // No tab may see the trip go before the era has.
-  _ = Storage.set(notes, era_key, none)
-  _ = Storage.set(area, kept.key_of(seed), none)
+  _ = Storage.set(markers, era_key, none)
+  _ = Storage.set(area, records.key_of(seed), none)
 }

@@ -1,8 +1,8 @@
-// Takes this tab's trip off the shelf, and puts it back as it goes.
-import ./kept { Kept }
+// Saves this tab's trip in the store as it goes.
+import ./records { Kept }
 import ./progress { Progress }
 import ./seeds { Seed }
-import ./shelf
+import ./trip_store
 
 // `cast_on` tells which kept trip this has been offered to. Each step of the bus clears both that
 // and `is_dated`.
@@ -18,7 +18,7 @@ var own: Driven? = none
 var opened: Opening? = none
 pub var is_refused = false
 
-// The date of this tab's drive, or until it has one, the latest on the shelf.
+// The date of this tab's drive, or until it has one, the latest in the store.
 var latest = Moment.epoch()
 
 // This goes on in a pause. The browser may have room by then, or a tab that saved at the same
@@ -47,7 +47,7 @@ pub fn leave() {
 // Leaves the trip in use, and gives what's kept of the one that takes its place.
 pub fn change_to(seed: Seed) -> Progress? {
   leave()
-  (era, found) = (shelf.join_era(), shelf.find(seed))
+  (era, found) = (trip_store.join_era(), trip_store.find(seed))
   @is_refused = false
   @opened = Opening { seed, at: Clock.now(), era, found }
   found?.progress
@@ -55,7 +55,7 @@ pub fn change_to(seed: Seed) -> Progress? {
 
 // Opening a link counts as driving to its place, so a further trip that's kept isn't shortened.
 pub fn follow_link(seed: Seed, place: Progress) {
-  claim before shelf.offer(offered, made, _) { offered == seed and made == place }
+  claim before trip_store.offer(offered, made, _) { offered == seed and made == place }
 
   if edit @opened is some(opening) { opening.is_by_link = true }
   drive_to(seed, place)
@@ -67,7 +67,7 @@ pub fn note(seed: Seed, made: Progress) {
 }
 
 fn drive_to(seed: Seed, made: Progress) {
-  if @own is none and shelf.trips().first() is some(top) { @latest = top.driven }
+  if @own is none and trip_store.trips().first() is some(top) { @latest = top.driven }
   @own = Driven { seed, progress: made }
 }
 
@@ -75,16 +75,16 @@ pub fn keep() {
   trip = @own else return
 
   // Once it has been forgotten or started again, only driving on brings it back.
-  is_replaced = trip.cast_on is not none and shelf.find(trip.seed)?.cast_on != trip.cast_on
+  is_replaced = trip.cast_on is not none and trip_store.find(trip.seed)?.cast_on != trip.cast_on
   if is_replaced and not is_link_overwritten() { return }
 
-  if not trip.is_dated { @latest = shelf.date_drive(@latest) }
-  @is_refused = not shelf.offer(trip.seed, trip.progress, @latest)
-  @own = Driven { ..trip, is_dated: true, cast_on: shelf.find(trip.seed)?.cast_on }
+  if not trip.is_dated { @latest = trip_store.date_drive(@latest) }
+  @is_refused = not trip_store.offer(trip.seed, trip.progress, @latest)
+  @own = Driven { ..trip, is_dated: true, cast_on: trip_store.find(trip.seed)?.cast_on }
 }
 
-// Follows a change to the shelf that this tab didn't make. Gives true if the trip in use has to be
-// opened again, since it came from a shelf that a crash had set back.
+// Follows a change to the store that this tab didn't make. Gives true if the trip in use has to be
+// opened again, since it came from a store that a crash had set back.
 pub fn catch_up() -> Bool {
   is_outdated = (@own is none and is_save_late()) or is_discard_late()
   if is_outdated { (@own, @opened) = (none, none) } else { stay_latest() }
@@ -95,8 +95,8 @@ pub fn catch_up() -> Bool {
 // driven since.
 fn stay_latest() {
   trip = @own else return
-  if not is_just_opened() or shelf.last_date() != @latest { return }
-  rival = shelf.trips().first_where(other => other.seed != trip.seed) else return
+  if not is_just_opened() or trip_store.last_date() != @latest { return }
+  rival = trip_store.trips().first_where(other => other.seed != trip.seed) else return
   if rival.driven >= @latest {
     (@latest, @own) = (rival.driven, Driven { ..trip, is_dated: false })
     keep()
@@ -109,10 +109,10 @@ fn is_discard_late() -> Bool {
   taken_up = opening.found else return false
   not opening.is_by_link
     and is_same_era()
-    and shelf.find(opening.seed)?.progress.reaches(taken_up.progress) != true
+    and trip_store.find(opening.seed)?.progress.reaches(taken_up.progress) != true
 }
 
-fn is_same_era() -> Bool { @opened?.era is some(era) and shelf.era() == era }
+fn is_same_era() -> Bool { @opened?.era is some(era) and trip_store.era() == era }
 
 // A link's place is kept at once, so after a crash a late save or discard is put back over it.
 fn is_link_overwritten() -> Bool { @opened?.is_by_link == true and is_same_era() }
@@ -121,10 +121,11 @@ fn is_link_overwritten() -> Bool { @opened?.is_by_link == true and is_same_era()
 // another tab's, they're dated before that, or else after any date that a running tab has given.
 fn is_save_late() -> Bool {
   opening = @opened else return false
-  found = shelf.find(opening.seed) else return false
+  found = trip_store.find(opening.seed) else return false
   is_just_opened()
     and opening.found?.driven != found.driven
-    and (found.driven < opening.at or (shelf.last_date() is some(date) and found.driven > date))
+    and (found.driven < opening.at
+      or (trip_store.last_date() is some(date) and found.driven > date))
 }
 
 fn is_just_opened() -> Bool { @opened?.at.is_within_last(10s, Clock.now()) == true }
