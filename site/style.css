@@ -38,7 +38,7 @@ h1.faded { opacity: 0; }
 .return { position: absolute; top: 1rem; right: 1rem; }
 .alert { position: absolute; inset: 1rem 1rem auto; }
 
-/* A cloth label, with a running stitch all round. */
+/* A strip of cloth tape, with a running stitch all round. */
 .tape {
   margin: 0;
   border-radius: 3px;
@@ -61,7 +61,7 @@ h1.faded { opacity: 0; }
 .uncopied { max-width: 24rem; padding: 0.7rem 0.8rem; font-size: 0.8rem; font-weight: normal; font-style: italic; pointer-events: auto; }
 .uncopied textarea { min-height: 0; resize: none; word-break: break-all; }
 
-/* A toast is another cloth label, next to the notes if the browser can put it there. */
+/* A toast is another tape, next to the notes if the browser can put it there. */
 .toasts { --toasts-inset: 5rem auto auto 0.7rem; width: auto; }
 @supports (anchor-name: --notes) {
   .notes { anchor-name: --notes; }
@@ -73,7 +73,7 @@ h1.faded { opacity: 0; }
 dialog.confirm { outline: 2px dashed #c9372f; outline-offset: -8px; border-radius: 4px; font-family: Georgia, serif; background: #fffaf0; }
 dialog.confirm h2 { font-family: inherit; }
 
-/* The bar is a cloth label, sewn on along its top. */
+/* The bar is a wide tape, sewn on along its top. */
 footer {
   display: flex;
   gap: 0.25rem 1rem;

@@ -134,7 +134,7 @@ def expect_fresh_4242(browser):
     window = Window(browser, "/?seed=4242")
     expect(window.texts(".now"), [AT_BUS_STOP])
     sleep(17)
-    expect(window.drawer("#label-4242 p")[::2], ["ploughed fields", "30 minutes to go"])
+    expect(window.drawer("#whereabouts-4242 p")[::2], ["ploughed fields", "30 minutes to go"])
     expect(window.drawer(), ["Seed 4242", "Seed 7"])
 
 

@@ -2,7 +2,7 @@
 import test_tabs { BrowserTab, css, open_tab, wait }
 import ./looking { caption, is_on, open_ride }
 import ./stocking {
-  agree_to, courses_after, courses_kept, expect_paused_at, kept_of, label_of, listed, stock,
+  agree_to, courses_after, courses_kept, expect_paused_at, kept_of, whereabouts_of, listed, stock,
 }
 
 with test_tabs
@@ -23,7 +23,7 @@ test "a link opens its trip at that place, where it's kept at once and a reload 
   expect_caption(tab, at_bobbin_green, 15)
   tab.press("d")
   expect listed(tab) == ["Seed 4242", "In use"]
-  expect label_of(tab, 4242) == ["mountains", "Reached Bobbin Green", "15 minutes to go"]
+  expect whereabouts_of(tab, 4242) == ["mountains", "Reached Bobbin Green", "15 minutes to go"]
   tab.press("d")
   expect_paused_at(tab, 4242, 3000.0)
   expect tab.browser_messages() == []
@@ -61,8 +61,8 @@ test "a link moves its seed's trip on and to the front, and Back finds the other
   expect_caption(tab, "The thistle zigzag unrolls as mountains, at Woolpit.", 17)
   tab.press("d")
   expect listed(tab) == ["Seed 7", "In use", "Seed 4242"]
-  expect label_of(tab, 7)[1] == "Reached Woolpit"
-  expect label_of(tab, 4242)[1..] == ["Reached Much Ravelling", "30 minutes to go"]
+  expect whereabouts_of(tab, 7)[1] == "Reached Woolpit"
+  expect whereabouts_of(tab, 4242)[1..] == ["Reached Much Ravelling", "30 minutes to go"]
   tab.back()
   expect kept_of(tab, 4242) == left
   expect_paused_at(tab, 4242, courses_after(40))
@@ -75,7 +75,7 @@ test "a place past the sea is the sea, where Ride on plays the ending" {
   wait(10s)
   expect courses_kept(tab, 4242) == 5760.0 and tab.is_visible("Paused")
   tab.press("d")
-  expect label_of(tab, 4242) == ["the sea", "Reached Castoff", "At the sea"]
+  expect whereabouts_of(tab, 4242) == ["the sea", "Reached Castoff", "At the sea"]
   tab.press("d")
   tab.click("Ride on")
   wait(4s)
@@ -84,7 +84,7 @@ test "a place past the sea is the sea, where Ride on plays the ending" {
   expect caption(tab)[0] == "Something is tugging at that collar."
   wait(17s)
   tab.press("d")
-  expect label_of(tab, 4242)[2] == "Finished"
+  expect whereabouts_of(tab, 4242)[2] == "Finished"
 }
 
 test "any other place is ignored, and leaves the address" {
@@ -204,12 +204,12 @@ test "the caption names a village only while it's on the needles, and the drawer
   tab = open_tab("/?seed=4242&at=20")
   expect caption(tab)[0].ends_with(beyond)
   tab.press("d")
-  expect label_of(tab, 4242) == ["ploughed fields", "30 minutes to go"]
+  expect whereabouts_of(tab, 4242) == ["ploughed fields", "30 minutes to go"]
   for (place, now) in [(21, passing), (96, passing), (97, beyond)] {
     tab.visit("/?seed=4242&at={place}")
     expect caption(tab)[0].ends_with(now)
     tab.press("d")
-    expect label_of(tab, 4242) == reached
+    expect whereabouts_of(tab, 4242) == reached
   }
 }
 
@@ -218,5 +218,5 @@ test "the drawer's last minute begins at 5,568 courses" {
   (place, to_go) = each((5567, "2 minutes to go"), (5568, "1 minute to go"))
   tab = open_tab("/?seed=4242&at={place}")
   tab.press("d")
-  expect label_of(tab, 4242).last() == to_go
+  expect whereabouts_of(tab, 4242).last() == to_go
 }

@@ -2,7 +2,7 @@
 import test_tabs { BrowserTab, TestColor, css, open_tab, wait }
 import ./looking { caption, is_on, open_ride, ride_for }
 import ./stocking {
-  courses_kept, expect_paused_at, hurry_to_mountains, kept_of, label_of, listed, stock,
+  courses_kept, expect_paused_at, hurry_to_mountains, kept_of, whereabouts_of, listed, stock,
 }
 
 with test_tabs
@@ -179,7 +179,7 @@ test "choosing the trip in use doesn't set it back while the browser is refusing
   for button in ["Ride on", "Hurry"] { tab.click(button) }
   wait(20s)
   tab.click("Drawer")
-  expect label_of(tab, 4242)[1..] == ["Reached Bobbin Green", "15 minutes to go"]
+  expect whereabouts_of(tab, 4242)[1..] == ["Reached Bobbin Green", "15 minutes to go"]
   tab.click("Seed 4242")
   wait(1s)
   expect listed(tab) == [] and caption(tab)[0].contains("the lakes")
@@ -203,8 +203,8 @@ test "what's in the browser's storage is read and written in the form that it al
   expect caption(tab)[0].ends_with("at Bobbin Green.")
   tab.press("d")
   expect listed(tab) == ["Seed 4242", "In use", "Seed 7"]
-  expect label_of(tab, 4242).last() == "15 minutes to go"
-  expect label_of(tab, 7).last() == "25 minutes to go"
+  expect whereabouts_of(tab, 4242).last() == "15 minutes to go"
+  expect whereabouts_of(tab, 7).last() == "25 minutes to go"
 
   // The page's clock is behind those dates, so this drive is dated a millisecond after the last.
   tab.visit("/?seed=7&at=1000")

@@ -97,11 +97,11 @@ fn rippled_color_at(
 fn color_at(stitches: Texture, at: Vec2, knitted: F32, pixel_size: F32) -> Rgba {
   is_purl =
     is_knitted(at.map(shading.floor), knitted) and texel_at(stitches, at).a < alpha_of(:knit)
-  yarn = if is_purl { fabric.purl_loop(at) } else { fabric.knit_loop(at) }
-  if not is_knitted(yarn.stitch, knitted) { return shadow_at(at, knitted) }
+  yarn_loop = if is_purl { fabric.purl_loop(at) } else { fabric.knit_loop(at) }
+  if not is_knitted(yarn_loop.stitch, knitted) { return shadow_at(at, knitted) }
 
-  texel = texel_at(stitches, yarn.stitch)
-  color = yarn.shade(texel.rgb(), at, pixel_size)
+  texel = texel_at(stitches, yarn_loop.stitch)
+  color = yarn_loop.shade(texel.rgb(), at, pixel_size)
   if texel.a > alpha_of(:knit) {
     color.mix(texel.rgb() * 1.2, 0.25).opaque()
   } else {

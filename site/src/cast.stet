@@ -35,8 +35,8 @@ fn behind_sweater(trip: World) -> Collage {
 
 fn loose_yarn(trip: World) -> List<Piece> {
   // Every frame has the whole strand, in the wools that are between the sweater and the land.
-  spec strand = trip.thread().pieces(trip.land.yarn.strand, trip.used_of_stitch())
-  claim result.size >= strand.size and identical(result[result.size - strand.size..], strand[..])
+  spec drawn = trip.thread().pieces(trip.land.yarn.strand, trip.used_of_stitch())
+  claim result.size >= drawn.size and identical(result[result.size - drawn.size..], drawn[..])
 
   (thread, yarn) = (trip.thread(), trip.land.yarn)
   needles.loops(thread.land_end, yarn.strand[0]) + thread.pieces(yarn.strand, trip.used_of_stitch())

@@ -2,7 +2,9 @@
 // and a moment later Stet puts back each trip's key that had changed since, over whatever it holds.
 import test_tabs { BrowserTab, TabStorageArea, open_tab, wait }
 import ./looking { caption, open_ride }
-import ./stocking { agree_to, courses_kept, kept_of, label_of, listed, put_clock_back, what_shows }
+import ./stocking {
+  agree_to, courses_kept, kept_of, whereabouts_of, listed, put_clock_back, what_shows,
+}
 
 with test_tabs
 
@@ -126,7 +128,7 @@ test "after a crash, a link to a trip that had just been forgotten is kept at it
   wait(15s)
   tab.press("d")
   expect listed(tab) == ["Seed 4242", "In use", "Seed 7"]
-  expect label_of(tab, 4242)[1..] == ["Reached Bobbin Green", "15 minutes to go"]
+  expect whereabouts_of(tab, 4242)[1..] == ["Reached Bobbin Green", "15 minutes to go"]
   tab.reload()
   expect what_shows(tab).last() == "seed=4242&at=3000"
 }

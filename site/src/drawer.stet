@@ -8,7 +8,7 @@ import ./dye
 import ./autosave
 import ./records { Kept }
 import ./knitwear
-import ./label { Label }
+import ./whereabouts { Whereabouts }
 import ./ride
 import ./seeds { Seed }
 import ./trip_store
@@ -117,7 +117,7 @@ pub view Drawer() {
 }
 
 view Trip(trip: Kept, ...li) {
-  live sewn = Label(trip)
+  live sewn = Whereabouts(trip)
   live is_in_use = trip.seed == ride.trip.seed
 
   <li class="trip" aria-current={if @is_in_use { "true" }} ...>
@@ -128,14 +128,14 @@ view Trip(trip: Kept, ...li) {
           type="button"
           id="trip-{trip.seed}"
           class="plain"
-          aria-describedby="label-{trip.seed}"
+          aria-describedby="whereabouts-{trip.seed}"
           on.click={choose(trip.seed)}
         >
           "Seed {trip.seed}"
         </button>
         if @is_in_use { <span class="pin">"In use"</span> }
       </div>
-      <div id="label-{trip.seed}">
+      <div id="whereabouts-{trip.seed}">
         <p>{@sewn.country.title}</p>
         if @sewn.village is some(name) { <p>"Reached {name}"</p> }
         <p><em>{@sewn.to_go}</em></p>

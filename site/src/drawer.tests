@@ -1,6 +1,6 @@
 import test_tabs { BoundingBox, BrowserTab, css, open_tab, wait }
 import ./looking { caption, is_inside, is_on, is_paper, open_ride, ride_for }
-import ./stocking { agree_to, courses_after, courses_kept, kept_of, label_of, listed, stock }
+import ./stocking { agree_to, courses_after, courses_kept, kept_of, whereabouts_of, listed, stock }
 
 with test_tabs
 
@@ -14,8 +14,8 @@ test "the drawer lists the trips from the latest, and the one in use waits until
   wait(1m)
   tab.press("d")
   expect listed(tab) == ["Seed 7", "In use", "Seed 4242"]
-  expect label_of(tab, 7) == ["ploughed fields", "Reached St Merino", "29 minutes to go"]
-  expect label_of(tab, 4242) == ["mountains", "Reached Bobbin Green", "14 minutes to go"]
+  expect whereabouts_of(tab, 7) == ["ploughed fields", "Reached St Merino", "29 minutes to go"]
+  expect whereabouts_of(tab, 4242) == ["mountains", "Reached Bobbin Green", "14 minutes to go"]
 
   for key in ["h", "p", "b", "k", "left"] { tab.press(key) }
   wait(1m)
@@ -63,7 +63,7 @@ test "however the drawer is closed, a paused trip stays paused" {
 
 test "choosing a trip opens it, and Back returns to the one before and closes the drawer" {
   tab = open_drawer_of_three()
-  expect label_of(tab, 1) == ["the sea", "Reached Castoff", "Finished"]
+  expect whereabouts_of(tab, 1) == ["the sea", "Reached Castoff", "Finished"]
   tab.click("Seed 1")
   expect tab.address() == "/?seed=1" and listed(tab) == [] and is_on(tab, "Blanket")
   tab.press("d")
@@ -75,7 +75,7 @@ test "the drawer follows another tab, and choosing the trip in use takes up what
   tab = open_drawer_of_three()
   stock(tab, 7, 5000.0, minute: 100_000)
   expect listed(tab) == ["Seed 7", "In use", "Seed 4242", "Seed 1"]
-  expect label_of(tab, 7)[2] == "4 minutes to go"
+  expect whereabouts_of(tab, 7)[2] == "4 minutes to go"
     and caption(tab)[1].ends_with(" 29 minutes to go.")
   tab.click("Seed 7")
   expect listed(tab) == [] and caption(tab)[1].ends_with(" 4 minutes to go.")
@@ -98,7 +98,7 @@ test "Start again and Forget send a seed back to the bus stop, and touch no othe
   expect caption(tab)[0] == "A loop of hem has caught on the shelter."
 
   tab.press("d")
-  expect listed(tab) == ["Seed 7", "Seed 1"] and label_of(tab, 7)[2] == "29 minutes to go"
+  expect listed(tab) == ["Seed 7", "Seed 1"] and whereabouts_of(tab, 7)[2] == "29 minutes to go"
   agree_to(tab, "Forget seed 7")
   expect listed(tab) == ["Seed 1"] and kept_of(tab, 1) == finished
 

@@ -108,7 +108,7 @@ fn Collage.add(
 // Each quad is this much larger than its patch, to leave room for a shadow.
 const margin: F32 = 0.7
 const shadow = srgb(0x2c1c14)
-const thread = srgb(0xfff4dc)
+const sewing_cotton = srgb(0xfff4dc)
 const graphite = srgb(0x6b6258)
 
 pub fn Collage.draw(self, edit pass: RenderPass, pixel_size: F32) {
@@ -158,7 +158,7 @@ fn Patch.surface_at(self, at: Vec2, outside: F32, depth: F32, fibers: F32, pixel
   along = if to_sides.x > to_sides.y { at.y } else { at.x }
   off_stitch = vec2(max(abs(fract(along) - 0.5) - 0.24, 0), outside + 0.5).length()
   cloth.mix(
-    thread,
+    sewing_cotton,
     smoothstep(0.06 + pixel_size * 0.7, 0.03, off_stitch) * saturate(0.1 / pixel_size),
   )
 }

@@ -20,10 +20,10 @@ pub fn half_width(row: F32) -> F32 {
 }
 
 // Where the strand leaves the sweater, which is the next stitch to unravel.
-pub fn loose_end(thread: Yarn) -> Vec2 {
+pub fn loose_end(yarn: Yarn) -> Vec2 {
   claim is_within(result, 100)
 
-  (row, column) = place_of(stitch_count - thread.worn.size)
+  (row, column) = place_of(stitch_count - yarn.worn.size)
   middle = vec2(F32(column), F32(row)) + 0.5
   vec2((middle.x / half_row - 1) * half_width(middle.y), -middle.y * row_height)
 }
@@ -31,30 +31,30 @@ pub fn loose_end(thread: Yarn) -> Vec2 {
 // `cells` has the rows from the hem up, each from left to right.
 pub type Garment { cells: gpu.Buffer<Cell>, hem: Vec2 }
 
-pub fn Garment.new(design: Sweater, thread: Yarn, hem: Vec2) -> Garment {
-  proved require thread.whole == design.stitches
+pub fn Garment.new(design: Sweater, yarn: Yarn, hem: Vec2) -> Garment {
+  proved require yarn.whole == design.stitches
 
-  Garment { cells: gpu.Buffer.of(cells_of(design, thread)), hem }
+  Garment { cells: gpu.Buffer.of(cells_of(design, yarn)), hem }
 }
 
 spec fn cell_of(stitch: Int) -> Int { place_of(stitch).0 * row_stitches + place_of(stitch).1 }
 
-fn cells_of(design: Sweater, thread: Yarn) -> List<Cell> {
-  proved require thread.whole == design.stitches
+fn cells_of(design: Sweater, yarn: Yarn) -> List<Cell> {
+  proved require yarn.whole == design.stitches
   claim result.size == stitch_count
 
   // The owner wears just the stitches that haven't unravelled, each in the design's color.
   claim every stitch in 0..stitch_count {
-    result[cell_of(stitch)].is_worn == (stitch >= thread.knitted.size + thread.strand.size)
+    result[cell_of(stitch)].is_worn == (stitch >= yarn.knitted.size + yarn.strand.size)
   }
 
-  claim every stitch in thread.knitted.size + thread.strand.size..stitch_count {
+  claim every stitch in yarn.knitted.size + yarn.strand.size..stitch_count {
     identical(result[cell_of(stitch)].color, srgb(design.stitches[stitch].color))
   }
 
   var cells = List.filled(stitch_count, Cell {})
-  gone = stitch_count - thread.worn.size
-  for k, wool in thread.worn {
+  gone = stitch_count - yarn.worn.size
+  for k, wool in yarn.worn {
     invariant every stitch in 0..stitch_count {
       cells[cell_of(stitch)].is_worn == (gone <= stitch < gone + k)
     }
@@ -87,13 +87,13 @@ fn Garment.color_at(self, place: Vec2, pixel_size: F32) -> Rgba? {
   side = place.x / half_width(row)
   at = vec2(row, (side + 1) * half_row)
   is_purl = @cell_at(at.map(floor))?.is_purl == true
-  yarn = if is_purl { fabric.purl_loop(at) } else { fabric.knit_loop(at) }
-  cell = try @cell_at(yarn.stitch)
+  yarn_loop = if is_purl { fabric.purl_loop(at) } else { fabric.knit_loop(at) }
+  cell = try @cell_at(yarn_loop.stitch)
 
   // Purls sit back from the knit stitches, and a crease marks off each sleeve.
   crease = smoothstep(0.25, 0, abs(abs(place.x) - 2.5)) * smoothstep(27, 20, row)
   light = 1.08 - side.powi(4) * 0.3 - crease * 0.35 - (if is_purl { 0.2 } else { 0 })
-  color = yarn.shade(cell.color, at, pixel_size / 0.32) * light
+  color = yarn_loop.shade(cell.color, at, pixel_size / 0.32) * light
   color.with_alpha(saturate((1 - abs(side)) * half_width(row) / pixel_size))
 }
 

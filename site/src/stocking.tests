@@ -33,7 +33,9 @@ pub fn courses_kept(tab: BrowserTab, seed: Seed) -> F64 {
 // The seeds in the open drawer, with "In use" after the one that is.
 pub fn listed(tab: BrowserTab) -> List<Text> { tab.texts(css(".name button, .pin")) }
 
-pub fn label_of(tab: BrowserTab, seed: Seed) -> List<Text> { tab.texts(css("#label-{seed} p")) }
+pub fn whereabouts_of(tab: BrowserTab, seed: Seed) -> List<Text> {
+  tab.texts(css("#whereabouts-{seed} p"))
+}
 
 // Seed 4242 is in the mountains after this.
 pub fn hurry_to_mountains(tab: BrowserTab) {

@@ -14,7 +14,7 @@ import ./progress { Progress }
 import ./ripples { Ripples }
 import ./scenery { Scenery }
 import ./seeds { Seed }
-import ./strand { Strand }
+import ./thread { Thread }
 import ./sweater { Sweater, row_stitches }
 import ./swing { swing, within_one }
 import ./twang { Twang }
@@ -300,11 +300,11 @@ fn hem_at(bus_at: Vec2, boarded: F32, stride: F32) -> Vec2 {
   vec2(bus_at.x + along_bus, feet - owner.leg_length + stride.abs() * 0.2)
 }
 
-pub fn World.thread(self) -> Strand {
+pub fn World.thread(self) -> Thread {
   claim result.is_in_bounds()
 
   time = @clock()
-  Strand {
+  Thread {
     land_end: needles.crossing(@edge(), time),
     sweater_end: on_sweater(@hem(), garment.loose_end(@land.yarn)),
     time,

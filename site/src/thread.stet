@@ -1,4 +1,5 @@
-// The thread that streams out of the bus. `along` runs from 0 at the land to 1 at the sweater.
+// The thread that streams out of the bus, which is the line that the yarn's strand follows through
+// the air. `along` runs from 0 at the land to 1 at the sweater.
 import math { pi }
 import shading { Vec2, mix, smoothstep, srgb, vec2 }
 import ./cord { Piece }
@@ -14,15 +15,15 @@ const piece_count = (strand_stitches - 1) * pieces_per_stitch
 // The thread passes the door this far along, and only the part outside can be plucked.
 const door: F32 = 0.62
 
-pub data Strand { land_end: Vec2, sweater_end: Vec2, time: F32, twang: Twang = Twang {} }
+pub data Thread { land_end: Vec2, sweater_end: Vec2, time: F32, twang: Twang = Twang {} }
 
 // The whole trip is less than half this long, and the thread can't be pulled very far.
-pub spec fn Strand.is_in_bounds(self) -> Bool {
+pub spec fn Thread.is_in_bounds(self) -> Bool {
   is_within(@land_end, 1e4) and is_within(@sweater_end, 1e4) and is_within(@twang.pull, 25)
 }
 
 // The line that the thread follows.
-pub fn Strand.points(self) -> List<Vec2> {
+pub fn Thread.points(self) -> List<Vec2> {
   claim result.size == piece_count + 1
   claim identical(result[0], @land_end) and identical(result[piece_count], @sweater_end)
   claim if @is_in_bounds() {
@@ -35,14 +36,14 @@ pub fn Strand.points(self) -> List<Vec2> {
   points
 }
 
-pub fn Strand.point_at(self, along: F32) -> Vec2 {
+pub fn Thread.point_at(self, along: F32) -> Vec2 {
   claim if @is_in_bounds() and 0 <= along <= 1 { result.is_finite() }
 
   @resting_at(along) + @twang.offset_at(min(along / door, 1))
 }
 
 // Takes hold of the thread near a place, if it's within `reach`.
-pub fn Strand.hold(self, place: Vec2, reach: F32) -> Twang? {
+pub fn Thread.hold(self, place: Vec2, reach: F32) -> Twang? {
   holds = List.filled_by(51, k => F32(k + 6) / 100)
   nearest = try holds.min_by(along => (@point_at(along) - place).length())
   if (@point_at(nearest) - place).length() <= reach {
@@ -54,7 +55,7 @@ pub fn Strand.hold(self, place: Vec2, reach: F32) -> Twang? {
 
 // It leaves the sweater level, so that it passes through the door, and then curves up to the
 // needles.
-fn Strand.resting_at(self, along: F32) -> Vec2 {
+fn Thread.resting_at(self, along: F32) -> Vec2 {
   claim if @is_in_bounds() and 0 <= along <= 1 { is_within(result, 1e6) }
 
   span = @sweater_end - @land_end
@@ -88,7 +89,7 @@ fn sway_at(along: F32, width: F32, time: F32) -> Vec2 {
 
 // `wools` starts with the stitch that's being knitted. The colors slide along the thread as the
 // part of it that's `used` goes from 0 to 1.
-pub fn Strand.pieces(self, wools: [Wool], used: F32) -> List<Piece> {
+pub fn Thread.pieces(self, wools: [Wool], used: F32) -> List<Piece> {
   proved require wools.size == strand_stitches
 
   // However it's blown about, it's drawn from the land to the sweater with no break.

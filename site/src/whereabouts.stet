@@ -1,17 +1,17 @@
-// The words that are sewn beside a sweater in the drawer.
+// Where a kept trip has got to, in the words that are sewn beside its sweater in the drawer.
 import ./country { Country }
 import ./records { Kept }
 import ./scenery { Scenery }
 import ./sweater { Sweater }
 import ./world
 
-pub data Label { country: Country, village: Text?, to_go: Text }
+pub data Whereabouts { country: Country, village: Text?, to_go: Text }
 
-pub fn Label.new(trip: Kept) -> Label {
+pub fn Whereabouts.new(trip: Kept) -> Whereabouts {
   (route, knitted) =
     (Scenery(Sweater(trip.seed), trip.seed), world.courses_in(trip.progress.courses))
   minutes = world.minutes_from(trip.progress.courses, is_hurrying: false)
-  Label {
+  Whereabouts {
     country: route.region_at(knitted - 1).country,
     village: route.villages.last_where(village => village.start < knitted)?.name,
     to_go: if trip.progress.is_finished {
