@@ -27,7 +27,7 @@ pub fn open() {
 }
 
 fn refresh() {
-  autosave.keep()
+  autosave.save()
   @trips = trip_store.trips()
 }
 

@@ -48,8 +48,7 @@ pub fn go_to(seed: Seed) { router.step("/?seed={seed}") }
 fn before_boarding() -> World { World(0) }
 
 pub fn begin(seed: Seed, place: Place?) {
-  @trip = trip_to_open(seed, place, autosave.change_to(seed))
-  if place is not none and @trip.progress() is some(made) { autosave.follow_link(seed, made) }
+  @trip = trip_to_open(seed, place, autosave.change_to(seed, place.map(progress_at)))
   @eye = if @trip.is_over() { Camera.on_blanket() } else { Camera() }
 }
 
@@ -60,12 +59,11 @@ fn trip_to_open(seed: Seed, place: Place?, found: Progress?) -> World {
     result.distance == F64(courses) and result.is_paused and not result.is_hurrying
   }
 
-  if place is some(courses) {
-    return World.taken_up(seed, Progress { courses: F64(courses) })
-  }
-
+  if place is some(courses) { return World.taken_up(seed, progress_at(courses)) }
   if found is some(made) { World.taken_up(seed, made) } else { World(seed) }
 }
+
+fn progress_at(place: Place) -> Progress { Progress { courses: F64(place) } }
 
 pub fn step(seconds: F64, aspect: F32) {
   claim never uses begin
@@ -73,7 +71,7 @@ pub fn step(seconds: F64, aspect: F32) {
   (was_over, time_before) = (@trip.is_over(), @trip.time)
   @trip.step(seconds)
   if not was_over and @trip.time > time_before and @trip.progress() is some(made) {
-    autosave.note(@trip.seed, made)
+    autosave.drive_to(made)
   }
 
   if @trip.is_over() and not was_over { @eye.is_pulled_back = true }
@@ -90,7 +88,7 @@ pub fn toggle_hurry() { @trip.toggle_hurry() }
 
 pub fn toggle_pause() {
   @trip.toggle_pause()
-  autosave.keep()
+  autosave.save()
 }
 
 pub fn pluck() {

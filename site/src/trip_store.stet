@@ -9,7 +9,7 @@ import ./seeds { Seed }
 const area = StorageArea.unsent
 
 // Two markers are kept beside the trips: the era, and the date of the last drive. Nothing is put
-// back in their area after a crash, so whatever changes there is a running tab's doing.
+// back in their area after a crash, which recovery.stet relies on.
 const markers = StorageArea.local
 const era_key = "era"
 const date_key = "driven"
@@ -65,8 +65,7 @@ pub fn date_drive(after: Moment) -> Moment {
   date
 }
 
-// An era lasts until a trip is next discarded. So if a trip goes and the era doesn't, it was
-// discarded before a crash, and the browser has only now caught up.
+// An era lasts until a running tab next discards a trip.
 pub fn era() -> Text? { Storage.get(markers, era_key) }
 
 // Gives the era, and begins one if need be. There's none if the browser refuses.
