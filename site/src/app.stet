@@ -2,7 +2,6 @@
 import browser
 import gpu
 import graphics
-import router
 import widgets/dialog
 import widgets/shortcuts
 import widgets/toasts
@@ -11,19 +10,21 @@ import ./controls { Controls }
 import ./copier { BrowserCopier, Copier }
 import ./drawer { Drawer }
 import ./autosave
-import ./records
 import ./links
+import ./opening { Opener }
 import ./paused { Paused }
 import ./picture
 import ./ride
-import ./seeds { Seed, seed_count }
 import ./trip_store
 import ./world
 
 with Copier = BrowserCopier {}
 
 // A World keeps its land, and only these two functions make another World.
-claim never uses world.World.new except [ride.before_boarding, ride.begin]
+claim never uses world.World.new except [ride.before_boarding, opening.open]
+
+// No button, key or gesture begins another trip, unless it changes the seed or opens it again.
+claim never uses ride.begin except [opening.Opener]
 
 // What's kept changes only by an offer, which never shortens it, or once someone has agreed to
 // start a trip again or forget it. The store's markers are in another area.
@@ -80,45 +81,9 @@ fn notes_place() -> NotesPlace {
   if ride.eye.laid_out.shape == :tall { :on_sky } else { :in_corner }
 }
 
-fn another_seed(current: Seed?) -> Seed {
-  claim 0 <= result < seed_count and current != result
-  claim last trip_store.trips() returned trips and every trip in trips { trip.seed != result }
-
-  var taken = Set.of(trip_store.trips().map(trip => trip.seed))
-  if current is some(seed) { _ = taken.add(seed) }
-  seeds.first_free(Random.below(seed_count), taken) else panic("no browser has room for every seed")
-}
-
-// The seed for an address that has none.
-fn default_seed() -> Seed {
-  records.latest_unfinished(trip_store.trips())?.seed else another_seed(none)
-}
-
 // The seed is kept in the address, so that a sweater can be shared.
 view Page(edit seed: Text? = none) at "/" {
-  // No button, key or gesture begins another trip, unless it changes the seed or opens it again.
-  claim never uses ride.begin except [board]
-
   var keys = shortcuts.Listener()
-
-  task board {
-    restart on @seed, ride.reopenings
-
-    drawer.close()
-
-    (named, at) = (seeds.parse(@seed else ""), router.query("at"))
-    chosen = named else default_seed()
-
-    // Correcting the seed starts this task again. A place waits for that, unless it had no seed.
-    if @seed == "{chosen}" {
-      ride.begin(chosen, links.parse_place(at else ""))
-      if at is not none { router.replace("/?seed={chosen}") }
-    } else if named is none and at is not none {
-      router.replace("/?seed={chosen}")
-    } else {
-      @seed = "{chosen}"
-    }
-  }
 
   fn press_key(event: KeyEvent) {
     if drawer.is_open { return }
@@ -130,6 +95,7 @@ view Page(edit seed: Text? = none) at "/" {
   }
 
   <main class="light" on.keydown={press_key(event)}>
+    <Opener seed={edit @seed} on.open={drawer.close()}/>
     <title>"The Long Way Unravelled"</title>
     <h1 class.faded={ride.trip.distance > 0.0}>"The Long Way Unravelled"</h1>
     <canvas
@@ -153,13 +119,13 @@ view Page(edit seed: Text? = none) at "/" {
       }
       if ride.trip.is_paused {
         // What it says of a link mustn't outlast the place.
-        <Paused key={links.address_of(ride.trip)}/>
+        <Paused key={links.link_to(ride.trip)}/>
       }
     </div>
     if ride.eye.has_strayed() {
       <button class="primary return" on.click={ride.return_to_bus()}>"Back to the bus"</button>
     }
-    <Controls on.new_sweater={ride.go_to(another_seed(ride.trip.seed))}/>
+    <Controls on.new_sweater={opening.go_to_new_sweater()}/>
     if drawer.is_open { <Drawer/> }
     <dialog.ConfirmDialog/>
     <toasts.ToastList/>

@@ -6,6 +6,7 @@ import widgets/shortcuts
 import ./controls
 import ./dye
 import ./autosave
+import ./opening
 import ./records { Kept }
 import ./knitwear
 import ./whereabouts { Whereabouts }
@@ -35,7 +36,7 @@ pub fn close() { @is_open = false }
 
 fn choose(seed: Seed) {
   close()
-  if seed == ride.trip.seed { ride.reopen_if_kept() } else { ride.go_to(seed) }
+  if seed == ride.trip.seed { opening.reopen_if_kept() } else { opening.go_to(seed) }
 }
 
 action start_again(seed: Seed) {
@@ -50,7 +51,7 @@ action start_again(seed: Seed) {
   )
   if not is_sure { return }
   trip_store.discard(seed)
-  if seed == ride.trip.seed { ride.reopen() } else { ride.go_to(seed) }
+  if seed == ride.trip.seed { opening.reopen() } else { opening.go_to(seed) }
 }
 
 action forget(seed: Seed) {

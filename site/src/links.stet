@@ -1,4 +1,6 @@
-// How a link names a place on a trip, as in "/?seed=4242&at=3000".
+// The form of the page's address. It names a trip, as in "/?seed=4242", and a link also names a
+// place on that, as in "/?seed=4242&at=3000".
+import router
 import ./land { trip_courses }
 import ./seeds { Seed }
 import ./world { World }
@@ -6,15 +8,20 @@ import ./world { World }
 // The number of courses that have been knitted there.
 pub type Place = Int where 1 <= it <= trip_courses
 
+pub fn address_of(seed: Seed) -> Href { "/?seed={seed}" }
+
 // The link to where a trip is, without the site's name.
-pub fn address_of(trip: World) -> Text {
+pub fn link_to(trip: World) -> Text {
   spec courses = trip.land.courses.size
   claim if courses == 0 { result == "/?seed={trip.seed}" }
   claim if courses > 0 { result == "/?seed={trip.seed}&at={courses}" }
 
-  place = Place.of(trip.land.courses.size) else return "/?seed={trip.seed}"
-  "/?seed={trip.seed}&at={place}"
+  address = address_of(trip.seed)
+  if Place.of(trip.land.courses.size) is some(place) { "{address}&at={place}" } else { "{address}" }
 }
+
+// What the page's address has for a place, which may not be a usable one.
+pub live written_place = router.query("at")
 
 // A number that's past the sea means the sea, even if it's too long for an Int.
 pub fn parse_place(text: Str) -> Place? {

@@ -24,10 +24,10 @@ test parse_place {
 test "all trip long, a link leads to the land, strand and sweater that were driven to" {
   set_time_limit(3m)
   var driven = World(4242)
-  expect address_of(driven) == "/?seed=4242"
+  expect link_to(driven) == "/?seed=4242"
   while driven.stopped_for is none {
     driven.step(97.3)
-    place = parse_place(address_of(driven).cut_last('=').1 else "") else panic("it has no place")
+    place = parse_place(link_to(driven).cut_last('=').1 else "") else panic("it has no place")
     linked = World.taken_up(4242, Progress { courses: F64(place) })
     expect linked.land == driven.land and linked.design == driven.design
   }

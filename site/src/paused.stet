@@ -18,7 +18,7 @@ pub view Paused() {
     claim never uses World.toggle_pause
     claim never uses World.step
 
-    link = window.origin + links.address_of(ride.trip)
+    link = window.origin + links.link_to(ride.trip)
     if await Copier.write(link) is :copied {
       @uncopied = none
       toasts.show("Link copied.")

@@ -1,14 +1,8 @@
-// The page's state, and what a person can do to it.
-import router
+// The trip and the view that the page is showing, and what a person can do to them.
 import shading { Vec2, vec2 }
-import storage
 import extra/gestures
 import ./camera { Camera }
 import ./autosave
-import ./records
-import ./links { Place }
-import ./progress { Progress }
-import ./seeds { Seed }
 import ./sound
 import ./world { World }
 
@@ -19,51 +13,13 @@ pub var trip = before_boarding()
 pub var eye = Camera()
 var pointers = gestures.Pointers.new()
 
-// Whenever this changes, the page opens its seed again.
-pub var reopenings = 0
-
-live outside_saves =
-  storage.watch(records.key_prefix, on.outside_change: if autosave.catch_up() { reopen() })
-
-// Back and Forward may bring the page back just as it was, without loading it.
-task reopen_on_return {
-  loop {
-    await Window.wait_for(["pagehide"])
-    autosave.leave()
-    await Window.wait_for(["pageshow"])
-    reopen()
-  }
-}
-
-pub fn reopen() { @reopenings += 1 }
-
-// Opening a trip that the browser is refusing would lose its newest land.
-pub fn reopen_if_kept() {
-  if not autosave.is_refused { reopen() }
-}
-
-pub fn go_to(seed: Seed) { router.step("/?seed={seed}") }
-
 // This stands in until the page has read its seed.
 fn before_boarding() -> World { World(0) }
 
-pub fn begin(seed: Seed, place: Place?) {
-  @trip = trip_to_open(seed, place, autosave.change_to(seed, place.map(progress_at)))
+pub fn begin(take opened: World) {
+  @trip = opened
   @eye = if @trip.is_over() { Camera.on_blanket() } else { Camera() }
 }
-
-// The trip is at a link's place, or where the kept one has got to, or else at the bus stop.
-fn trip_to_open(seed: Seed, place: Place?, found: Progress?) -> World {
-  claim result.seed == seed
-  claim if place is some(courses) {
-    result.distance == F64(courses) and result.is_paused and not result.is_hurrying
-  }
-
-  if place is some(courses) { return World.taken_up(seed, progress_at(courses)) }
-  if found is some(made) { World.taken_up(seed, made) } else { World(seed) }
-}
-
-fn progress_at(place: Place) -> Progress { Progress { courses: F64(place) } }
 
 pub fn step(seconds: F64, aspect: F32) {
   claim never uses begin
