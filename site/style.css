@@ -32,7 +32,7 @@ h1.faded { opacity: 0; }
 
 /* There's no room for it beside the Paused label. */
 @media (max-width: 700px) {
-  main:has(.in_corner) h1 { opacity: 0; }
+  h1:has(~ .in_corner) { opacity: 0; }
 }
 
 .return { position: absolute; top: 1rem; right: 1rem; }
@@ -49,25 +49,13 @@ h1.faded { opacity: 0; }
   box-shadow: 0 1px 5px #40301c80;
 }
 
-/* These lie on the picture, and let the pointer through to it. Away from its foot, the others hang below the Paused label. */
-.notes { grid-area: 1 / 1; place-self: end start; display: flex; flex-direction: column; gap: 0.4rem; align-items: start; margin: 0.7rem; pointer-events: none; }
-.notes:not(.at_foot) { align-self: start; flex-direction: column-reverse; margin-top: 0.5rem; }
-.notes.on_sky { position: relative; top: calc(var(--band-end) * 100% - 4.4rem); }
-.unkept { padding: 0.55rem 0.8rem; font-size: 0.8rem; font-style: italic; }
-.on_sky .unkept:not(:has(+ .uncopied)) { max-width: 45vw; } /* The thread begins halfway across. */
-.paused { display: flex; gap: 0.5rem; align-items: center; height: 3.9rem; padding: 0 0.7rem 0 1rem; rotate: -1deg; }
+.paused { display: flex; gap: 0.5rem; align-items: center; padding: 0 0.7rem 0 1rem; rotate: -1deg; }
 .paused span { margin-right: 0.3rem; font-size: 1.5rem; font-style: italic; color: #b8362e; }
 .paused button { pointer-events: auto; white-space: nowrap; }
 .uncopied { max-width: 24rem; padding: 0.7rem 0.8rem; font-size: 0.8rem; font-weight: normal; font-style: italic; pointer-events: auto; }
 .uncopied textarea { min-height: 0; resize: none; word-break: break-all; }
 
-/* A toast is another tape, next to the notes if the browser can put it there. */
-.toasts { --toasts-inset: 5rem auto auto 0.7rem; width: auto; }
-@supports (anchor-name: --notes) {
-  .notes { anchor-name: --notes; }
-  .toasts { --toasts-inset: auto auto calc(anchor(--notes top) + 0.5rem) 0.7rem; }
-  body:has(.in_corner, .on_sky) .toasts { --toasts-inset: calc(anchor(--notes bottom) + 0.5rem) auto auto 0.7rem; }
-}
+/* A toast is another tape. */
 .toast { border: 0; border-radius: 3px; outline: 1.5px dashed #c9372f; outline-offset: -5px; font-family: Georgia, serif; color: #3a2e28; background: #fffaf0; }
 
 dialog.confirm { outline: 2px dashed #c9372f; outline-offset: -8px; border-radius: 4px; font-family: Georgia, serif; background: #fffaf0; }

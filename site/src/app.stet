@@ -4,15 +4,12 @@ import gpu
 import graphics
 import widgets/dialog
 import widgets/shortcuts
-import widgets/toasts
 import ./blanket { Blanket }
 import ./controls { Controls }
 import ./copier { BrowserCopier, Copier }
 import ./drawer { Drawer }
-import ./autosave
-import ./links
+import ./notes { Notes, Toasts }
 import ./opening { Opener }
-import ./paused { Paused }
 import ./picture
 import ./ride
 import ./trip_store
@@ -72,18 +69,10 @@ task play {
   }
 }
 
-// With the view at the bus, the Paused label keeps off it, the thread, the hoop and the village's
-// name. It takes the other notes along.
-type NotesPlace = at_foot | in_corner | on_sky
-
-fn notes_place() -> NotesPlace {
-  if not ride.trip.is_paused or @has_gpu == false or not ride.eye.is_at_bus() { return :at_foot }
-  if ride.eye.laid_out.shape == :tall { :on_sky } else { :in_corner }
-}
-
 // The seed is kept in the address, so that a sweater can be shared.
 view Page(edit seed: Text? = none) at "/" {
   var keys = shortcuts.Listener()
+  live notes_position = notes.position(has_picture: @has_gpu != false)
 
   fn press_key(event: KeyEvent) {
     if drawer.is_open { return }
@@ -109,25 +98,13 @@ view Page(edit seed: Text? = none) at "/" {
       on.wheel.prevent={ride.turn_wheel(event)}
     ></canvas>
     if @has_gpu == false { <p class="alert">"This page needs WebGPU."</p> }
-    <div
-      class="notes {notes_place().name}"
-      style.--band-end={ride.eye.clear_band_end()}
-      role="status"
-    >
-      if autosave.is_refused {
-        <p class="tape unkept">"This trip isn't being kept."</p>
-      }
-      if ride.trip.is_paused {
-        // What it says of a link mustn't outlast the place.
-        <Paused key={links.link_to(ride.trip)}/>
-      }
-    </div>
+    <Notes at={@notes_position}/>
     if ride.eye.has_strayed() {
       <button class="primary return" on.click={ride.return_to_bus()}>"Back to the bus"</button>
     }
     <Controls on.new_sweater={opening.go_to_new_sweater()}/>
     if drawer.is_open { <Drawer/> }
     <dialog.ConfirmDialog/>
-    <toasts.ToastList/>
+    <Toasts at={@notes_position}/>
   </main>
 }

@@ -12,9 +12,6 @@ const town_limit: F32 = -70
 // A tall picture keeps up to this much of its paper above the land, for the hoop.
 const most_headroom: F32 = 92
 
-// The thread never rests this high up the land.
-const above_thread: F32 = 22.5
-
 // It takes this much zooming in to leave the blanket, since fingers tremble.
 const firm_zoom: F32 = 1.2
 
@@ -94,9 +91,8 @@ pub fn Camera.headroom(self) -> Camera2d? {
   around(vec2(center_of(@home).x + looked_back, -2 - side / 2), vec2(side, side))
 }
 
-// A band of a tall picture that's below the hoop and above the thread ends this far down the usual
-// view, from 0 to 1.
-pub fn Camera.clear_band_end(self) -> F32 { (above_thread - @home.top_left.y) / @home.size.y }
+// How far down the usual view a height in the world is, from 0 to 1.
+pub fn Camera.share_down(self, y: F32) -> F32 { (y - @home.top_left.y) / @home.size.y }
 
 fn center_of(seen: Camera2d) -> Vec2 { seen.top_left + seen.size / 2 }
 
@@ -119,7 +115,7 @@ pub fn Camera.place_at(self, point: Vec2) -> Vec2 { @seen().top_left + point * @
 // The point of the window that the keys zoom about. A tall picture's land is below its middle.
 pub fn Camera.focus(self) -> Vec2 {
   if @laid_out.shape == :wide or @laid_out.amount > 0 { return vec2(0.5, 0.5) }
-  vec2(0.5, (land_height / 2 - @home.top_left.y) / @home.size.y)
+  vec2(0.5, @share_down(land_height / 2))
 }
 
 // Slides the picture by a share of the window, and scales it about a point of the window.

@@ -116,7 +116,8 @@ test "the label, the link and the other notes fit a narrow window, and a low one
   }
 }
 
-test "the word that the link was copied is in the picture, just above the label" {
+// The label stays at the foot if there's no GPU. covering.tests has its other positions.
+test "with the label at the picture's foot, the word that the link was copied is just above it" {
   set_time_limit(3m)
   tab = open_tab("/?seed=4242&at=3000")
   tab.click("Copy link")
