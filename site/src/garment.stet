@@ -64,8 +64,7 @@ fn cells_of(design: Sweater, yarn: Yarn) -> List<Cell> {
     }
 
     (row, column) = place_of(gone + k)
-    stripe = design.stripe_at(row)
-    is_purl = stripe.country.is_purl(row - stripe.first_row, column)
+    is_purl = design.is_purl(row, column)
     cells[row * row_stitches + column] = Cell { color: srgb(wool.color), is_purl, is_worn: true }
   }
 

@@ -30,10 +30,9 @@ fn look_of(design: Sweater, courses: Int, stitch: Int) -> Look {
   claim result.wool == design.stitches[stitch] and result.is_faded == is_unravelled(stitch, courses)
 
   (row, column) = place_of(stitch)
-  stripe = design.stripe_at(row)
   Look {
     wool: design.stitches[stitch],
-    is_purl: stripe.country.is_purl(row - stripe.first_row, column),
+    is_purl: design.is_purl(row, column),
     is_faded: is_unravelled(stitch, courses),
   }
 }

@@ -58,10 +58,12 @@ pub fn caption(trip: World) -> Caption {
 }
 
 fn outlook(trip: World, knitted: Int) -> Text {
-  to_go = "{trip.minutes_to_go().with_noun("minute", "minutes")} to go."
+  to_go = "{time_to_go(trip.minutes_to_go())}."
   next = trip.scenery.regions.first_where(place => place.start >= knitted) else return to_go
   "Next, the {stripe_name(next)}: {next.country.title}. {to_go}"
 }
+
+pub fn time_to_go(minutes: Int) -> Text { "{minutes.with_noun("minute", "minutes")} to go" }
 
 fn summary(trip: World) -> Text {
   stitches = (trip_courses * course.height).with_commas()

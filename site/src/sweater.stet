@@ -67,6 +67,11 @@ pub fn Sweater.stripe_at(self, row: Int) -> Stripe {
   find_stripe(@stripes, row)
 }
 
+pub fn Sweater.is_purl(self, row: Int, column: Int) -> Bool {
+  stripe = @stripe_at(row)
+  stripe.country.is_purl(row - stripe.first_row, column)
+}
+
 // The row and column of a stitch. The yarn runs to the right along one row, and back along the
 // next.
 pub fn place_of(stitch: Int) -> (Int, Int) {

@@ -1,5 +1,6 @@
 // Where a kept trip has got to, in the words that are sewn beside its sweater in the drawer.
 import ./country { Country }
+import ./narration
 import ./records { Kept }
 import ./scenery { Scenery }
 import ./sweater { Sweater }
@@ -19,7 +20,7 @@ pub fn Whereabouts.new(trip: Kept) -> Whereabouts {
     } else if minutes == 0 {
       "At the sea"
     } else {
-      "{minutes.with_noun("minute", "minutes")} to go"
+      narration.time_to_go(minutes)
     },
   }
 }

@@ -1,4 +1,3 @@
-import ./narration
 import ./world { World }
 
 test "all trip long, the drawer has the caption's country and minutes, and the last village that it named" {
