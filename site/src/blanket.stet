@@ -8,6 +8,7 @@ import ./fabric
 import ./fold { Fold }
 import ./land { trip_courses }
 import ./layout { course_width, land_height }
+import ./seeds { Seed }
 import ./world { World }
 
 const margin: F32 = 3
@@ -20,14 +21,14 @@ table alpha_of(finish: course.Finish) -> F32 {
   :bright => 1.0
 }
 
-pub type Blanket { stitches: Texture, seed: Int = 0, copied: Size = 0 }
+pub type Blanket { stitches: Texture, seed: Seed = 0, copied: Size = 0 }
 
 pub fn Blanket.new() -> Blanket {
   Blanket { stitches: graphics.create_writable_texture(course.height, trip_courses) }
 }
 
 // Sends the GPU the courses that it doesn't have yet, which for a new sweater is all of them.
-pub fn Blanket.catch_up(edit self, seed: Int, courses: [Course]) {
+pub fn Blanket.catch_up(edit self, seed: Seed, courses: [Course]) {
   first = if seed == @seed { min(@copied, courses.size) } else { 0 }
   (@seed, @copied) = (seed, courses.size)
   if first == courses.size { return }

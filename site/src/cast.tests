@@ -2,6 +2,7 @@
 import shading { Camera2d, Vec2, srgb, vec2 }
 import test_tabs
 import ./looking { shows }
+import ./seeds { Seed }
 import ./shadowing { Shadowed }
 import ./trimmings
 import ./wool { Wool }
@@ -9,7 +10,7 @@ import ./wool { Wool }
 with test_tabs
 
 // At this size most of the strand is over three pixels wide.
-fn open_large(seed: Int) -> Shadowed {
+fn open_large(seed: Seed) -> Shadowed {
   var page = Shadowed(seed)
   page.resize(1280, 720)
   page

@@ -3,6 +3,7 @@
 import shading { Vec2, fract, mix, random, sin, smoothstep, vec2 }
 import ./dye
 import ./felt { Collage }
+import ./seeds { Seed }
 
 pub const leg_length: F32 = 6.6
 const head = vec2(0.1, -10.55)
@@ -22,7 +23,7 @@ pub type Mood = reading | startled | looking_down | looking_back | delighted
 // `stride` swings the legs from -1 to 1, and `book_drop` lowers the book from 0 to 1.
 pub data Pose { mood: Mood, stride: F32, book_drop: F32, time: F32 }
 
-pub fn Owner.new(seed: Int) -> Owner {
+pub fn Owner.new(seed: Seed) -> Owner {
   pick = (random(seed) * 32).to_int_clamped(0, 31)
   Owner { skin: skins[pick % 4], hair: hair_colors[pick / 4 % 4], has_bun: pick >= 16 }
 }

@@ -6,6 +6,7 @@ import ./fields { Spot }
 import ./hills { Ridge }
 import ./motifs { Layer, Motif }
 import ./region { Region }
+import ./seeds { Seed }
 import ./sky
 import ./sweater { Sweater }
 import ./villages { Village }
@@ -27,7 +28,7 @@ pub spec fn Scenery.is_from(self, design: Sweater) -> Bool {
     and every k, place in @regions { place.is_from(design.stripes[k]) }
 }
 
-pub fn Scenery.new(design: Sweater, seed: Int) -> Scenery {
+pub fn Scenery.new(design: Sweater, seed: Seed) -> Scenery {
   claim result.is_from(design)
 
   var rng = random.stream(seed, 1), placed = List<Motif>()

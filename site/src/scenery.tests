@@ -5,7 +5,7 @@ fn first_region(picture: Scenery, country: Country) -> Region {
   picture.regions.first_where(place => place.country == country) else panic("no such region")
 }
 
-test "the hills run on from one country into the next, with no cliff" (seed: Int) {
+test "the hills run on from one country into the next, with no cliff" (seed: Seed) {
   regions = Scenery(Sweater(seed), seed).regions
   for k in 1..regions.size {
     border = regions[k].start
@@ -24,7 +24,7 @@ test "snow is in the sky only where the wool is white" {
   }
 }
 
-test "mountains stand far higher than wheat" (seed: Int) {
+test "mountains stand far higher than wheat" (seed: Seed) {
   picture = Scenery(Sweater(seed), seed)
   (mountains, wheat) = (first_region(picture, :mountains), first_region(picture, :wheat))
   expect List
@@ -33,7 +33,7 @@ test "mountains stand far higher than wheat" (seed: Int) {
   expect List.filled_by(288, x => Ridge.far.top(wheat, wheat.start + x)).all(top => top > 25)
 }
 
-test "every motif keeps off the selvedges and the road, and inside one country" (seed: Int) {
+test "every motif keeps off the selvedges and the road, and inside one country" (seed: Seed) {
   picture = Scenery(Sweater(seed), seed)
   for motif in picture.motifs {
     (from, to) = if motif.layer == :border { (road_bottom, 74) } else { (2, road_top) }

@@ -6,12 +6,13 @@ import ./camera { Camera }
 import ./layout { course_width }
 import ./looking { open_ride, press_at, ride_for }
 import ./progress { Progress }
+import ./seeds { Seed }
 import ./world { World }
 
 // `size` is the canvas's, in pixels.
 pub data Shadowed { tab: BrowserTab, size: Vec2, trip: World, eye: Camera }
 
-pub fn Shadowed.new(seed: Int, has_touch: Bool = false) -> Shadowed {
+pub fn Shadowed.new(seed: Seed, has_touch: Bool = false) -> Shadowed {
   tab = open_ride(seed, has_touch: has_touch)
   Shadowed { tab, size: canvas_size(tab), trip: World(seed), eye: Camera() }
 }
@@ -109,7 +110,7 @@ pub fn Shadowed.reload(edit self) {
 }
 
 // It has two seconds to show the link's place.
-pub fn Shadowed.follow_link(edit self, seed: Int, courses: Int, is_drawn: Bool = true) {
+pub fn Shadowed.follow_link(edit self, seed: Seed, courses: Int, is_drawn: Bool = true) {
   @tab.set_gpu_drawing(false)
   @tab.visit("/?seed={seed}&at={courses}")
   (@trip, @eye) = (World.taken_up(seed, Progress { courses: F64(courses) }), Camera())

@@ -1,6 +1,7 @@
 // The sweater as it was before it snagged, which a seed designs.
 import random
 import ./country { Country }
+import ./seeds { Seed }
 import ./wool { Wool }
 
 pub const row_count = 42
@@ -53,7 +54,7 @@ pub type Sweater { pub readonly stripes: List<Stripe>, pub readonly stitches: Li
     }
   }
 
-pub fn Sweater.new(seed: Int) -> Sweater {
+pub fn Sweater.new(seed: Seed) -> Sweater {
   stripes = choose_stripes(seed)
   Sweater { stripes, stitches: List.filled_by(stitch_count, stitch => wool_of(stripes, stitch)) }
 }
@@ -94,7 +95,7 @@ fn wool_of(stripes: [Stripe], stitch: Int) -> Wool {
 }
 
 // Every sweater has a ribbed hem and a collar. The dunes take up the rows that nothing else fits.
-fn choose_stripes(seed: Int) -> List<Stripe> {
+fn choose_stripes(seed: Seed) -> List<Stripe> {
   claim are_stacked(result) and have_own_wools(result) and run_from_hem_to_collar(result)
 
   var rng = random.new(seed), stripes = List<Stripe>()

@@ -12,7 +12,7 @@ fn chart_of(sweater: Sweater, country: Country) -> List<Text> {
   rows[stripe.first_row..stripe.end_row].map(row => row.join("")).reversed()
 }
 
-test "the stripes run from a ribbed hem to the collar, with no gap" (seed: Int) {
+test "the stripes run from a ribbed hem to the collar, with no gap" (seed: Seed) {
   stripes = Sweater(seed).stripes
   expect stripes[0].country == :ploughland and stripes[0].first_row == 0
   expect stripes.last()?.country == :sea and stripes.last()?.end_row == row_count
@@ -22,7 +22,7 @@ test "the stripes run from a ribbed hem to the collar, with no gap" (seed: Int) 
   }
 }
 
-test "every trip has wheat, mountains and snow" (seed: Int) {
+test "every trip has wheat, mountains and snow" (seed: Seed) {
   countries = Sweater(seed).stripes.map(stripe => stripe.country)
   expect countries.has(:wheat) and countries.has(:mountains) and countries.has(:snowfall)
 }
@@ -54,7 +54,7 @@ test "every seed makes its own sweater, with wheat, mountains and snow" {
   }
 }
 
-test "mountains are a zigzag, and snow is a row of dots" (seed: Int) {
+test "mountains are a zigzag, and snow is a row of dots" (seed: Seed) {
   expect chart_of(Sweater(seed), :mountains) == [
     "...#.....#.....#.....#..",
     "..#.#...#.#...#.#...#.#.",

@@ -1,3 +1,5 @@
+import ./seeds { Seed }
+
 test "a pull takes the sweater's next stitch, and gives the land the strand's oldest" {
   var yarn = Yarn(Sweater(1))
   for _ in 0..trip_stitches {
@@ -8,7 +10,7 @@ test "a pull takes the sweater's next stitch, and gives the land the strand's ol
   }
 }
 
-test "the trip ends with only collar left to wear" (seed: Int) {
+test "the trip ends with only collar left to wear" (seed: Seed) {
   design = Sweater(seed)
   var yarn = Yarn(design)
   for _ in 0..trip_stitches { yarn.pull() }
