@@ -1,6 +1,7 @@
 import test_tabs { css, open_tab, wait }
 import ./looking {
-  caption, find_down, is_on, move_to, open_ride, press_at, ride_for, shows, wools_along_top,
+  caption, find_down, is_at_bus_stop, is_on, move_to, open_ride, press_at, ride_for, shows,
+  wools_along_top,
 }
 import ./seeds { Seed }
 import ./stocking { courses_kept }
@@ -62,7 +63,7 @@ test "it opens with a loop of hem caught on the shelter" {
   tab = open_ride()
   ride_for(tab, 1s)
   expect tab.is_visible("The Long Way Unravelled")
-  expect caption(tab) == ["A loop of hem has caught on the shelter.", "It's a very good book."]
+  expect is_at_bus_stop(tab)
   expect shows(tab, 150, 139, shelter_green)
   expect find_down(tab, 222, 230, 240, Wool.peat.color) is not none
   expect shows(tab, 286, 189, Wool.marine.color)
@@ -186,10 +187,10 @@ test "a hurried trip reaches the sea, the owner notices, and the blanket can be 
 }
 
 test "any whole number is a seed, and anything else gets a new one" {
-  expect open_tab("/?seed=-9007199254740993").is_visible("It's a very good book.")
+  expect is_at_bus_stop(open_tab("/?seed=-9007199254740993"))
   tab = open_tab("/?seed=cardigan")
   wait(1s)
-  expect tab.is_visible("It's a very good book.") and not tab.address().contains("cardigan")
+  expect is_at_bus_stop(tab) and not tab.address().contains("cardigan")
 }
 
 test "the address is corrected to one of the million seeds, and Back still leaves in one press" {

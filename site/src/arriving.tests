@@ -1,14 +1,14 @@
 // These open links that name a place.
 import test_tabs { BrowserTab, css, open_tab, wait }
-import ./looking { caption, is_on, open_ride }
+import ./looking { caption, is_at_bus_stop, is_on, open_ride, open_spare_tab, spare_seed }
 import ./stocking {
-  agree_to, courses_after, courses_kept, expect_paused_at, kept_of, whereabouts_of, listed, stock,
+  agree_to, centuries, courses_after, courses_kept, expect_paused_at, kept_of, listed,
+  put_clock_back, stock, whereabouts_of,
 }
 
 with test_tabs
 
 const at_bobbin_green = "The slate zigzag unrolls as mountains, at Bobbin Green."
-const at_bus_stop = "A loop of hem has caught on the shelter."
 
 fn expect_caption(tab: BrowserTab, now: Str, minutes: Int) {
   expect caption(tab)[0] == now and caption(tab)[1].ends_with(" {minutes} minutes to go.")
@@ -16,7 +16,7 @@ fn expect_caption(tab: BrowserTab, now: Str, minutes: Int) {
 
 test "a link opens its trip at that place, where it's kept at once and a reload takes it up" {
   set_time_limit(5m)
-  tab = open_ride(9)
+  tab = open_ride(spare_seed)
   tab.visit("/?seed=4242&at=3000")
   expect courses_kept(tab, 4242) == 3000.0
   if each(true, false) { tab.reload() }
@@ -70,7 +70,7 @@ test "a link moves its seed's trip on and to the front, and Back finds the other
 
 test "a place past the sea is the sea, where Ride on plays the ending" {
   set_time_limit(5m)
-  tab = open_ride(9)
+  tab = open_ride(spare_seed)
   tab.visit("/?seed=4242&at=99999999999999999999999")
   wait(10s)
   expect courses_kept(tab, 4242) == 5760.0 and tab.is_visible("Paused")
@@ -91,7 +91,7 @@ test "any other place is ignored, and leaves the address" {
   set_time_limit(3m)
   link = "/?seed=4242&at{each("=0", "=-5", "=2.5", "=wool", "=", "")}"
   tab = open_tab(link)
-  expect tab.address() == "/?seed=4242" and caption(tab)[0] == at_bus_stop
+  expect tab.address() == "/?seed=4242" and is_at_bus_stop(tab)
   expect not is_on(tab, "Pause") and kept_of(tab, 4242) is none
 
   stock(tab, 4242, 3000.0)
@@ -104,7 +104,7 @@ test "a place with no usable seed is ignored, by a new trip and by a kept one" {
   set_time_limit(3m)
   link = each("/?at=3000", "/?seed=wool&at=3000", "/?seed=&at=3000")
   tab = open_tab(link)
-  expect tab.address() == "/?seed=359800" and caption(tab)[0] == at_bus_stop
+  expect tab.address() == "/?seed=359800" and is_at_bus_stop(tab)
   expect not is_on(tab, "Pause") and kept_of(tab, 359_800) is none
 
   stock(tab, 7, 288.0)
@@ -118,9 +118,9 @@ test "a place with no usable seed is ignored, by a new trip and by a kept one" {
 test "a link shows its place, but never shortens a further trip or undoes an ending" {
   set_time_limit(5m)
   (courses, is_finished) = each((5000.0, false), (5760.0, true))
-  tab = open_ride(9)
+  tab = open_ride(spare_seed)
   stock(tab, 4242, courses, is_finished: is_finished)
-  stock(tab, 7, 100.0, minute: 100_000_000)
+  put_clock_back(tab, 7, by: centuries)
   further = kept_of(tab, 4242)?.progress
 
   tab.visit("/?seed={each(4242, 1_004_242)}&at=3000")
@@ -148,7 +148,7 @@ test "a link doesn't move another tab's bus, and that tab doesn't set the link's
 
 test "a link opens even if the browser won't keep its trip, which is kept once it will" {
   set_time_limit(3m)
-  tab = open_tab("/?seed=9")
+  tab = open_spare_tab()
   tab.set_storage_full(true)
   tab.visit("/?seed={each(4242, 1_004_242)}&at=3000")
   wait(2s)
@@ -165,14 +165,14 @@ test "a link's place is used once, so starting its trip again goes to the bus st
   tab.click("Start again with seed 4242")
   tab.click(css(".confirm-buttons .danger"))
   wait(2s)
-  expect caption(tab)[0] == at_bus_stop and kept_of(tab, 4242) is none
+  expect is_at_bus_stop(tab) and kept_of(tab, 4242) is none
 }
 
 // The browser puts such a save back over whatever the page has written since it opened.
 test "a save that comes back after a crash neither sets a link's trip back, nor is shortened" {
   set_time_limit(3m)
   late = each(100.0, 5000.0)
-  tab = open_tab("/?seed=9")
+  tab = open_spare_tab()
   stock(tab, 7, 100.0, minute: 2)
   tab.visit("/?seed=4242&at=3000")
   wait(200ms)

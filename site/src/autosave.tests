@@ -1,8 +1,9 @@
 // These put trips down and take them up again, and see what the browser has kept.
 import test_tabs { BrowserTab, TestColor, css, open_tab, wait }
-import ./looking { caption, is_on, open_ride, ride_for }
+import ./looking { caption, is_at_bus_stop, is_on, open_ride, open_spare_tab, ride_for }
 import ./stocking {
-  courses_kept, expect_paused_at, hurry_to_mountains, kept_of, whereabouts_of, listed, stock,
+  centuries, courses_kept, expect_paused_at, hurry_to_mountains, kept_of, listed, put_clock_back,
+  stock, whereabouts_of,
 }
 
 with test_tabs
@@ -99,7 +100,7 @@ test "an interrupted ending plays again, and a finished trip opens on its blanke
   expect tab.is_disabled("Hurry") and tab.is_disabled("Pause") and not tab.is_visible("Paused")
   expect kept_of(tab, 4242) == finished
   tab.visit("/")
-  expect tab.address() != "/?seed=4242" and tab.is_visible("It's a very good book.")
+  expect tab.address() != "/?seed=4242" and is_at_bus_stop(tab)
 }
 
 test "with the storage full a trip drives to the sea, and the page says that it isn't kept" {
@@ -123,7 +124,7 @@ test "a seed whose trip can't be read starts at the bus stop, and is then kept a
   tab = open_ride(7)
   tab.store(:unsent, "trip/7", "moths")
   tab.reload()
-  expect caption(tab)[0] == "A loop of hem has caught on the shelter."
+  expect is_at_bus_stop(tab)
   wait(10s)
   expect courses_kept(tab, 7) > 10.0
 }
@@ -133,11 +134,11 @@ test "a friend who opens a kept trip's address starts at the bus stop" {
   stock(tab, 7, 100.0)
   tab.visit("/?seed=7")
   expect tab.is_visible("Paused")
-  expect open_tab(tab.address(), browser: "friend").is_visible("It's a very good book.")
+  expect is_at_bus_stop(open_tab(tab.address(), browser: "friend"))
 }
 
 test "an address with no usable seed opens the unfinished trip that was driven last" {
-  tab = open_tab("/?seed=9")
+  tab = open_spare_tab()
   stock(tab, 1, 3000.0, minute: 1)
   stock(tab, 2, each(10.0, 5760.0), minute: 3)
   stock(tab, 3, 3000.0, minute: 2)
@@ -155,7 +156,7 @@ test "an address with no usable seed opens the unfinished trip that was driven l
 // A test's random numbers give 429747 on its first page, once that has named its era, and 600600 on
 // its second.
 test "neither a bare address nor New sweater picks a kept seed" {
-  tab = open_tab("/?seed=9")
+  tab = open_spare_tab()
   for seed in [429_747, 429_748, 600_600] { stock(tab, seed, 5760.0, is_finished: true) }
   tab.click("New sweater")
   expect tab.address() == "/?seed=429749"
@@ -166,7 +167,7 @@ test "neither a bare address nor New sweater picks a kept seed" {
 test "the trip that was driven last is the latest, even if the clock has been put back" {
   set_time_limit(3m)
   tab = open_ride(7)
-  stock(tab, 8, 100.0, minute: 100_000_000)
+  put_clock_back(tab, 8, by: centuries)
   wait(8s)
   tab.visit("/")
   expect tab.address() == "/?seed=7"
@@ -192,7 +193,7 @@ test "what's in the browser's storage is read and written in the form that it al
   record_of_7 = `{"seed":7,"progress":{"courses":1000,"is_finished":false},"cast_on":"2027-04-01T09:00:00.000252Z","driven":"2027-04-01T09:00:00.000252Z"}`
   record_of_4242 = `{"seed":4242,"progress":{"courses":3000,"is_finished":false},"cast_on":"2027-04-01T09:00:01.000252Z","driven":"2027-04-01T09:00:01.000252Z"}`
   era = "6a3bb0b6-8104-4b93-a81b-70cc762ab8d1"
-  tab = open_tab("/?seed=9")
+  tab = open_spare_tab()
   tab.store(:unsent, "trip/7", record_of_7.pad_end(176))
   tab.store(:unsent, "trip/4242", record_of_4242.pad_end(176))
   tab.store(:local, "era", era)

@@ -2,7 +2,7 @@
 import test_tabs { TestColor }
 import ./felt { Patch }
 import ./fold { Shape }
-import ./looking { is_paper }
+import ./looking { is_paper, spare_seed }
 import ./shadowing { Shadowed }
 import ./trimmings
 
@@ -108,7 +108,7 @@ test "a second sweater's land is all its own, when it's knitted in a hurry and a
 
 test "a link shows the land at its place within two seconds" {
   set_time_limit(10m)
-  var page = Shadowed(9)
+  var page = Shadowed(spare_seed)
   page.follow_link(4242, 3000)
   _ = expect_stretch(page, 2974, 2994)
 }

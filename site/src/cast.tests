@@ -1,7 +1,7 @@
 // These follow the drawn strand, a piece at a time, from the needles to the sweater.
 import shading { Camera2d, Vec2, srgb, vec2 }
 import test_tabs
-import ./looking { shows }
+import ./looking { shows, spare_seed }
 import ./seeds { Seed }
 import ./shadowing { Shadowed }
 import ./trimmings
@@ -73,7 +73,7 @@ fn unseen_outside_cabin(page: Shadowed) -> List<Int> { unseen_pieces(page).filte
 
 test "the strand is unbroken on a trip that a link has opened" {
   set_time_limit(10m)
-  var page = open_large(9)
+  var page = open_large(spare_seed)
   page.follow_link(4242, 3000)
   expect unseen_pieces(page) == []
 }

@@ -1,7 +1,9 @@
 // These use the page by its keyboard, and see that the bar under the picture fits.
 import test_tabs { BrowserTab, TestColor, css, open_tab, wait }
 import ./country { Country }
-import ./looking { caption, is_inside, is_on, move_to, open_ride, press_at, ride_for, shows }
+import ./looking {
+  caption, is_at_bus_stop, is_inside, is_on, move_to, open_ride, press_at, ride_for, shows,
+}
 import ./wool { Wool }
 
 with test_tabs
@@ -172,13 +174,13 @@ test "K halts the boarding, the picture says so, and Ride on or a new sweater en
   wait(2s)
   tab.press("k")
   wait(1m)
-  expect caption(tab)[0] == "A loop of hem has caught on the shelter."
+  expect is_at_bus_stop(tab)
   expect is_on(tab, "Pause") and tab.is_visible("Paused")
 
   tab.click(each("Ride on", "Pause", "New sweater"))
   expect not is_on(tab, "Pause") and not tab.is_visible("Paused")
   wait(3s)
-  expect caption(tab)[0] == "A loop of hem has caught on the shelter."
+  expect is_at_bus_stop(tab)
   wait(5s)
   expect caption(tab)[0].contains("ploughed fields")
 }

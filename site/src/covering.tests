@@ -5,7 +5,7 @@ import test_tabs { BoundingBox, css }
 import ./course { road_bottom }
 import ./hoop { Hoop }
 import ./layout { course_width }
-import ./looking { caption, is_inside, is_on }
+import ./looking { caption, is_inside, is_on, spare_seed }
 import ./shadowing { Shadowed }
 
 with test_tabs
@@ -64,7 +64,7 @@ fn expect_buttons_in_reach(page: Shadowed) {
 
 test "a link to a village shows its name, the bus, the thread and the hoop" {
   set_time_limit(10m)
-  var page = Shadowed(9, has_touch: true)
+  var page = Shadowed(spare_seed, has_touch: true)
   for (width, height) in [(321, 568), (321, 640), (390, 800), (568, 321), (1280, 760)] {
     page.resize(width, height)
     page.follow_link(4242, 3000, is_drawn: false)
@@ -82,7 +82,7 @@ test "a link to a village shows its name, the bus, the thread and the hoop" {
 
 test "a link to the first courses shows the bus on a small phone, and a pause shifts nothing" {
   set_time_limit(5m)
-  var page = Shadowed(9, has_touch: true)
+  var page = Shadowed(spare_seed, has_touch: true)
   page.resize(321, 568)
   page.follow_link(23, 3, is_drawn: false)
   expect hidden_by(page, css(".paused")) == []
@@ -124,7 +124,7 @@ fn any_window(edit rng: Rng) -> (Int, Int) {
 
 test "the notes that come with the label hang below it, and hide nothing either" {
   set_time_limit(5m)
-  var page = Shadowed(9, has_touch: true)
+  var page = Shadowed(spare_seed, has_touch: true)
   page.tab.set_storage_full(each(false, true))
   for (width, height) in [(321, 568), (568, 321), (1280, 760)] {
     page.resize(width, height)
@@ -144,7 +144,7 @@ test "the notes that come with the label hang below it, and hide nothing either"
 
 test "the label goes to the picture's foot while the view is away from the bus" {
   set_time_limit(5m)
-  var page = Shadowed(9, has_touch: true)
+  var page = Shadowed(spare_seed, has_touch: true)
   page.resize(321, 568)
   page.follow_link(4242, 3000, is_drawn: false)
   at_bus = page.tab.bounding_box(css(".paused"))

@@ -1,6 +1,11 @@
 import test_tabs { BoundingBox, BrowserTab, css, open_tab, wait }
-import ./looking { caption, is_inside, is_on, is_paper, open_ride, ride_for }
-import ./stocking { agree_to, courses_after, courses_kept, kept_of, whereabouts_of, listed, stock }
+import ./looking {
+  caption, is_at_bus_stop, is_inside, is_on, is_paper, open_ride, open_spare_tab, ride_for,
+}
+import ./stocking {
+  agree_to, courses_after, courses_kept, kept_of, listed, save_from_another_tab, stock,
+  whereabouts_of,
+}
 
 with test_tabs
 
@@ -45,7 +50,7 @@ test "a trip with no course isn't kept, and an empty drawer says what it's for" 
 }
 
 fn open_drawer_of_three() -> BrowserTab {
-  tab = open_tab("/?seed=9")
+  tab = open_spare_tab()
   stock(tab, 7, 250.0, minute: 2)
   stock(tab, 4242, in_mountains, minute: 3)
   stock(tab, 1, 5760.0, minute: 1, is_finished: true)
@@ -73,7 +78,7 @@ test "choosing a trip opens it, and Back returns to the one before and closes th
 
 test "the drawer follows another tab, and choosing the trip in use takes up what's kept of it" {
   tab = open_drawer_of_three()
-  stock(tab, 7, 5000.0, minute: 100_000)
+  save_from_another_tab(tab, 7, 5000.0)
   expect listed(tab) == ["Seed 7", "In use", "Seed 4242", "Seed 1"]
   expect whereabouts_of(tab, 7)[2] == "4 minutes to go"
     and caption(tab)[1].ends_with(" 29 minutes to go.")
@@ -95,7 +100,7 @@ test "Start again and Forget send a seed back to the bus stop, and touch no othe
   expect tab.count("Forget seed 7") == 0
   agree_to(tab, "Start again with seed 4242")
   expect tab.address() == "/?seed=4242" and not is_on(tab, "Pause")
-  expect caption(tab)[0] == "A loop of hem has caught on the shelter."
+  expect is_at_bus_stop(tab)
 
   tab.press("d")
   expect listed(tab) == ["Seed 7", "Seed 1"] and whereabouts_of(tab, 7)[2] == "29 minutes to go"
@@ -106,7 +111,7 @@ test "Start again and Forget send a seed back to the bus stop, and touch no othe
   for key in ["h", "b", "k", "escape"] { tab.press(key) }
   expect listed(tab) == [] and tab.count(css("[aria-pressed=true]")) == 0
   tab.visit("/?seed=7")
-  expect caption(tab)[0] == "A loop of hem has caught on the shelter."
+  expect is_at_bus_stop(tab)
 }
 
 test "going Back to a trip while asked whether to forget it keeps it" {
@@ -126,7 +131,7 @@ test "the trip in use can be started again, and none of its old land comes back"
   tab.press("d")
   agree_to(tab, "Start again with seed 1")
   wait(3s)
-  expect caption(tab)[0] == "A loop of hem has caught on the shelter." and kept_of(tab, 1) is none
+  expect is_at_bus_stop(tab) and kept_of(tab, 1) is none
   ride_for(tab, 9s)
   expect is_paper(tab, 40, 308) and not is_paper(tab, 390, 308)
   tab.press("k")
@@ -135,7 +140,7 @@ test "the trip in use can be started again, and none of its old land comes back"
 
 // The first is seed 999800, and the last is 999999.
 fn open_drawer_of_200() -> BrowserTab {
-  tab = open_tab("/?seed=9")
+  tab = open_spare_tab()
   tab.resize(390, 800)
   for k in 0..200 { stock(tab, 999_800 + k, F64(k * 28 + 100), minute: -k) }
   tab.visit("/?seed=999800")
@@ -154,7 +159,7 @@ test "a phone's drawer scrolls to the last of 200 trips, and an impossible one c
   record = tab.stored(:unsent, "trip/999800") else panic("it isn't kept")
   tab.store(:unsent, "trip/999800", record.replace(`"courses":100`, `"courses":9999`))
   tab.visit("/?seed=999800")
-  expect caption(tab)[0] == "A loop of hem has caught on the shelter."
+  expect is_at_bus_stop(tab)
   tab.press("d")
   expect listed(tab)[0] == "Seed 999801"
   expect tab.attribute(css(".trip:has(#trip-999801)"), "aria-setsize") == "199"

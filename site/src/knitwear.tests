@@ -1,9 +1,10 @@
-import test_tabs { css, open_tab }
+import test_tabs { css }
+import ./looking { open_spare_tab }
 import ./stocking { stock }
 
 test "the drawer shows each stitch of seed 4242 once, and it's faded from the hem into the zigzag"
     with test_tabs {
-  tab = open_tab("/?seed=9")
+  tab = open_spare_tab()
   stock(tab, 4242, 3228.9)
   tab.press("d")
   var fills = Map<Text, Text>(), drawn = 0

@@ -1,12 +1,21 @@
-// Helpers for tests that open the page with a GPU, and look at its picture.
-import test_tabs { BoundingBox, BrowserTab, css, open_blank_tab, wait }
+// Helpers for tests that open the page, and look at what it shows.
+import test_tabs { BoundingBox, BrowserTab, css, open_blank_tab, open_tab, wait }
 import ./wool { Wool }
 
 // At this size each of the land's stitches is four pixels high, and the needles are 408 across.
 const canvas_width = 640
 const canvas_height = 320
 
-// Seed 1's stripes begin with peat ribbing, a slate zigzag and a pine sawtooth.
+// A tab needs a page before a test can reach its storage or measure its picture. This is the seed
+// of such a page. No test rides it, so it's never kept.
+pub const spare_seed = 9
+
+pub fn open_spare_tab(browser: Str = "tab") -> BrowserTab {
+  open_tab("/?seed={spare_seed}", browser: browser)
+}
+
+// Opens the page with a GPU, without which the bus never moves. Seed 1's stripes begin with peat
+// ribbing, a slate zigzag and a pine sawtooth.
 pub fn open_ride(
   seed: Int = 1,
   has_touch: Bool = false,
@@ -63,6 +72,10 @@ pub fn wools_along_top(tab: BrowserTab, wools: [Wool]) -> List<Wool> {
 }
 
 pub fn caption(tab: BrowserTab) -> List<Text> { tab.texts(css("hgroup p")) }
+
+pub fn is_at_bus_stop(tab: BrowserTab) -> Bool {
+  caption(tab) == ["A loop of hem has caught on the shelter.", "It's a very good book."]
+}
 
 pub fn press_at(tab: BrowserTab, x: Int, y: Int) {
   move_to(tab, x, y)

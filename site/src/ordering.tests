@@ -1,7 +1,7 @@
 // These drive in several windows by turns, and read the drawer's order.
 import random
 import test_tabs { BrowserTab, wait }
-import ./looking { open_ride }
+import ./looking { open_ride, spare_seed }
 import ./stocking { listed, put_clock_back, stock }
 
 with test_tabs
@@ -21,25 +21,25 @@ fn order_in(tab: BrowserTab) -> List<Text> {
 
 test "after the clock is put back, the trip that either window drove last is first" {
   set_time_limit(5m)
-  first = open_ride(9)
-  put_clock_back(first)
+  first = open_ride(spare_seed)
+  put_clock_back(first, 5)
   first.visit("/?seed=7&at=1000")
   second = open_ride(4242, at: 1000)
   ride(second, 20s)
   ride(first, 5s)
-  for tab in [first, second] { expect order_in(tab) == ["Seed 7", "Seed 4242", "Seed 9"] }
+  for tab in [first, second] { expect order_in(tab) == ["Seed 7", "Seed 4242", "Seed 5"] }
   first.visit("/")
   expect first.address() == "/?seed=7"
 
   ride(second, 2s)
-  expect order_in(second) == ["Seed 4242", "Seed 7", "Seed 9"]
+  expect order_in(second) == ["Seed 4242", "Seed 7", "Seed 5"]
 }
 
 test "whichever windows ride, and for however long, the drawer has the latest first" {
   set_time_limit(40m)
-  first = open_ride(9)
-  stock(first, 9, 1000.0)
-  if each(false, true) { put_clock_back(first) }
+  first = open_ride(spare_seed)
+  stock(first, 5, 1000.0)
+  if each(false, true) { put_clock_back(first, 5) }
   first.visit("/?seed=1&at=100")
   var windows: List<(Int, BrowserTab)> = [(1, first)], rng = random.new(26)
   for seed in [2, 3] {
@@ -47,7 +47,7 @@ test "whichever windows ride, and for however long, the drawer has the latest fi
     windows.push((seed, open_ride(seed, at: 100)))
   }
 
-  var order: List<Int> = [3, 2, 1, 9]
+  var order: List<Int> = [3, 2, 1, 5]
   for _ in 0..15 {
     (seed, tab) = windows[rng.below(3)]
     ride(tab, 500ms * rng.between(1, 12))
@@ -59,7 +59,7 @@ test "whichever windows ride, and for however long, the drawer has the latest fi
 
 test "trips that had to wait for room are in the order that they were driven" {
   set_time_limit(5m)
-  windows = [(1, open_ride(9)), (2, open_ride(9))]
+  windows = [(1, open_ride(spare_seed)), (2, open_ride(spare_seed))]
   for (seed, tab) in windows {
     tab.set_storage_full(true)
     tab.visit("/?seed={seed}&at=100")

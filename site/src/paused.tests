@@ -1,6 +1,6 @@
 // These copy links from the label on a paused trip.
 import test_tabs { css, open_tab, wait }
-import ./looking { caption, is_inside, is_on, open_ride }
+import ./looking { caption, is_inside, open_ride, open_spare_tab, spare_seed }
 import ./stocking { courses_after, courses_kept, expect_paused_at, kept_of, listed, stock }
 
 with test_tabs
@@ -15,7 +15,7 @@ Refuser is Copier {
 
 test "Copy link copies the whole address with the place, says so, and changes no trip" {
   set_time_limit(3m)
-  tab = open_tab("/?seed=9")
+  tab = open_spare_tab()
   stock(tab, 4242, each(2999.01, 3000.0))
   stock(tab, 7, 100.0, minute: 1)
   tab.visit("/?seed=4242&from=mail#top")
@@ -31,7 +31,7 @@ test "Copy link copies the whole address with the place, says so, and changes no
 test "a link's trip gives that link again, even if a further trip is kept" {
   set_time_limit(3m)
   link = "/?seed=4242&at={each(1, 3000, 5760)}"
-  tab = open_tab("/?seed=9")
+  tab = open_spare_tab()
   if each(true, false) { stock(tab, 4242, 5760.0, is_finished: true) }
   tab.visit(link)
   tab.click("Copy link")
@@ -67,7 +67,7 @@ test "before the first course the link has only the seed, and the drawer stays e
 test "a link that the browser won't copy is shown, and Ride on still drives on"
     with Copier = Refuser {} {
   set_time_limit(5m)
-  tab = open_ride(9)
+  tab = open_ride(spare_seed)
   tab.resize(321, 640)
   tab.visit("/?seed=4242&at=3000")
   tab.click("Copy link")
@@ -97,7 +97,7 @@ test "the label, the link and the other notes fit a narrow window, and a low one
   set_time_limit(5m)
 
   // The label is at the picture's foot if there's no GPU.
-  tab = if each(true, false) { open_ride(9, has_touch: true) } else { open_tab("/?seed=9") }
+  tab = if each(true, false) { open_ride(spare_seed, has_touch: true) } else { open_spare_tab() }
   tab.set_storage_full(true)
   tab.visit("/?seed=999999&at=3000")
   tab.click("Copy link")

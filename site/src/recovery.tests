@@ -1,14 +1,12 @@
 // These play a crash as Chromium has it. The next page finds the storage as it was a while before,
 // and a moment later Stet puts back each trip's key that had changed since, over whatever it holds.
-import test_tabs { BrowserTab, TabStorageArea, open_tab, wait }
-import ./looking { caption, open_ride }
+import test_tabs { BrowserTab, TabStorageArea, wait }
+import ./looking { is_at_bus_stop, open_ride, open_spare_tab, spare_seed }
 import ./stocking {
-  agree_to, courses_kept, kept_of, whereabouts_of, listed, put_clock_back, what_shows,
+  agree_to, courses_kept, kept_of, listed, put_clock_back, what_shows, whereabouts_of,
 }
 
 with test_tabs
-
-const at_bus_stop = "A loop of hem has caught on the shelter."
 
 data Disk { local: Map<Text, Text>, unsent: Map<Text, Text> }
 
@@ -29,7 +27,7 @@ fn Crash.new(tab: BrowserTab, disk: Disk) -> Crash {
 }
 
 fn Crash.open(self, address: Str) -> BrowserTab {
-  tab = open_tab("/?seed=9", browser: "restarted")
+  tab = open_spare_tab(browser: "restarted")
   @open_stale(tab, address)
   @put_back(tab)
   tab
@@ -50,8 +48,8 @@ fn Crash.put_back(self, tab: BrowserTab) {
 
 // Seeds 7 and 4242 are on the disk, and the drawer is open.
 fn keep_two(is_clock_put_back: Bool = false) -> (BrowserTab, Disk) {
-  tab = open_tab("/?seed=9")
-  if is_clock_put_back { put_clock_back(tab) }
+  tab = open_spare_tab()
+  if is_clock_put_back { put_clock_back(tab, 5) }
   for address in ["/?seed=7&at=1000", "/?seed=4242&at=5000", "/?seed=7"] {
     wait(1s)
     tab.visit(address)
@@ -66,7 +64,7 @@ test "a crash doesn't undo Start again or Forget" {
   (before, disk) = keep_two()
   agree_to(before, each("Start again with seed 4242", "Forget seed 4242"))
   tab = Crash(before, disk).open("/?seed=4242")
-  expect caption(tab)[0] == at_bus_stop and not tab.is_visible("Paused")
+  expect is_at_bus_stop(tab) and not tab.is_visible("Paused")
   wait(20s)
   expect kept_of(tab, 4242) is none and courses_kept(tab, 7) == 1000.0
 }
@@ -75,13 +73,13 @@ test "riding on before the discard comes back doesn't keep the old trip, however
   set_time_limit(5m)
   (before, disk) = keep_two()
   agree_to(before, "Forget seed 4242")
-  (crash, tab) = (Crash(before, disk), open_ride(9, browser: "restarted"))
+  (crash, tab) = (Crash(before, disk), open_ride(spare_seed, browser: "restarted"))
   crash.open_stale(tab, "/?seed=4242")
   tab.click("Ride on")
   wait(15s)
   crash.put_back(tab)
   wait(3s)
-  expect caption(tab)[0] == at_bus_stop and kept_of(tab, 4242) is none
+  expect is_at_bus_stop(tab) and kept_of(tab, 4242) is none
 }
 
 // What's done in the last minute. None stands for forgetting 4242, and the rest are links.
@@ -137,7 +135,7 @@ test "a link's trip is kept however slowly the discard comes back, or the page s
   set_time_limit(3m)
   (before, disk) = keep_two()
   agree_to(before, "Forget seed 4242")
-  (crash, tab) = (Crash(before, disk), open_tab("/?seed=9", browser: "restarted"))
+  (crash, tab) = (Crash(before, disk), open_spare_tab(browser: "restarted"))
   crash.open_stale(tab, "/?seed=4242&at=3000")
   wait(15s)
   crash.put_back(tab)

@@ -1,7 +1,7 @@
 // These go Back to a page that the browser restores just as it was left. A test's browser always
 // loads a page afresh, so they send that page the events, and another tab plays the pages after it.
 import test_tabs { BrowserTab, css, wait }
-import ./looking { caption, is_on, open_ride }
+import ./looking { is_at_bus_stop, is_on, open_ride }
 import ./stocking {
   agree_to, courses_after, courses_kept, expect_paused_at, kept_of, stock, what_shows,
 }
@@ -56,7 +56,7 @@ test "Back doesn't undo Forget" {
 
   come_back(first)
   wait(3s)
-  expect caption(first)[0] == "A loop of hem has caught on the shelter."
+  expect is_at_bus_stop(first)
   expect kept_of(first, 4253) is none and not is_on(first, "Pause")
 }
 

@@ -15,12 +15,26 @@ pub fn stock(
   is_finished: Bool = false,
 ) {
   driven = Moment.from_seconds(1_800_000_000 + minute * 60)
-  trip = Kept { seed, progress: Progress { courses, is_finished }, cast_on: driven, driven }
-  tab.store(:unsent, records.key_of(seed), trip.record())
+  store(tab, seed, Progress { courses, is_finished }, driven)
 }
 
-// Seed 9 was driven by a clock that was weeks fast, and has since been put back.
-pub fn put_clock_back(tab: BrowserTab) { stock(tab, 9, 1000.0, minute: 100_000) }
+// Keeps a trip as a running tab would, which is with a date after anything that the page has done.
+pub fn save_from_another_tab(tab: BrowserTab, seed: Seed, courses: F64) {
+  store(tab, seed, Progress { courses }, Clock.now() + 1h)
+}
+
+const weeks = 24h * 7 * 3
+pub const centuries = 24h * 365 * 200
+
+// A test can't move the page's clock. So this keeps a trip that was driven while it was fast.
+pub fn put_clock_back(tab: BrowserTab, driven_seed: Seed, by: Duration = weeks) {
+  store(tab, driven_seed, Progress { courses: 1000.0 }, Clock.now() + by)
+}
+
+fn store(tab: BrowserTab, seed: Seed, made: Progress, driven: Moment) {
+  trip = Kept { seed, progress: made, cast_on: driven, driven }
+  tab.store(:unsent, records.key_of(seed), trip.record())
+}
 
 pub fn kept_of(tab: BrowserTab, seed: Seed) -> Kept? {
   records.parse(records.key_of(seed), try tab.stored(:unsent, records.key_of(seed)))

@@ -1,8 +1,9 @@
 // These have several tabs share the browser's kept trips.
-import test_tabs { BrowserTab, open_tab, wait }
-import ./looking { caption, open_ride }
+import test_tabs { BrowserTab, wait }
+import ./looking { caption, open_ride, open_spare_tab }
 import ./stocking {
-  agree_to, courses_after, courses_kept, expect_paused_at, kept_of, listed, stock,
+  agree_to, courses_after, courses_kept, expect_paused_at, kept_of, listed, save_from_another_tab,
+  stock,
 }
 
 with test_tabs
@@ -118,7 +119,7 @@ test "a save that another tab wrote over in the same instant is made again" {
 }
 
 test "a save that comes back after a crash is taken up, but not one that another tab has just made" {
-  tab = open_tab("/?seed=9")
+  tab = open_spare_tab()
   if each(true, false) { stock(tab, 4242, 10.0) }
   tab.visit("/?seed=4242")
   wait(200ms)
@@ -126,7 +127,7 @@ test "a save that comes back after a crash is taken up, but not one that another
   words = caption(tab)
   expect words[0] == "The slate zigzag unrolls as mountains." and tab.is_visible("Paused")
 
-  stock(tab, 4242, 5000.0, minute: 100_000)
+  save_from_another_tab(tab, 4242, 5000.0)
   wait(2s)
   expect caption(tab) == words
 }

@@ -1,7 +1,7 @@
 import ./land { trip_courses }
 import ./scenery { Scenery }
-import ./sweater { Sweater }
 import ./seeds { Seed }
+import ./sweater { Sweater }
 
 test "every name can be knitted, and fits under its village" {
   for name in names { expect lettering.name_tape(name).width() <= breadth }
