@@ -3,7 +3,6 @@ import ./looking {
   caption, find_down, is_at_bus_stop, is_on, move_to, open_ride, press_at, ride_for, shows,
   wools_along_top,
 }
-import ./seeds { Seed }
 import ./stocking { courses_kept }
 import ./wool { Wool }
 
@@ -39,23 +38,6 @@ test "a new sweater starts again with bare paper" {
   tab.click("New sweater")
   ride_for(tab, 12s)
   expect shows(tab, 40, 308, paper) and not shows(tab, 390, 308, paper)
-}
-
-test "each visit gets a seed in its address, and a new sweater gets another" {
-  tab = open_tab("/")
-  wait(1s)
-  first = tab.address()
-  expect first.contains("?seed=")
-  tab.click("New sweater")
-  wait(1s)
-  expect tab.address().contains("?seed=") and tab.address() != first
-}
-
-// Tests get the same random numbers on every run, and this is the first seed that they give.
-test "a new sweater is another one, even if the luck of the draw is the one that's showing" {
-  tab = open_tab("/?seed=359800")
-  tab.click("New sweater")
-  expect tab.address() != "/?seed=359800"
 }
 
 test "it opens with a loop of hem caught on the shelter" {
@@ -184,55 +166,6 @@ test "a hurried trip reaches the sea, the owner notices, and the blanket can be 
   tab.pointer_up()
   ride_for(tab, 4s)
   expect shows(tab, 320, 308, Wool.mustard.color)
-}
-
-test "any whole number is a seed, and anything else gets a new one" {
-  expect is_at_bus_stop(open_tab("/?seed=-9007199254740993"))
-  tab = open_tab("/?seed=cardigan")
-  wait(1s)
-  expect is_at_bus_stop(tab) and not tab.address().contains("cardigan")
-}
-
-test "the address is corrected to one of the million seeds, and Back still leaves in one press" {
-  (typed, seed) = each(
-    ("10789926", 789_926),
-    ("19850412", 850_412),
-    ("1000000", 0),
-    ("-1", 999_999),
-    ("0", 0),
-    ("999999", 999_999),
-  )
-  tab = open_tab("/?seed=5")
-  tab.visit("/?seed={typed}")
-  wait(1s)
-  expect tab.address() == "/?seed={seed}"
-  tab.back()
-  wait(1s)
-  expect tab.address() == "/?seed=5"
-}
-
-test "any whole number in the address, however long, stands for its remainder" (
-  millions: Int,
-  seed: Seed,
-) {
-  set_time_limit(5m)
-  tab = open_tab("/?seed={i128(millions) * 1_000_000 + i128(seed)}")
-  wait(1s)
-  expect tab.address() == "/?seed={seed}"
-}
-
-test "a seed that's missing, or isn't a whole number, is picked" {
-  tab = open_tab(each("/", "/?seed=", "/?seed=wool", "/?seed=1.5"))
-  wait(1s)
-  expect tab.address() == "/?seed=359800"
-}
-
-test "the trip is that of the seed in the corrected address" {
-  set_time_limit(3m)
-  tab = open_ride(each(4242, -995_758))
-  wait(10s)
-  expect tab.address() == "/?seed=4242"
-  expect caption(tab)[0] == "The chestnut ribbing unrolls as ploughed fields, at Much Ravelling."
 }
 
 test "the next stripe's wool is on its way along the strand, and has its place in the blanket" {

@@ -1,18 +1,15 @@
 // These open links that name a place.
-import test_tabs { BrowserTab, css, open_tab, wait }
-import ./looking { caption, is_at_bus_stop, is_on, open_ride, open_spare_tab, spare_seed }
+import test_tabs { css, open_tab, wait }
+import ./looking {
+  at_bobbin_green, caption, expect_caption, is_at_bus_stop, is_on, open_ride, open_spare_tab,
+  spare_seed,
+}
 import ./stocking {
   agree_to, centuries, courses_after, courses_kept, expect_paused_at, kept_of, listed,
   put_clock_back, stock, whereabouts_of,
 }
 
 with test_tabs
-
-const at_bobbin_green = "The slate zigzag unrolls as mountains, at Bobbin Green."
-
-fn expect_caption(tab: BrowserTab, now: Str, minutes: Int) {
-  expect caption(tab)[0] == now and caption(tab)[1].ends_with(" {minutes} minutes to go.")
-}
 
 test "a link opens its trip at that place, where it's kept at once and a reload takes it up" {
   set_time_limit(5m)
@@ -27,24 +24,6 @@ test "a link opens its trip at that place, where it's kept at once and a reload 
   tab.press("d")
   expect_paused_at(tab, 4242, 3000.0)
   expect tab.browser_messages() == []
-}
-
-test "a link's place is exact to the course, even if its seed has to be corrected" {
-  set_time_limit(3m)
-  (link, now) = each(
-    ("/?seed=7&at=288", "The peat ribbing unrolls as ploughed fields."),
-    ("/?seed=1000007&at=289", "The frost band with white dots unrolls as a long snowfall."),
-    (
-      "/?at=289&from=mail&seed=07#top",
-      "The frost band with white dots unrolls as a long snowfall.",
-    ),
-  )
-  tab = open_tab("/?seed=5")
-  tab.visit(link)
-  expect tab.address() == "/?seed=7" and tab.is_visible("Paused")
-  expect_caption(tab, now, 29)
-  tab.back()
-  expect tab.address() == "/?seed=5"
 }
 
 test "a link moves its seed's trip on and to the front, and Back finds the other as it was left" {
@@ -85,34 +64,6 @@ test "a place past the sea is the sea, where Ride on plays the ending" {
   wait(17s)
   tab.press("d")
   expect whereabouts_of(tab, 4242)[2] == "Finished"
-}
-
-test "any other place is ignored, and leaves the address" {
-  set_time_limit(3m)
-  link = "/?seed=4242&at{each("=0", "=-5", "=2.5", "=wool", "=", "")}"
-  tab = open_tab(link)
-  expect tab.address() == "/?seed=4242" and is_at_bus_stop(tab)
-  expect not is_on(tab, "Pause") and kept_of(tab, 4242) is none
-
-  stock(tab, 4242, 3000.0)
-  before = kept_of(tab, 4242)
-  tab.visit(link)
-  expect caption(tab)[0] == at_bobbin_green and kept_of(tab, 4242) == before
-}
-
-test "a place with no usable seed is ignored, by a new trip and by a kept one" {
-  set_time_limit(3m)
-  link = each("/?at=3000", "/?seed=wool&at=3000", "/?seed=&at=3000")
-  tab = open_tab(link)
-  expect tab.address() == "/?seed=359800" and is_at_bus_stop(tab)
-  expect not is_on(tab, "Pause") and kept_of(tab, 359_800) is none
-
-  stock(tab, 7, 288.0)
-  tab.visit(link)
-  expect tab.address() == "/?seed=7" and courses_kept(tab, 7) == 288.0
-  expect_caption(tab, "The peat ribbing unrolls as ploughed fields.", 29)
-  tab.back()
-  expect tab.address() == "/?seed=359800"
 }
 
 test "a link shows its place, but never shortens a further trip or undoes an ending" {

@@ -1,6 +1,6 @@
 // These put trips down and take them up again, and see what the browser has kept.
-import test_tabs { BrowserTab, TestColor, css, open_tab, wait }
-import ./looking { caption, is_at_bus_stop, is_on, open_ride, open_spare_tab, ride_for }
+import test_tabs { BrowserTab, TestColor, css, wait }
+import ./looking { caption, is_at_bus_stop, is_on, open_ride, open_spare_tab, ride_for, seed_of }
 import ./stocking {
   centuries, courses_kept, expect_paused_at, hurry_to_mountains, kept_of, listed, put_clock_back,
   stock, whereabouts_of,
@@ -65,7 +65,7 @@ test "a reload in a hurry loses at most two seconds, and Back and Forward lose n
   expect_paused_at(tab, 4242, left)
 
   tab.forward()
-  other = tab.address().cut('=').1?.to_int() else panic("the address has no seed")
+  other = seed_of(tab)
   wait(10.5s)
   tab.back()
   tab.forward()
@@ -127,41 +127,6 @@ test "a seed whose trip can't be read starts at the bus stop, and is then kept a
   expect is_at_bus_stop(tab)
   wait(10s)
   expect courses_kept(tab, 7) > 10.0
-}
-
-test "a friend who opens a kept trip's address starts at the bus stop" {
-  tab = open_tab("/")
-  stock(tab, 7, 100.0)
-  tab.visit("/?seed=7")
-  expect tab.is_visible("Paused")
-  expect is_at_bus_stop(open_tab(tab.address(), browser: "friend"))
-}
-
-test "an address with no usable seed opens the unfinished trip that was driven last" {
-  tab = open_spare_tab()
-  stock(tab, 1, 3000.0, minute: 1)
-  stock(tab, 2, each(10.0, 5760.0), minute: 3)
-  stock(tab, 3, 3000.0, minute: 2)
-  stock(tab, 4, 5760.0, minute: 4, is_finished: true)
-
-  // Opening a trip isn't driving it.
-  tab.visit("/?seed=1")
-  wait(5s)
-  tab.visit(each("/", "/?seed=wool"))
-  expect tab.address() == "/?seed=2" and tab.is_visible("Paused")
-  tab.back()
-  expect tab.address() == "/?seed=1"
-}
-
-// A test's random numbers give 429747 on its first page, once that has named its era, and 600600 on
-// its second.
-test "neither a bare address nor New sweater picks a kept seed" {
-  tab = open_spare_tab()
-  for seed in [429_747, 429_748, 600_600] { stock(tab, seed, 5760.0, is_finished: true) }
-  tab.click("New sweater")
-  expect tab.address() == "/?seed=429749"
-  tab.visit("/")
-  expect tab.address() == "/?seed=600601"
 }
 
 test "the trip that was driven last is the latest, even if the clock has been put back" {

@@ -1,5 +1,6 @@
 // Helpers for tests that open the page, and look at what it shows.
 import test_tabs { BoundingBox, BrowserTab, css, open_blank_tab, open_tab, wait }
+import ./seeds { Seed }
 import ./wool { Wool }
 
 // At this size each of the land's stitches is four pixels high, and the needles are 408 across.
@@ -72,6 +73,17 @@ pub fn wools_along_top(tab: BrowserTab, wools: [Wool]) -> List<Wool> {
 }
 
 pub fn caption(tab: BrowserTab) -> List<Text> { tab.texts(css("hgroup p")) }
+
+// This is seed 4242's caption at 3,000 courses.
+pub const at_bobbin_green = "The slate zigzag unrolls as mountains, at Bobbin Green."
+
+pub fn expect_caption(tab: BrowserTab, now: Str, minutes: Int) {
+  expect caption(tab)[0] == now and caption(tab)[1].ends_with(" {minutes} minutes to go.")
+}
+
+pub fn seed_of(tab: BrowserTab) -> Seed {
+  tab.address().cut('=').1?.to_int() else panic("the address has no seed")
+}
 
 pub fn is_at_bus_stop(tab: BrowserTab) -> Bool {
   caption(tab) == ["A loop of hem has caught on the shelter.", "It's a very good book."]

@@ -4,7 +4,7 @@ import shading { Vec2, floor, vec2 }
 import test_tabs { BrowserTab, TestColor, css, wait }
 import ./camera { Camera }
 import ./layout { course_width }
-import ./looking { open_ride, press_at, ride_for }
+import ./looking { open_ride, press_at, ride_for, seed_of }
 import ./progress { Progress }
 import ./seeds { Seed }
 import ./world { World }
@@ -96,8 +96,7 @@ pub fn Shadowed.visit(edit self, x: Int) {
 
 pub fn Shadowed.change_sweater(edit self) {
   @tab.click("New sweater")
-  seed = @tab.address().cut('=').1?.to_int() else panic("the address has no seed")
-  (@trip, @eye) = (World(seed), Camera())
+  (@trip, @eye) = (World(seed_of(@tab)), Camera())
 }
 
 // It has two seconds to show the trip again.
