@@ -119,21 +119,6 @@ test "a link's place is used once, so starting its trip again goes to the bus st
   expect is_at_bus_stop(tab) and kept_of(tab, 4242) is none
 }
 
-// The browser puts such a save back over whatever the page has written since it opened.
-test "a save that comes back after a crash neither sets a link's trip back, nor is shortened" {
-  set_time_limit(3m)
-  late = each(100.0, 5000.0)
-  tab = open_spare_tab()
-  stock(tab, 7, 100.0, minute: 2)
-  tab.visit("/?seed=4242&at=3000")
-  wait(200ms)
-  stock(tab, 4242, late, minute: 1)
-  wait(1s)
-  expect caption(tab)[0] == at_bobbin_green and courses_kept(tab, 4242) == max(late, 3000.0)
-  tab.press("d")
-  expect listed(tab) == ["Seed 4242", "In use", "Seed 7"]
-}
-
 test "a link's trip that another tab has just forgotten or started again doesn't come back" {
   set_time_limit(3m)
   tab = open_tab("/?seed=4242&at=3000")

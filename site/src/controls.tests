@@ -8,13 +8,6 @@ import ./wool { Wool }
 
 with test_tabs
 
-test "holding H down hurries the bus" {
-  tab = open_tab("/")
-  tab.key_down("h")
-  tab.key_repeat("h")
-  expect is_on(tab, "Hurry")
-}
-
 test "each shortcut does what one click on its button does, however long it's held" {
   (command, pressed) = (commands[each(0..commands.size)], css("[aria-pressed=true], dialog"))
   clicked = open_tab("/")

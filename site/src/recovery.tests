@@ -1,9 +1,10 @@
 // These play a crash as Chromium has it. The next page finds the storage as it was a while before,
 // and a moment later Stet puts back each trip's key that had changed since, over whatever it holds.
 import test_tabs { BrowserTab, TabStorageArea, wait }
-import ./looking { is_at_bus_stop, open_ride, open_spare_tab, spare_seed }
+import ./looking { at_bobbin_green, caption, is_at_bus_stop, open_ride, open_spare_tab, spare_seed }
 import ./stocking {
-  agree_to, courses_kept, kept_of, listed, put_clock_back, what_shows, whereabouts_of,
+  agree_to, courses_kept, kept_of, listed, put_clock_back, save_from_another_tab, stock, what_shows,
+  whereabouts_of,
 }
 
 with test_tabs
@@ -144,4 +145,33 @@ test "a link's trip is kept however slowly the discard comes back, or the page s
   wait(2s)
   expect kept_of(tab, 4242)?.progress.courses == 3000.0
     or (is_full and tab.is_visible("This trip isn't being kept."))
+}
+
+test "a save that comes back after a crash is taken up, but not one that another tab has just made" {
+  tab = open_spare_tab()
+  if each(true, false) { stock(tab, 4242, 10.0) }
+  tab.visit("/?seed=4242")
+  wait(200ms)
+  stock(tab, 4242, 3228.0, minute: 1)
+  words = caption(tab)
+  expect words[0] == "The slate zigzag unrolls as mountains." and tab.is_visible("Paused")
+
+  save_from_another_tab(tab, 4242, 5000.0)
+  wait(2s)
+  expect caption(tab) == words
+}
+
+// The browser puts such a save back over whatever the page has written since it opened.
+test "a save that comes back after a crash neither sets a link's trip back, nor is shortened" {
+  set_time_limit(3m)
+  late = each(100.0, 5000.0)
+  tab = open_spare_tab()
+  stock(tab, 7, 100.0, minute: 2)
+  tab.visit("/?seed=4242&at=3000")
+  wait(200ms)
+  stock(tab, 4242, late, minute: 1)
+  wait(1s)
+  expect caption(tab)[0] == at_bobbin_green and courses_kept(tab, 4242) == max(late, 3000.0)
+  tab.press("d")
+  expect listed(tab) == ["Seed 4242", "In use", "Seed 7"]
 }

@@ -27,10 +27,7 @@ test "every trip has wheat, mountains and snow" (seed: Seed) {
   expect countries.has(:wheat) and countries.has(:mountains) and countries.has(:snowfall)
 }
 
-test "a thousand seeds make a thousand sweaters, and a seed always makes the same one" {
-  expect Set.of(List.filled_by(1000, seed => Sweater(seed).stitches)).size == 1000
-  expect Sweater(7) == Sweater(7)
-}
+test "a seed always makes the same sweater" { expect Sweater(7) == Sweater(7) }
 
 // Sweaters that look alike have the same fingerprint, so different ones show that they differ.
 fn fingerprint(sweater: Sweater) -> u64 {

@@ -1,9 +1,8 @@
 // These have several tabs share the browser's kept trips.
 import test_tabs { BrowserTab, wait }
-import ./looking { caption, open_ride, open_spare_tab }
+import ./looking { caption, open_ride }
 import ./stocking {
-  agree_to, courses_after, courses_kept, expect_paused_at, kept_of, listed, save_from_another_tab,
-  stock,
+  agree_to, courses_after, courses_kept, expect_paused_at, kept_of, listed, stock,
 }
 
 with test_tabs
@@ -116,18 +115,4 @@ test "a save that another tab wrote over in the same instant is made again" {
   tab.store(:unsent, "trip/7", Kept { ..saved, progress: Progress { courses: 9.0 } }.record())
   wait(1s)
   expect kept_of(tab, 7) == saved
-}
-
-test "a save that comes back after a crash is taken up, but not one that another tab has just made" {
-  tab = open_spare_tab()
-  if each(true, false) { stock(tab, 4242, 10.0) }
-  tab.visit("/?seed=4242")
-  wait(200ms)
-  stock(tab, 4242, 3228.0, minute: 1)
-  words = caption(tab)
-  expect words[0] == "The slate zigzag unrolls as mountains." and tab.is_visible("Paused")
-
-  save_from_another_tab(tab, 4242, 5000.0)
-  wait(2s)
-  expect caption(tab) == words
 }
