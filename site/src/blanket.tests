@@ -3,6 +3,7 @@ import test_tabs { TestColor }
 import ./felt { Patch }
 import ./fold { Shape }
 import ./looking { is_paper, spare_seed }
+import ./pixels { is_among, levels_of, looks_like }
 import ./shadowing { Shadowed }
 import ./trimmings
 
@@ -10,18 +11,6 @@ with test_tabs
 
 // A pixel from each stitch, by its course and its place in that.
 type Stretch = Map<(Int, Int), TestColor>
-
-// Whether a pixel is this color on top of a stitch, where the light may be more than a screen has.
-fn looks_like(seen: TestColor, color: u32) -> Bool {
-  List
-    .filled_by(36, k => 80 + k)
-    .any(
-      percent => [(seen.r, 16), (seen.g, 8), (seen.b, 0)].all(
-        ((level, shift)) => (min(Int((color >> shift) & 0xff) * percent / 100, 255) - level).abs()
-          <= 5
-      )
-    )
-}
 
 // Where the middle of a stitch's course is drawn, part of the way `down` the stitch.
 fn place_in(x: Int, y: Int, down: F32) -> Vec2 {
@@ -113,14 +102,6 @@ test "a link shows the land at its place within two seconds" {
   _ = expect_stretch(page, 2974, 2994)
 }
 
-// From far away a pixel blends a few stitches, so its color is somewhere among theirs.
-fn is_among(seen: TestColor, stitches: [Stitch]) -> Bool {
-  [(seen.r, 16), (seen.g, 8), (seen.b, 0)].all(((level, shift)) => {
-    levels = stitches.map(stitch => Int((stitch.color >> shift) & 0xff))
-    levels.any(other => other - 10 <= level) and levels.any(other => level <= other + 3)
-  })
-}
-
 // Reads a grid of places all over what's been knitted, and expects each to show the land there.
 fn expect_blanket(page: Shadowed, spacing: Int = 12) -> Stretch {
   var stretch = Stretch(), wrong = Stretch()
@@ -129,7 +110,7 @@ fn expect_blanket(page: Shadowed, spacing: Int = 12) -> Stretch {
       place = vec2((F32(x) + 0.5) * course_width, F32(y) + 0.5)
       seen = page.color_at(page.pixels_at(place, page.strip_of(x))[0])
       around = page.trip.land.courses[x - 2..=x + 2].flat_map(line => line.stitches[y - 2..=y + 2])
-      if not is_among(seen, around) { wrong[(x, y)] = seen }
+      if not is_among(seen, around.map(stitch => stitch.color)) { wrong[(x, y)] = seen }
       stretch[(x, y)] = seen
     }
   }
@@ -236,7 +217,7 @@ test "a phone that's turned in mid-fold gets the other blanket, and the bus driv
 fn finish_seen(page: Shadowed, middle: Vec2, color: u32) -> course.Finish {
   around = page.pixels_at(middle, 0).map(pixel => page.color_at(pixel))
   darkest = around.map(seen => max(seen.r, max(seen.g, seen.b))).sorted()[0]
-  own = [0, 8, 16].map(shift => Int((color >> shift) & 0xff)).sorted()[2]
+  own = levels_of(color).sorted()[2]
   match darkest * 100 / own {
     0..=78 => :knit
     79..=92 => :bright

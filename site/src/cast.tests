@@ -2,6 +2,7 @@
 import shading { Camera2d, Vec2, srgb, vec2 }
 import test_tabs
 import ./looking { shows, spare_seed }
+import ./pixels { difference }
 import ./seeds { Seed }
 import ./shadowing { Shadowed }
 import ./trimmings
@@ -24,19 +25,11 @@ fn is_behind_gull(trip: World, place: Vec2) -> Bool {
   gull.patches.any(patch => (patch.center - place).length() < patch.half.length() + 0.5)
 }
 
-// How far a pixel is from a color, allowing for the light and shade on the yarn.
-fn difference(page: Shadowed, pixel: (Int, Int), color: u32) -> Int {
-  seen = page.color_at(pixel)
-  (r, g, b) = (Int(color >> 16), Int((color >> 8) & 0xff), Int(color & 0xff))
-  percent = ((seen.r + seen.g + seen.b) * 100 / (r + g + b)).clamp(65, 118)
-  [(seen.r, r), (seen.g, g), (seen.b, b)].sum(((got, own)) => (got - own * percent / 100).abs())
-}
-
 // A piece that's under three pixels wide may fill none of them, and only tint what's behind it.
 fn is_tinted(page: Shadowed, pixel: (Int, Int), color: u32) -> Bool {
   [-2, 2].any(
-    down => difference(page, pixel, color) * 3
-      < difference(page, (pixel.0, pixel.1 + down), color) * 2
+    down => difference(page.color_at(pixel), color) * 3
+      < difference(page.color_at((pixel.0, pixel.1 + down)), color) * 2
   )
 }
 

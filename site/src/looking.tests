@@ -1,5 +1,6 @@
 // Helpers for tests that open the page, and look at what it shows.
 import test_tabs { BoundingBox, BrowserTab, css, open_blank_tab, open_tab, wait }
+import ./pixels { is_shade_of }
 import ./seeds { Seed }
 import ./wool { Wool }
 
@@ -45,11 +46,7 @@ pub fn ride_for(tab: BrowserTab, time: Duration) {
 
 // Whether a pixel is this color, allowing for the light and shade of its stitch.
 pub fn shows(tab: BrowserTab, x: Int, y: Int, wanted: u32) -> Bool {
-  seen = tab.color_at(css("canvas"), F64(x), F64(y))
-  (r, g, b) = (Int(wanted >> 16), Int((wanted >> 8) & 0xff), Int(wanted & 0xff))
-  percent = (seen.r + seen.g + seen.b) * 100 / (r + g + b)
-  errors = [seen.r - r * percent / 100, seen.g - g * percent / 100, seen.b - b * percent / 100]
-  65 <= percent <= 118 and errors.all(error => error.abs() <= 9)
+  is_shade_of(tab.color_at(css("canvas"), F64(x), F64(y)), wanted)
 }
 
 // The first pixel that shows a color, going down column `x`.
