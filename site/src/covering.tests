@@ -1,56 +1,45 @@
 // These see what the Paused label lies over.
 import random { Rng }
-import shading { Vec2, vec2 }
-import test_tabs { BoundingBox, css }
+import shading { vec2 }
+import test_tabs { css }
 import ./course { road_bottom }
 import ./hoop { Hoop }
 import ./layout { course_width }
 import ./looking { caption, is_inside, is_on, spare_seed }
+import ./outlines { Rectangle, bus_parts, is_under_hoop }
 import ./shadowing { Shadowed }
 
 with test_tabs
 
-// Whether the label comes within `reach` of a rectangle of the world.
-fn is_covered(
-  page: Shadowed,
-  label: BoundingBox,
-  top_left: Vec2,
-  bottom_right: Vec2,
-  reach: F32 = 0,
-) -> Bool {
-  from = page.eye.place_at(vec2(F32(label.x), F32(label.y)) / page.size)
-  to = page.eye.place_at(vec2(F32(label.x + label.width), F32(label.y + label.height)) / page.size)
-  (top_left - to).max(from - bottom_right).max(Vec2.zero()).length() <= reach
+// The part of the world that an element lies over.
+fn area_under(page: Shadowed, target: Str) -> Rectangle {
+  box = page.tab.bounding_box(target)
+  (from, to) = (vec2(F32(box.x), F32(box.y)), vec2(F32(box.x + box.width), F32(box.y + box.height)))
+  Rectangle {
+    top_left: page.eye.place_at(from / page.size),
+    bottom_right: page.eye.place_at(to / page.size),
+  }
 }
 
 // The parts of the picture that are under an element, of those that have to show.
 fn hidden_by(page: Shadowed, target: Str) -> List<Text> {
-  (label, trip, lens) = (page.tab.bounding_box(target), page.trip, Hoop(page.trip, page.eye))
+  (area, trip, lens) = (area_under(page, target), page.trip, Hoop(page.trip, page.eye))
   var hidden = List<Text>()
-
-  // These are its body and its luggage.
-  bus_parts = [(vec2(-0.5, -27.5), vec2(41.5, 0.5)), (vec2(10.5, -29.5), vec2(23, -27))]
-  if bus_parts.any(
-    ((from, to)) => is_covered(page, label, trip.bus_at() + from, trip.bus_at() + to)
-  ) {
-    hidden.push("bus")
-  }
-
-  if trip.thread().points().any(point => is_covered(page, label, point, point, reach: 0.5)) {
+  if bus_parts(trip).any(part => area.gap_to(part) == 0) { hidden.push("bus") }
+  if trip.thread().points().any(point => area.gap_to(Rectangle.at(point)) <= 0.5) {
     hidden.push("thread")
   }
 
-  if lens.radius > 0
-      and is_covered(page, label, lens.center, lens.center, reach: lens.radius + 1.4) {
-    hidden.push("hoop")
-  }
+  if lens.radius > 0 and is_under_hoop(area, lens) { hidden.push("hoop") }
 
   // The village in the caption is 76 courses long, and its name is in the seven rows below the
   // road.
-  name_from = vec2(max(trip.edge() - 76 * course_width, 0), F32(road_bottom))
-  name_to = vec2(trip.edge(), F32(road_bottom + 7))
-  if trip.edge() > 0 and is_covered(page, label, name_from, name_to) { hidden.push("name") }
+  name = Rectangle {
+    top_left: vec2(max(trip.edge() - 76 * course_width, 0), F32(road_bottom)),
+    bottom_right: vec2(trip.edge(), F32(road_bottom + 7)),
+  }
 
+  if trip.edge() > 0 and area.gap_to(name) == 0 { hidden.push("name") }
   hidden
 }
 

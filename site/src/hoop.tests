@@ -1,6 +1,7 @@
 import test_tabs
 import ./layout { land_height }
 import ./looking { is_paper }
+import ./outlines { Rectangle, around_bus, is_under_hoop, outer_radius }
 import ./shadowing { Shadowed }
 
 // The first and the last pixel of a line that are covered, looking at every other one.
@@ -25,25 +26,23 @@ test "an upright phone has a hoop over 240 pixels across, above land that's over
   expect bottom - top >= 240 and 0 < top and bottom < land_top - 2
 }
 
-// This includes the wooden rings.
-fn Hoop.reach(self) -> F32 { @radius + 1.4 }
-
-fn Hoop.covers(self, top_left: Vec2, bottom_right: Vec2) -> Bool {
-  (@center.max(top_left).min(bottom_right) - @center).length() < @reach()
-}
-
 fn expect_on_bare_paper(hoop: Hoop, trip: World, eye: Camera) {
   from_corner = hoop.center - eye.seen().top_left
   for to_sides in [from_corner, eye.seen().size - from_corner] {
-    expect min(to_sides.x, to_sides.y) >= hoop.reach()
+    expect min(to_sides.x, to_sides.y) >= outer_radius(hoop)
   }
 
-  expect not hoop.covers(trip.bus_at() - vec2(0, 30), trip.bus_at() + vec2(42, 0))
+  expect not is_under_hoop(around_bus(trip), hoop)
   strip_width = eye.laid_out.shape.strip_width()
   for strip in 0..=eye.laid_out.strip_at(trip.edge()) {
     (left, shift) = (F32(strip) * strip_width, eye.laid_out.shift(strip))
     right = min(left + strip_width, trip.edge())
-    expect not hoop.covers(vec2(left, 0) + shift, vec2(right, land_height) + shift)
+    land = Rectangle {
+      top_left: vec2(left, 0) + shift,
+      bottom_right: vec2(right, land_height) + shift,
+    }
+
+    expect not is_under_hoop(land, hoop)
   }
 }
 
