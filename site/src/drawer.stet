@@ -3,17 +3,17 @@ import storage
 import widgets/dialog
 import widgets/list_keys
 import widgets/shortcuts
+import ./autosave
 import ./controls
 import ./dye
-import ./autosave
+import ./knitwear
 import ./opening
 import ./records { Kept }
-import ./knitwear
-import ./whereabouts { Whereabouts }
 import ./ride
 import ./seeds { Seed }
-import ./trip_store
 import ./sweater { Sweater }
+import ./trip_store
+import ./whereabouts { Whereabouts }
 import ./world
 
 pub var is_open = false

@@ -42,6 +42,7 @@ pub fn looks_like(seen: TestColor, color: u32) -> Bool {
 pub fn is_among(seen: TestColor, colors: [u32]) -> Bool {
   (got, others) = (levels_in(seen), colors.map(levels_of))
   [0, 1, 2].all(
-    k => others.any(other => other[k] - 10 <= got[k]) and others.any(other => got[k] <= other[k] + 3)
+    k => others.any(other => other[k] - 10 <= got[k])
+      and others.any(other => got[k] <= other[k] + 3)
   )
 }

@@ -1,8 +1,8 @@
 // The trip and the view that the page is showing, and what a person can do to them.
 import shading { Vec2, vec2 }
 import extra/gestures
-import ./camera { Camera }
 import ./autosave
+import ./camera { Camera }
 import ./sound
 import ./world { World }
 
@@ -16,6 +16,7 @@ var pointers = gestures.Pointers.new()
 // This stands in until the page has read its seed.
 fn before_boarding() -> World { World(0) }
 
+// Shows the trip that opening.stet has chosen.
 pub fn begin(take opened: World) {
   @trip = opened
   @eye = if @trip.is_over() { Camera.on_blanket() } else { Camera() }

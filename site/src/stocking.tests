@@ -1,8 +1,8 @@
 // Helpers for tests that read and write the browser's kept trips.
 import test_tabs { BrowserTab, css, wait }
-import ./records { Kept }
 import ./looking { caption, is_on }
 import ./progress { Progress }
+import ./records { Kept }
 import ./seeds { Seed }
 import ./world { World }
 

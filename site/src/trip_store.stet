@@ -1,8 +1,8 @@
 // The trips in the browser's storage, which all its tabs share. Each has a key of its own, so
 // nothing that's done to one can cost another.
 import page { StorageArea }
-import ./records { Kept }
 import ./progress { Progress }
+import ./records { Kept }
 import ./seeds { Seed }
 
 // This is the area that outlasts a crash.

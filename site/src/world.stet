@@ -14,9 +14,9 @@ import ./progress { Progress }
 import ./ripples { Ripples }
 import ./scenery { Scenery }
 import ./seeds { Seed }
-import ./thread { Thread }
 import ./sweater { Sweater, row_stitches }
 import ./swing { swing, within_one }
+import ./thread { Thread }
 import ./twang { Twang }
 
 const trip_minutes = 30
