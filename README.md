@@ -103,7 +103,7 @@ That each course's picture is the right height is checked as the page runs.
 
 ## What's tested
 
-The rest of the rules are only tested. `stet test` takes about 25 minutes, and `stet test site/src/drawer.tests` runs one file. The tests drive the page in Chromium on a software GPU, in windows of many sizes and up to three tabs at once. They read its pixels back, and compare them with a World of their own. They also pin five seeds' land, stitch for stitch, and see that everything still moves after years of running, though it skips once in six hours.
+The rest of the rules are only tested. `stet test` takes about 20 minutes, and `stet test site/src/drawer.tests` runs one file. The tests drive the page in Chromium on a software GPU, in windows of many sizes and up to three tabs at once. They read its pixels back, and compare them with a World of their own. They also pin five seeds' land, stitch for stitch, and see that everything still moves after years of running, though it skips once in six hours.
 
 Those tests can only imitate a crash, a clock that's put back, and Back to a restored page. This script tries them in a real Chromium, and watches the title fade, in about five minutes:
 
